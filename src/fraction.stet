@@ -1,0 +1,91 @@
+// Exact fractions of any size, so that scaling never rounds or overflows.
+import big { Nat }
+
+// A fraction that isn't negative. It's kept in lowest terms, so `==` compares values.
+pub type Fraction { pub readonly numerator: Nat, pub readonly denominator: Nat }
+  claim @denominator.value() > 0
+
+// Says that the fraction's value is exactly top / bottom.
+pub spec fn Fraction.equals(self, top: Int, bottom: Int) -> Bool {
+  @numerator.value() * bottom == top * @denominator.value()
+}
+
+pub fn whole(number: u64) -> Fraction {
+  claim result.equals(number, 1)
+
+  Fraction { numerator: Nat.from_u64(number), denominator: Nat.from_u64(1) }
+}
+
+// Returns top / bottom in lowest terms.
+//
+// This is Euclid's algorithm. It keeps both numbers as sums of multiples of its two remainders. At
+// the end, one remainder is 0 and the other is the common factor, whose multiples are the answer.
+pub fn ratio(top: Nat, bottom: Nat) -> Fraction {
+  require not bottom.is_zero()
+  claim result.equals(top.value(), bottom.value())
+
+  var left = top, right = bottom
+  var top_lefts = Nat.from_u64(1), top_rights = Nat.zero()
+  var bottom_lefts = Nat.zero(), bottom_rights = Nat.from_u64(1)
+  while left.div_rem(right) is some(division) {
+    invariant top.value() == top_lefts.value() * left.value() + top_rights.value() * right.value()
+    invariant bottom.value()
+      == bottom_lefts.value() * left.value() + bottom_rights.value() * right.value()
+
+    next_top = top_lefts.mul(division.quotient).add(top_rights)
+    next_bottom = bottom_lefts.mul(division.quotient).add(bottom_rights)
+    top_rights = replace(edit top_lefts, next_top)
+    bottom_rights = replace(edit bottom_lefts, next_bottom)
+    left = replace(edit right, division.remainder)
+  }
+
+  Fraction { numerator: top_lefts, denominator: bottom_lefts }
+}
+
+pub fn Fraction.is_zero(self) -> Bool { @numerator.is_zero() }
+
+pub fn Fraction.times(self, other: Fraction) -> Fraction {
+  claim result.equals(
+    @numerator.value() * other.numerator.value(),
+    @denominator.value() * other.denominator.value(),
+  )
+
+  ratio(@numerator.mul(other.numerator), @denominator.mul(other.denominator))
+}
+
+pub fn Fraction.over(self, other: Fraction) -> Fraction {
+  require not other.is_zero()
+  claim result.equals(
+    @numerator.value() * other.denominator.value(),
+    @denominator.value() * other.numerator.value(),
+  )
+
+  ratio(@numerator.mul(other.denominator), @denominator.mul(other.numerator))
+}
+
+pub fn Fraction.plus(self, other: Fraction) -> Fraction {
+  claim result.equals(
+    @numerator.value() * other.denominator.value() + other.numerator.value() * @denominator.value(),
+    @denominator.value() * other.denominator.value(),
+  )
+
+  top = @numerator.mul(other.denominator).add(other.numerator.mul(@denominator))
+  ratio(top, @denominator.mul(other.denominator))
+}
+
+pub fn Fraction.is_above(self, other: Fraction) -> Bool {
+  @numerator.mul(other.denominator).compare(other.numerator.mul(@denominator)) > 0
+}
+
+// Returns none unless this is a whole number that fits.
+pub fn Fraction.to_u64(self) -> u64? {
+  if @denominator == Nat.from_u64(1) { @numerator.to_u64() } else { none }
+}
+
+// Writes it as a cook would: 3, 3/4 or 1 1/2.
+pub fn Fraction.text(self) -> Text {
+  division = @numerator.div_rem(@denominator) else panic("a denominator is never 0")
+  if division.remainder.is_zero() { return division.quotient.decimal() }
+  part = "{division.remainder.decimal()}/{@denominator.decimal()}"
+  if division.quotient.is_zero() { part } else { "{division.quotient.decimal()} {part}" }
+}
