@@ -1,0 +1,77 @@
+// Reads numbers as cooks write them: 2, 0.75, 3/4, 1 1/2, ½ and 1½.
+import big { Nat }
+import system
+import ./fraction { Fraction }
+
+table glyph_parts(glyph: Char) -> (u64, u64)? {
+  '½'  => (1, 2)
+  '⅓'  => (1, 3)
+  '⅔'  => (2, 3)
+  '¼'  => (1, 4)
+  '¾'  => (3, 4)
+  '⅕'  => (1, 5)
+  '⅖'  => (2, 5)
+  '⅗'  => (3, 5)
+  '⅘'  => (4, 5)
+  '⅙'  => (1, 6)
+  '⅚'  => (5, 6)
+  '⅛'  => (1, 8)
+  '⅜'  => (3, 8)
+  '⅝'  => (5, 8)
+  '⅞'  => (7, 8)
+  else => none
+}
+
+// Says whether the character is a digit or a fraction of any kind, even one that can't be read.
+pub fn is_numeral(c: Char) -> Bool { c is '0'..='9' | '¼'..='¾' | '⅐'..='⅟' }
+
+// Each of these readers returns a value from the start of the text, and the text that follows it.
+
+fn read_digits(text: Str) -> (Nat, Str)? {
+  end = text.bytes.find_where(byte => not byte.is_digit()) else text.size
+  (try Nat.parse_decimal(text[..end], system.no_limit), text[end..])
+}
+
+// Reads ½ or 1/2.
+fn read_ratio(text: Str) -> (Fraction, Str)? {
+  (first, size) = try text.bytes.decode_char(0)
+  if glyph_parts(first) is some((top, bottom)) {
+    return (fraction.ratio(Nat.from_u64(top), Nat.from_u64(bottom)), text[size..])
+  }
+
+  (top, slash) = try read_digits(text)
+  (bottom, rest) =
+    try read_digits(try (slash.strip_prefix("/") else slash.strip_prefix("\u{2044}")))
+  if bottom.is_zero() { none } else { (fraction.ratio(top, bottom), rest) }
+}
+
+// Reads 1.5 or .5.
+fn read_decimal(text: Str) -> (Fraction, Str)? {
+  (units, point) = read_digits(text) else (Nat.zero(), text)
+  places = try point.strip_prefix(".")
+  (digits, rest) = try read_digits(places)
+  bottom = Nat.from_u64(10).pow(Size(places.size - rest.size))
+  (fraction.ratio(units.mul(bottom).add(digits), bottom), rest)
+}
+
+// Reads 1, 1 1/2 or 1½.
+fn read_mixed(text: Str) -> (Fraction, Str)? {
+  (digits, after) = try read_digits(text)
+  units = fraction.ratio(digits, Nat.from_u64(1))
+  if read_ratio(after.trim_start()) is some((part, rest)) and fraction.whole(1).is_above(part) {
+    return (units.plus(part), rest)
+  }
+
+  (units, after)
+}
+
+// Returns the number that the text starts with, and the text that follows it.
+pub fn read(text: Str) -> (Fraction, Str)? {
+  read_ratio(text) else read_decimal(text) else read_mixed(text)
+}
+
+// Reads a text that's one number and nothing else.
+pub fn parse(text: Str) -> Fraction? {
+  (value, rest) = try read(text)
+  if rest.is_empty() { value } else { none }
+}
