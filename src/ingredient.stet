@@ -1,0 +1,37 @@
+// One row's ingredient, such as "2 cups flour, sifted".
+import ./amount { Amount }
+import ./mistake { Problem }
+
+pub data Ingredient {
+  amount: Amount?,  // This is none for "salt, to taste".
+  name: Text,
+  note: Text,  // This is what follows the comma.
+}
+
+// Cuts the text at its first comma that's outside parentheses and isn't part of a number.
+fn split_note(text: Str) -> (Str, Str) {
+  var depth = 0
+  for at, byte in text.bytes {
+    if byte == '(' { depth += 1 }
+    if byte == ')' { depth -= 1 }
+    if byte == ',' and depth <= 0 and not (text.get(at + 1) is some(next) and next.is_digit()) {
+      return (text[..at].trim(), text[at + 1..].trim())
+    }
+  }
+
+  (text, "")
+}
+
+// The text's words have to be one space apart.
+pub fn parse(text: Str) -> Ingredient {
+  (thing, note) = split_note(text)
+  (quantity, name) = amount.read(thing)
+  if name.is_empty() { fail Problem.no_name }
+  Ingredient { amount: quantity, name, note }
+}
+
+// Writes it for use in a sentence, where a comma would seem to start another ingredient.
+pub fn Ingredient.text(self) -> Text {
+  thing = if @amount is some(quantity) { "{quantity.text()} {@name}" } else { @name }
+  if @note.is_empty() { thing } else { "{thing} ({@note})" }
+}

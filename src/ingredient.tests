@@ -1,0 +1,41 @@
+fn reread(text: Str) -> Text { parse(text).text() }
+
+test "an ingredient has an amount, a name and a note" {
+  flour = parse("1 1/2 cups plain flour, sifted, twice")
+  expect flour.amount?.text() == "1 1/2 cups"
+  expect flour.name == "plain flour" and flour.note == "sifted, twice"
+  expect parse("salt, to taste") == Ingredient { amount: none, name: "salt", note: "to taste" }
+  expect parse("1 can (400 g, drained) beans").name == "(400 g, drained) beans"
+}
+
+test "a unit has many spellings" {
+  expect reread(each("250g flour", "250 g flour", "250 Grams of flour", "250 g. flour"))
+    == "250 g flour"
+  expect reread("2 cup milk") == "2 cups milk" and reread("½ cups milk") == "1/2 cup milk"
+  expect reread("4 fluid ounces milk") == "4 fl oz milk"
+}
+
+test "a name that looks like a unit is still a name" {
+  expect parse(each("2 leeks", "4 cloves", "4 cloves, whole", "1 grapefruit")).amount is some(count)
+    and count.unit is none
+}
+
+test "an amount can be a range" {
+  expect reread(each("2-3 cloves garlic", "2 – 3 cloves garlic", "2 to 3 cloves garlic"))
+    == "2 to 3 cloves garlic"
+  expect reread("1/2-1 1/2 cups water") == "1/2 to 1 1/2 cups water"
+  expect reread("2 tomatoes") == "2 tomatoes"
+  expect reread("2 9-inch crusts") == "2 9-inch crusts"
+}
+
+test "an amount that could be misread is refused" {
+  expect parse(
+    each("1,5 l milk", "1,000 g flour", "1/0 cup milk", "2% milk", "2x eggs", "⅐ cup oil")
+  ) fails Problem.bad_amount
+  expect parse(each("1-1/2 cups milk", "3-2 eggs", "2-2 eggs")) fails Problem.bad_range
+  expect parse(
+    each("1 500 g flour", "2 400g cans beans", "1 3/2 cups milk")
+  ) fails Problem.two_numbers
+  expect parse("0 eggs") fails Problem.zero_amount
+  expect parse(each("2", "2, large", ", chopped")) fails Problem.no_name
+}
