@@ -77,9 +77,11 @@ pub fn Fraction.is_above(self, other: Fraction) -> Bool {
   @numerator.mul(other.denominator).compare(other.numerator.mul(@denominator)) > 0
 }
 
+pub fn Fraction.is_whole(self) -> Bool { @denominator == Nat.from_u64(1) }
+
 // Returns none unless this is a whole number that fits.
 pub fn Fraction.to_u64(self) -> u64? {
-  if @denominator == Nat.from_u64(1) { @numerator.to_u64() } else { none }
+  if @is_whole() { @numerator.to_u64() } else { none }
 }
 
 // Writes it as a cook would: 3, 3/4 or 1 1/2.

@@ -6,4 +6,10 @@ pub table Problem | message: Str {
   bad_range       | "a range goes from less to more, as in 2-3; one and a half is 1 1/2"
   two_numbers     | "there are two numbers in a row: write a size as in 2 cans (400 g) tomatoes"
   no_name         | "this ingredient has no name"
+  no_action       | "this bracket has no action, such as: whisk (2 min)"
+  no_times        | "this action has to end with its times, as in (2 min) or (2 min, wait 1 h)"
+  bad_time        | "can't read these times: write them as in (2 min), (wait 1 h 30 min) or (30 s, wait 5 min)"
+  part_of_second  | "a time has to be a whole number of seconds"
+  time_too_long   | "a time can't be over 100 years"
+  bad_label       | "only a name for the mixture can follow the times, as in (2 min) = batter"
 }

@@ -1,0 +1,38 @@
+// What's written beside a bracket, such as "whisk (2 min, wait 10 min) = batter".
+import ./mistake { Problem }
+import ./seconds { Seconds }
+
+// The cook works first, and is then free while the mixture waits.
+pub data Action {
+  words: Text,
+  work: Seconds,
+  wait: Seconds,
+  makes: Text? = none,  // This is the mixture's name.
+}
+
+// Reads "2 min", "wait 1 h" or "2 min, wait 1 h". The working time may also say "work".
+fn parse_times(text: Str) -> (Seconds, Seconds) {
+  lower = text.trim().lower_ascii()
+  if lower.strip_prefix("wait") is some(wait) { return (0, seconds.parse(wait)) }
+  (first, second) = lower.cut(',')
+  work = seconds.parse(first.trim_prefix("work"))
+  rest = second else return (work, 0)
+  (work, seconds.parse(rest.trim().strip_prefix("wait") else fail Problem.bad_time))
+}
+
+pub fn parse(text: Str) -> Action {
+  if text.is_blank() { fail Problem.no_action }
+  (words, some(tail)) = text.cut_last('(') else fail Problem.no_times
+  (times, some(label)) = tail.cut(')') else fail Problem.no_times
+  if words.is_blank() { fail Problem.no_action }
+  (work, wait) = parse_times(times)
+
+  var action = Action { words: words.trim(), work, wait }
+  if not label.is_blank() {
+    name = label.trim().strip_prefix("=") else fail Problem.bad_label
+    if name.is_blank() { fail Problem.bad_label }
+    action.makes = name.trim()
+  }
+
+  action
+}
