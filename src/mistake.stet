@@ -1,15 +1,25 @@
 // What can be wrong with a recipe, and how that's said to its author.
 
-pub table Problem | message: Str {
-  bad_amount      | "can't read this amount: write it as 2, 0.5, 1 1/2 or 2-3, followed by a space"
-  zero_amount     | "an amount has to be more than 0"
-  bad_range       | "a range goes from less to more, as in 2-3; one and a half is 1 1/2"
-  two_numbers     | "there are two numbers in a row: write a size as in 2 cans (400 g) tomatoes"
-  no_name         | "this ingredient has no name"
-  no_action       | "this bracket has no action, such as: whisk (2 min)"
-  no_times        | "this action has to end with its times, as in (2 min) or (2 min, wait 1 h)"
-  bad_time        | "can't read these times: write them as in (2 min), (wait 1 h 30 min) or (30 s, wait 5 min)"
-  part_of_second  | "a time has to be a whole number of seconds"
-  time_too_long   | "a time can't be over 100 years"
-  bad_label       | "only a name for the mixture can follow the times, as in (2 min) = batter"
+pub table Problem   | message: Str {
+  bad_amount        | "can't read this amount: write it as 2, 0.5, 1 1/2 or 2-3, followed by a space"
+  zero_amount       | "an amount has to be more than 0"
+  bad_range         | "a range goes from less to more, as in 2-3; one and a half is 1 1/2"
+  two_numbers       | "there are two numbers in a row: write a size as in 2 cans (400 g) tomatoes"
+  no_name           | "this ingredient has no name"
+  no_action         | "this bracket has no action, such as: whisk (2 min)"
+  no_times          | "this action has to end with its times, as in (2 min) or (2 min, wait 1 h)"
+  bad_time          | "can't read these times: write them as in (2 min), (wait 1 h 30 min) or (30 s, wait 5 min)"
+  part_of_second    | "a time has to be a whole number of seconds"
+  time_too_long     | "a time can't be over 100 years"
+  bad_label         | "only a name for the mixture can follow the times, as in (2 min) = batter"
+  tab               | "use spaces here: a tab's width depends on the editor, so brackets wouldn't line up"
+  control_character | "this is a control character"
+  crowded_mark      | "a bracket needs a space on each side"
+  no_top            | `this bracket has no top: it has to line up under a \`
+  no_bottom         | "this bracket has no bottom: it has to go on in the same column, down to a /"
 }
+
+// Both count from 1. A column is one on the screen, so a wide character takes two.
+pub data Place { line: Int, column: Int }
+
+pub data Mistake { place: Place, problem: Problem }

@@ -1,0 +1,132 @@
+// Finds the brackets in a recipe's text, and the words that belong to each.
+import unicode
+import ./mistake { Mistake, Place, Problem }
+
+// Some words, one space apart, and the place where they begin.
+pub data Phrase { place: Place, text: Text }
+
+pub data Bracket {
+  top: Place,
+  bottom: Int,               // This is the last line that it covers.
+  label: List<Phrase> = [],  // This is what's written to its right, from the top down.
+}
+
+pub data Drawing {
+  margin: List<Phrase> = [],     // This is what's written left of all the brackets on its line.
+  brackets: List<Bracket> = [],  // These are in order of their tops.
+}
+
+type Mark = top | side | bottom | single
+
+table mark_for(word: Str) -> Mark? {
+  `\` or "┐" or "╮"        => :top
+  "|" or "│" or "├" or "┤" => :side
+  "/" or "┘" or "╯"        => :bottom
+  "]"                      => :single
+  else                     => none
+}
+
+// Dashes may lead the eye to a bracket, and mean nothing.
+fn without_leaders(word: Str) -> Str { unicode.trim_where(word, c => c is '-' | '─') }
+
+// Says whether a word has a mark stuck to it, as "butter]" does.
+fn hides_mark(word: Str) -> Bool { word.char_list().any(c => c is '\\' | '|' | '│'..='╿') }
+
+// A mark and the words that follow it, up to the next mark. A line's first cell has no mark.
+data Cell { place: Place, mark: Mark?, words: List<Phrase> = [] }
+
+// Returns the cell's words without the leaders around them, or none if that leaves nothing.
+fn Cell.phrase(self) -> Phrase? {
+  first = try @words.find_where(word => not without_leaders(word.text).is_empty())
+  last = try @words.find_last_where(word => not without_leaders(word.text).is_empty())
+  Phrase {
+    place: @words[first].place,
+    text: @words[first..last + 1].map(word => word.text).join(" "),
+  }
+}
+
+fn split_words(line: Int, text: Str) -> List<Phrase> {
+  var words = List<Phrase>(), rest = text, column = 1
+  loop {
+    (gap, from_word) = unicode.split_prefix_where(rest, c => c.is_space())
+    (word, after) = unicode.split_prefix_where(from_word, c => not c.is_space())
+    if word.is_empty() { return words }
+    column += unicode.display_width(gap)
+    words.push(Phrase { place: Place { line, column }, text: word })
+    column += unicode.display_width(word)
+    rest = after
+  }
+}
+
+fn split_cells(line: Int, text: Str) -> List<Cell> {
+  var cells = List<Cell>(), cell = Cell { place: Place { line, column: 1 }, mark: none }
+  var open_squares = 0  // This lets a name hold a remark [like this one].
+  for word in split_words(line, text) {
+    if mark_for(without_leaders(word.text)) is some(mark) {
+      (leader, _) = unicode.split_prefix_where(word.text, c => c is '-' | '─')
+      place = Place { line, column: word.place.column + leader.char_count() }
+      cells.push(replace(edit cell, Cell { place, mark }))
+      continue
+    }
+
+    open_squares += word.text.count("[") - word.text.count("]")
+    if open_squares < 0 or hides_mark(word.text) {
+      fail Mistake { place: word.place, problem: :crowded_mark }
+    }
+
+    cell.words.push(word)
+  }
+
+  cells.push(cell)
+  cells
+}
+
+fn check_characters(line: Int, text: Str) {
+  (before, rest) = unicode.split_prefix_where(text, c => not c.is_unsafe_to_print())
+  if rest.is_empty() { return }
+  fail Mistake {
+    place: Place { line, column: unicode.display_width(before) + 1 },
+    problem: if rest.starts_with("\t") { :tab } else { :control_character },
+  }
+}
+
+// `open` maps a column to the position of the bracket that's being drawn there.
+fn Drawing.add_cell(edit self, edit open: Map<Int, Size>, cell: Cell) {
+  mark = cell.mark else {
+    if cell.phrase() is some(phrase) { @margin.push(phrase) }
+    return
+  }
+
+  column = cell.place.column
+  if mark is :top | :single {
+    if open.get(column) is some(above) { fail @brackets[above].left_open() }
+    open[column] = @brackets.size
+    @brackets.push(Bracket { top: cell.place, bottom: cell.place.line })
+  }
+
+  at = open.get(column) else fail Mistake { place: cell.place, problem: :no_top }
+  @brackets[at].bottom = cell.place.line
+  if cell.phrase() is some(phrase) { @brackets[at].label.push(phrase) }
+  if mark is :bottom | :single { _ = open.swap_remove(column) }
+}
+
+fn Bracket.left_open(self) -> Mistake {
+  Mistake { place: Place { line: @bottom, column: @top.column }, problem: :no_bottom }
+}
+
+// Lines that start with # are skipped, even in the middle of a bracket.
+pub fn read(text: Str) -> Drawing {
+  var drawing = Drawing {}, open = Map<Int, Size>()
+  for index, row in text.lines() {
+    line = index + 1
+    check_characters(line, row.trim_end())
+    if row.trim_start().starts_with("#") { continue }
+    for cell in split_cells(line, row) { drawing.add_cell(edit open, cell) }
+    for _, at in open {
+      if drawing.brackets[at].bottom < line { fail drawing.brackets[at].left_open() }
+    }
+  }
+
+  if open.values().first() is some(at) { fail drawing.brackets[at].left_open() }
+  drawing
+}
