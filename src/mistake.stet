@@ -17,6 +17,10 @@ pub table Problem   | message: Str {
   crowded_mark      | "a bracket needs a space on each side"
   no_top            | `this bracket has no top: it has to line up under a \`
   no_bottom         | "this bracket has no bottom: it has to go on in the same column, down to a /"
+  cuts_mixture      | "this bracket covers part of an earlier one: to take that mixture, it has to cover its action"
+  no_dish           | "there's no dish: no bracket gathers an ingredient"
+  two_dishes        | "two brackets are furthest right: add one that gathers both into the finished dish"
+  bad_serves        | "write how many it serves as one number, as in: Serves 4"
 }
 
 // Both count from 1. A column is one on the screen, so a wide character takes two.

@@ -1,0 +1,140 @@
+// Works out from a drawing which ingredients and mixtures enter each action.
+import unicode
+import ./action { Action }
+import ./drawing { Bracket, Drawing, Phrase }
+import ./fraction { Fraction }
+import ./ingredient { Ingredient }
+import ./mistake { Mistake, Place, Problem }
+import ./number
+
+// `enters` is the position of the step that takes this, so nothing can be used twice.
+pub data Row { line: Int, ingredient: Ingredient, enters: Size? = none }
+
+pub data Step {
+  place: Place,
+  action: Action,
+  has_food: Bool = true,  // This is false for a job such as heating the oven.
+  enters: Size? = none,
+}
+
+// Says that every step enters a later one, if any, so no step depends on itself.
+pub fn flows_forward(steps: [Step]) -> Bool {
+  every at in 0..steps.size { steps[at].enters is not some(next) or at < next < steps.size }
+}
+
+pub data Recipe {
+  title: Text? = none,
+  serves: Fraction? = none,
+  rows: List<Row>,
+  steps: List<Step>,  // These are in order from left to right.
+  dish: Size,         // This is the step that finishes the dish.
+} where dish < steps.size, flows_forward(steps)
+
+type Source = row(Size) | step(Size)
+
+// Both ends are included.
+data Lines { first: Int, last: Int }
+
+// An ingredient or a mixture that no bracket has taken yet. It fills the lines of `span`, and flows
+// rightward along the lines on which it's `written`.
+data Strand { source: Source, span: Lines, written: Lines }
+
+// The strands are in order from the top, and their spans don't overlap.
+data Flow { rows: List<Row>, steps: List<Step> = [], strands: List<Strand> }
+
+fn Flow.new(margin: [Phrase]) -> Flow {
+  var flow = Flow { rows: [], strands: [] }
+  for at, phrase in margin {
+    parsed = ingredient.parse(phrase.text) catch problem {
+      fail Mistake { place: phrase.place, problem }
+    }
+
+    lines = Lines { first: phrase.place.line, last: phrase.place.line }
+    flow.rows.push(Row { line: phrase.place.line, ingredient: parsed })
+    flow.strands.push(Strand { source: :row(at), span: lines, written: lines })
+  }
+
+  flow
+}
+
+// Adds the bracket's step, and puts its mixture in place of the strands that it takes.
+fn Flow.gather(edit self, bracket: Bracket) {
+  start = bracket.label.first() else fail Mistake { place: bracket.top, problem: :no_action }
+  parsed = action.parse(bracket.label.map(phrase => phrase.text).join(" ")) catch problem {
+    fail Mistake { place: start.place, problem }
+  }
+
+  at = @steps.size
+  from = @strands.partition_point(strand => strand.span.last < bracket.top.line)
+  to = @strands.partition_point(strand => strand.span.first <= bracket.bottom)
+  var span = Lines { first: bracket.top.line, last: bracket.bottom }, has_food = false
+  for strand in @strands[from..to] {
+    if strand.written.last < bracket.top.line or strand.written.first > bracket.bottom {
+      fail Mistake { place: bracket.top, problem: :cuts_mixture }
+    }
+
+    span = Lines {
+      first: min(span.first, strand.span.first),
+      last: max(span.last, strand.span.last),
+    }
+
+    match strand.source {
+      :row(row) => {
+        @rows[row].enters = at
+        has_food = true
+      }
+      :step(step) => {
+        @steps[step].enters = at
+        has_food = has_food or @steps[step].has_food
+      }
+    }
+  }
+
+  @steps.push(Step { place: start.place, action: parsed, has_food })
+  end = bracket.label[bracket.label.size - 1]
+  written = Lines { first: start.place.line, last: end.place.line }
+  @strands.remove_range(from, to)
+  @strands.insert(from, Strand { source: :step(at), span, written })
+}
+
+// The dish is the rightmost step that has food in it. `brackets` has each step's bracket.
+fn find_dish(steps: [Step], brackets: [Bracket]) -> Size {
+  dish = steps.find_last_where(step => step.has_food)
+    else fail Mistake { place: Place { line: 1, column: 1 }, problem: :no_dish }
+  if steps[..dish].find_last_where(step => step.has_food) is some(rival)
+      and brackets[rival].top.column == brackets[dish].top.column {
+    fail Mistake { place: brackets[dish].top, problem: :two_dishes }
+  }
+
+  dish
+}
+
+fn read_title(text: Str) -> Text? {
+  heading = try text.trim_start().cut('\n').0.strip_prefix("#")
+  title = unicode.trim(heading.trim_chars("#"))
+  if title.is_empty() { none } else { title }
+}
+
+// Takes a line such as "Serves 4" off the top of the drawing.
+fn take_serves(edit sketch: Drawing) -> Fraction? {
+  phrase = try sketch.margin.first()
+  if sketch.brackets.first() is some(first) and first.top.line <= phrase.place.line { return none }
+  lower = phrase.text.lower_ascii()
+  count = try lower.strip_prefix("serves")
+  if number.parse(count.trim_prefix(":").trim()) is some(serves) and not serves.is_zero() {
+    _ = sketch.margin.remove(0)
+    return serves
+  }
+
+  fail Mistake { place: phrase.place, problem: :bad_serves }
+}
+
+pub fn parse(text: Str) -> Recipe {
+  var sketch = drawing.read(text)
+  serves = take_serves(edit sketch)
+  var flow = Flow.new(sketch.margin)
+  sketch.brackets.sort_by(bracket => bracket.top.column)
+  for bracket in sketch.brackets { flow.gather(bracket) }
+  dish = find_dish(flow.steps, sketch.brackets)
+  Recipe { title: read_title(text), serves, rows: flow.rows, steps: flow.steps, dish }
+}

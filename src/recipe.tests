@@ -1,0 +1,107 @@
+fn Recipe.nested(self, at: Size) -> Text {
+  var inputs = @rows.filter(row => row.enters == at).map(row => row.ingredient.name)
+  for earlier, step in @steps {
+    if step.enters == at { inputs.push(@nested(earlier)) }
+  }
+
+  "{@steps[at].action.words}({inputs.join(" ")})"
+}
+
+// Writes the dish as nested calls, with ingredients before mixtures.
+fn dish_of(rows: [Str]) -> Text {
+  recipe = parse(rows.join("\n")) catch e {
+    return "{e.place.line}:{e.place.column} {e.problem.name}"
+  }
+
+  recipe.nested(recipe.dish)
+}
+
+test "a bracket takes the ingredients and mixtures on its lines" {
+  expect dish_of([
+    `      ] preheat (wait 5 min)             \`,
+    `oil   ] warm (1 min)  \                  |`,
+    `egg   \ beat          | mix (1 min)      | bake (wait 1 h)`,
+    `milk  / (1 min)       |                  |`,
+    `flour                 /                  /`,
+  ]) == "bake(preheat() mix(flour warm(oil) beat(egg milk)))"
+}
+
+test "covering a mixture's action takes the whole mixture" {
+  expect dish_of([
+    `a \`,
+    `b / mix (1 s) ] rest (1 s) \`,
+    `c                          / fold (1 s) ] bake (1 s)`,
+  ]) == "bake(fold(c rest(mix(a b))))"
+}
+
+test "a bracket can't take part of a mixture, or one that's already taken" {
+  expect dish_of([`a \ mix (1 s)`, `b /           ] fry (1 s)`]) == "2:15 cuts_mixture"
+  expect dish_of([`a \ mix   ] bake (1 s)`, `b / (1 s) ] fry (1 s)`]) == "2:11 cuts_mixture"
+}
+
+test "the dish is the rightmost bracket with food in it" {
+  expect dish_of([`a   ] fry (1 s)`, `b ] chop (1 s)`, `        ] preheat (1 s)`]) == "fry(a)"
+  expect dish_of([`a ] fry (1 s)`, `b ] chop (1 s)`]) == "2:3 two_dishes"
+  expect dish_of([each("", "2 eggs", "] preheat (1 s)")]) == "1:1 no_dish"
+}
+
+test "a mistake in an ingredient or an action has its place" {
+  expect dish_of(["", `  0 eggs ] fry (1 s)`]) == "2:3 zero_amount"
+  expect dish_of([`a \`, `b / mix`]) == "2:5 no_times"
+  expect dish_of([`a \`, `b /`]) == "1:3 no_action"
+}
+
+test "a recipe may begin with its title and how many it serves" {
+  toast = parse("\n# Toast\n# a comment\n{each("Serves 2", "serves: 2")}\n\nbread ] toast (1 min)")
+  expect toast.title == "Toast" and toast.serves == fraction.whole(2) and toast.rows.size == 1
+
+  bare = parse("bread ] toast (1 min)\n# a comment")
+  expect bare.title is none and bare.serves is none
+  expect dish_of([each("Serves 4-6", "Serves 0"), "a ] fry (1 s)"]) == "1:1 bad_serves"
+}
+
+// Each move puts a new bracket, in a new column, around a run of the mixtures that are left.
+data Move { from: u8, count: u8, label_at: u8 }
+
+data Piece { top: Int, bottom: Int, is_row: Bool, at: Int }
+
+test "any nest of brackets reads back as it was drawn" (size: u8, moves: List<Move>) {
+  height = Int(size) % 8 + 1
+  var lines = List<Text>.filled(height, "egg ")
+  var pieces = List.filled_by(height, at => Piece { top: at, bottom: at, is_row: true, at })
+  var row_enters = List<Size?>.filled(height, none), step_enters = List<Size?>()
+  for step, move in moves + [Move { from: 0, count: 0, label_at: 0 }] {
+    from = Int(move.from) % pieces.size
+    to = from + 1 + Int(move.count) % (pieces.size - from)
+    (top, bottom) = (pieces[from].top, pieces[to - 1].bottom)
+    for at, edit line in lines {
+      mark = if not top <= at <= bottom {
+        " "
+      } else if top == bottom {
+        "]"
+      } else if at == top {
+        `\`
+      } else if at == bottom {
+        "/"
+      } else {
+        "|"
+      }
+
+      is_label = at == top + Int(move.label_at) % (bottom - top + 1)
+      line.add("{mark} {if is_label { "mix (1 s)" } else { "         " }} ")
+    }
+
+    for piece in pieces[from..to] {
+      if piece.is_row { row_enters[piece.at] = step } else { step_enters[piece.at] = step }
+    }
+
+    step_enters.push(none)
+    pieces.remove_range(from, to)
+    pieces.insert(from, Piece { top, bottom, is_row: false, at: step })
+  }
+
+  recipe = parse(lines.join("\n"))
+  expect recipe.rows.map(row => row.enters) == row_enters
+  expect recipe.steps.map(step => step.enters) == step_enters
+  expect recipe.dish == moves.size
+}
