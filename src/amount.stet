@@ -90,6 +90,12 @@ pub fn read(text: Str) -> (Amount?, Str) {
   (Amount { low, high, unit: none }, rest)
 }
 
+pub fn Amount.plus(self, other: Amount) -> Amount {
+  require @unit == other.unit
+
+  Amount { low: @low.plus(other.low), high: @high.plus(other.high), unit: @unit }
+}
+
 pub fn Amount.is_plural(self) -> Bool { @high.is_above(fraction.whole(1)) }
 
 pub fn Amount.text(self) -> Text {

@@ -1,0 +1,45 @@
+// Adds up the ingredients into a shopping list.
+import unicode
+import ./amount { Unit }
+import ./ingredient { Ingredient }
+import ./number
+
+// What ingredients have to share, besides their name, to be added up.
+type Measure = by(Unit?) | alone(position: Size)
+
+// Two of "1 cup (240 ml) milk" aren't "2 cups (240 ml) milk", so such a line is kept by itself.
+fn measure(item: Ingredient, position: Size) -> Measure {
+  quantity = item.amount else return :alone(position)
+  if number.appears_in(item.name) { :alone(position) } else { :by(quantity.unit) }
+}
+
+// Returns the total of several uses of one thing. Its note says how much each use's note is about.
+fn combine(uses: [Ingredient]) -> Ingredient {
+  require uses.size > 0
+
+  if uses.size == 1 { return uses[0] }
+  amounts = uses.map(use => use.amount else panic("only ingredients with amounts are grouped"))
+  var total = amounts[0], notes = List<Text>()
+  for quantity in amounts[1..] { total = total.plus(quantity) }
+  for at, use in uses {
+    if not use.note.is_empty() { notes.push("{amounts[at].text()} {use.note}") }
+  }
+
+  Ingredient { amount: total, name: uses[0].name, note: notes.join("; ") }
+}
+
+// The list is in order of first use, with the lines for one name together.
+pub fn list(ingredients: [Ingredient]) -> List<Ingredient> {
+  var by_name = Map<Text, Map<Measure, List<Ingredient>>>()
+  for position, item in ingredients {
+    edit by_measure = by_name.get_or_insert(unicode.name_key(item.name), Map())
+    by_measure.get_or_insert(measure(item, position), []).push(item)
+  }
+
+  var totals = List<Ingredient>()
+  for _, by_measure in by_name {
+    for _, uses in by_measure { totals.push(combine(uses)) }
+  }
+
+  totals
+}

@@ -1,0 +1,44 @@
+import ./fraction
+
+fn list_for(rows: [Str]) -> List<Text> {
+  list(rows.map(row => ingredient.parse(row))).map(item => item.text())
+}
+
+test "amounts of one thing in one unit are added up exactly" {
+  expect list_for(["1/3 cup Sugar", "2 eggs", "1/2 cup sugar"]) == ["5/6 cup Sugar", "2 eggs"]
+  expect list_for(["2-3 cloves garlic", "1 clove garlic"]) == ["3 to 4 cloves garlic"]
+}
+
+test "other units of the same thing are listed next to it" {
+  expect list_for(["1 cup oil", "1 tsp salt", "2 tbsp oil", "salt, to taste"])
+    == ["1 cup oil", "2 tbsp oil", "1 tsp salt", "salt (to taste)"]
+}
+
+test "a total keeps each part's note" {
+  expect list_for(["100 g butter, unsalted", "20 g butter", "50 g butter, salted"])
+    == ["170 g butter (100 g unsalted; 50 g salted)"]
+}
+
+test "lines that can't be added up are all kept" {
+  row = each("juice of 1 lemon", "a knob of butter", "1 cup (240 ml) milk", "1 lb 4 oz flour")
+  expect list_for([row, row]) == [row, row]
+}
+
+type Food = flour | sugar | salt
+type Spoon = tsp | tbsp
+type Twelfths = Int where 1 <= it <= 100
+data Use { twelfths: Twelfths, spoon: Spoon, food: Food }
+
+test "the list has exactly what's used" (uses: List<Use>) {
+  lines =
+    list(uses.map(use => ingredient.parse("{use.twelfths}/12 {use.spoon.name} {use.food.name}")))
+  for food in Food.all {
+    for spoon in Spoon.all {
+      needed = uses.filter(use => use.food == food and use.spoon == spoon).sum(use => use.twelfths)
+      bought = lines
+        .filter(line => line.name == food.name and line.amount?.unit?.one == spoon.name)
+        .map(line => line.amount?.low.times(fraction.whole(12)).text())
+      if needed == 0 { expect bought.is_empty() } else { expect bought == [some("{needed}")] }
+    }
+  }
+}
