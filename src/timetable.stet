@@ -1,0 +1,93 @@
+// Gives steps their times. Whatever order is proposed, one cook can keep to the result.
+import ./recipe { Step }
+
+// `start` is in seconds since the cook began.
+pub data Slot { step: Size, start: Int }
+
+// Says that each step that's needed has one slot, and that no other step has any.
+pub spec fn covers(slots: [Slot], is_needed: [Bool]) -> Bool {
+  (every slot in slots { slot.step < is_needed.size and is_needed[slot.step] })
+    and (every step in 0..is_needed.size {
+      if is_needed[step] {
+        any slot in slots { slot.step == step }
+      }
+    })
+    and every later in 0..slots.size {
+      every earlier in 0..later { slots[earlier].step != slots[later].step }
+    }
+}
+
+// Says that the cook's hands are free of each step before any later one on the list starts.
+pub spec fn one_job_at_a_time(steps: [Step], slots: [Slot]) -> Bool {
+  every later in 0..slots.size {
+    every earlier in 0..later {
+      steps.get(slots[earlier].step) is some(step)
+        and slots[earlier].start + step.action.work <= slots[later].start
+    }
+  }
+}
+
+// Says that a step's work and its wait are both over before the step that it enters starts.
+pub spec fn waits_for_inputs(steps: [Step], slots: [Slot]) -> Bool {
+  every input in slots {
+    every taker in slots {
+      if steps.get(input.step) is some(step) and step.enters == some(taker.step) {
+        input.start + step.action.work + step.action.wait <= taker.start
+      }
+    }
+  }
+}
+
+// Keeps the proposed order, and starts each step at its proposed time or as soon after as it can.
+// It panics unless that order has each needed step once, and after its inputs.
+pub fn settle(steps: [Step], is_needed: [Bool], proposed: [Slot]) -> List<Slot> {
+  require is_needed.size == steps.size
+  claim covers(result, is_needed)
+  claim one_job_at_a_time(steps, result)
+  claim waits_for_inputs(steps, result)
+  claim every slot in result { slot.start >= 0 }
+
+  var slots = List<Slot>(), hands_free = 0
+  var is_placed = List.filled(steps.size, false), inputs_ready = List.filled(steps.size, 0)
+  for wish in proposed {
+    invariant is_placed.size == steps.size and inputs_ready.size == steps.size and hands_free >= 0
+    invariant covers(slots, is_placed)
+    invariant one_job_at_a_time(steps, slots) and waits_for_inputs(steps, slots)
+    invariant every slot in slots {
+      0 <= slot.start and slot.start + steps[slot.step].action.work <= hands_free
+    }
+
+    invariant every slot in slots {
+      if steps[slot.step].enters is some(next) {
+        next < steps.size and slot.ready(steps) <= inputs_ready[next]
+      }
+    }
+
+    step = steps[wish.step]
+    if is_placed[wish.step] { panic("a step was proposed twice") }
+    is_placed[wish.step] = true
+    slot = Slot {
+      step: wish.step,
+      start: max(wish.start, max(hands_free, inputs_ready[wish.step])),
+    }
+
+    hands_free = slot.start + step.action.work
+    if step.enters is some(next) {
+      if is_placed[next] { panic("a step was proposed before its input") }
+      inputs_ready[next] = max(inputs_ready[next], slot.ready(steps))
+    }
+
+    slots.push(slot)
+  }
+
+  if is_placed != is_needed {
+    panic("the proposed steps aren't the ones that the dish needs")
+  }
+
+  slots
+}
+
+// Returns the time when the step's work and its wait are both over.
+pub fn Slot.ready(self, steps: [Step]) -> Int {
+  @start + steps[@step].action.work + steps[@step].action.wait
+}

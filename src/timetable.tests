@@ -1,0 +1,27 @@
+import sim
+import tasks
+
+const breakfast = [
+  `egg   ] boil (1 min, wait 7 min) \ serve (1 min)`,
+  `bread ] slice (2 min)            /`,
+].join("\n")
+
+fn starts(order: [Size], wished: Int = 0) -> List<Int> {
+  proposed = order.map(step => Slot { step, start: wished })
+  settle(recipe.parse(breakfast).steps, [true, true, true], proposed).map(slot => slot.start / 60)
+}
+
+test "a step starts once the cook is free and its inputs are ready" {
+  expect starts([0, 1, 2]) == [0, 1, 8]
+  expect starts([1, 0, 2]) == [0, 2, 10]
+}
+
+test "a step starts no sooner than was proposed" {
+  expect starts([0, 1, 2], wished: 300) == [5, 6, 13]
+}
+
+test "an order that repeats a step, leaves one out or puts one before its input is never used" {
+  sim.allow_panics(1)
+  order: List<Size> = each([0, 0, 1, 2], [0, 2], [0, 2, 1])
+  expect tasks.isolated(() => starts(order)) fails tasks.StopReport { .. }
+}
