@@ -22,12 +22,13 @@ fn parse_times(text: Str) -> (Seconds, Seconds) {
 
 pub fn parse(text: Str) -> Action {
   if text.is_blank() { fail Problem.no_action }
-  (words, some(tail)) = text.cut_last('(') else fail Problem.no_times
+  (before, some(tail)) = text.cut_last('(') else fail Problem.no_times
   (times, some(label)) = tail.cut(')') else fail Problem.no_times
-  if words.is_blank() { fail Problem.no_action }
+  words = before.trim().trim_suffix(".").trim()
+  if words.is_empty() { fail Problem.no_action }
   (work, wait) = parse_times(times)
 
-  var action = Action { words: words.trim(), work, wait }
+  var action = Action { words, work, wait }
   if not label.is_blank() {
     name = label.trim().strip_prefix("=") else fail Problem.bad_label
     if name.is_blank() { fail Problem.bad_label }
