@@ -1,12 +1,16 @@
 // Writes the finished page, as Markdown that also reads well as plain text.
+import ./instructions
+import ./plan { Plan }
 import ./recipe { Recipe }
+import ./seconds
 import ./shopping
 import ./usage { Usage }
 
-fn heading(recipe: Recipe) -> Text {
-  var page = "# {recipe.title else "Recipe"}\n"
-  if recipe.serves is some(serves) { page.add("\nServes {serves.text()}.\n") }
-  page
+fn heading(recipe: Recipe, made: Plan) -> Text {
+  serves = if recipe.serves is some(count) { "Serves {count.text()}. " } else { "" }
+  total = seconds.text(made.total_time(recipe))
+  working = seconds.text(made.working_time(recipe))
+  "# {recipe.title else "Recipe"}\n\n{serves}Takes {total}, with {working} hands-on.\n"
 }
 
 // A section with no lines is left out.
@@ -30,8 +34,9 @@ fn unused_lines(recipe: Recipe, found: Usage) -> List<Text> {
 }
 
 pub fn write(recipe: Recipe) -> Text {
-  found = usage.trace_usage(recipe)
-  heading(recipe)
-    + section("Unused: these never reach the finished dish", unused_lines(recipe, found))
-    + section("Shopping list", shopping_lines(found))
+  made = plan.make(recipe)
+  heading(recipe, made)
+    + section("Unused: these never reach the finished dish", unused_lines(recipe, made.usage))
+    + section("Shopping list", shopping_lines(made.usage))
+    + section("Instructions", instructions.lines(recipe, made))
 }

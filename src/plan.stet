@@ -40,3 +40,11 @@ pub fn make(recipe: Recipe) -> Plan {
 
   Plan { usage: found, slots: timetable.settle(recipe.steps, found.is_needed, proposed) }
 }
+
+pub fn Plan.total_time(self, recipe: Recipe) -> Int {
+  @slots.map(slot => slot.ready(recipe.steps)).max() else panic("the dish has a slot")
+}
+
+pub fn Plan.working_time(self, recipe: Recipe) -> Int {
+  @slots.sum(slot => recipe.steps[slot.step].action.work)
+}

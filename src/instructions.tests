@@ -1,0 +1,43 @@
+fn written(rows: [Str]) -> List<Text> {
+  parsed = recipe.parse(rows.join("\n"))
+  lines(parsed, plan.make(parsed))
+}
+
+test "other work is done during a wait" {
+  expect written([
+    `2 eggs         ] boil (1 min, wait 7 min) \`,
+    `1 loaf, crusty ] slice (2 min)            | serve (1 min)`,
+    `salt                                      /`,
+  ])
+    == [
+      "1. [0:00] Boil 2 eggs. Work for 1 min, then leave for 7 min, until 0:08.",
+      "2. [0:01] Meanwhile, slice 1 loaf (crusty). Work for 2 min.",
+      "3. [0:08] Serve the eggs from step 1, the loaf from step 2 and salt. Work for 1 min.",
+      "",
+      "Ready at 0:09.",
+    ]
+}
+
+test "a mixture keeps its name until something else joins it" {
+  expect written([
+    `flour \ knead (5 min) = dough ] rest (wait 25 h) \ fill (30 s) ] fry (2 min)`,
+    `water /                                          |`,
+    `jam                                              /`,
+  ])
+    == [
+      "1. [0:00:00] Knead flour and water. Work for 5 min.",
+      "2. [0:05:00] Rest the dough from step 1. Leave for 25 h, until 25:05:00.",
+      "3. [25:05:00] Fill the dough from step 2 and jam. Work for 30 s.",
+      "4. [25:05:30] Fry the mixture from step 3. Work for 2 min.",
+      "",
+      "Ready at 25:07:30.",
+    ]
+}
+
+test "a job with no food in it is waited for, and isn't an ingredient" {
+  expect written([
+    `      ] heat the oven (1 min, wait 9 min) \`,
+    `      ] grease a tin (1 min)              | bake (wait 20 min)`,
+    `dough                                     /`,
+  ])[2] == "3. [0:10] Once steps 1 and 2 are ready, bake dough. Leave for 20 min, until 0:30."
+}
