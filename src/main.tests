@@ -21,7 +21,7 @@ test "a recipe comes from a file or from standard input" with scenarios {
       stdout: """
         # Omelette
 
-        Serves 2. Takes 5 min 30 s, with 4 min 30 s hands-on.
+        Serves 2. Takes 4 min 30 s, with 4 min 30 s hands-on.
 
         ## Unused: these never reach the finished dish
 
@@ -36,11 +36,11 @@ test "a recipe comes from a file or from standard input" with scenarios {
 
         ## Instructions
 
-        1. [0:00:00] Beat 3 eggs and salt (a pinch). Work for 1 min.
-        2. [0:01:00] Melt 1/2 tbsp butter. Work for 30 s, then leave for 1 min, until 0:02:30.
-        3. [0:02:30] Cook the mixture from step 1 and the butter from step 2. Work for 3 min.
+        1. [0:00:00] Melt 1/2 tbsp butter. Work for 30 s, then leave for 1 min, until 0:01:30.
+        2. [0:00:30] Meanwhile, beat 3 eggs and salt (a pinch). Work for 1 min.
+        3. [0:01:30] Cook the mixture from step 2 and the butter from step 1. Work for 3 min.
 
-        Ready at 0:05:30.
+        Ready at 0:04:30.
 
         """,
     }

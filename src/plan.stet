@@ -1,4 +1,5 @@
 // Decides what's cooked and when. The rules in NOTES.md are claimed here, of the whole plan.
+import ./ordering
 import ./recipe { Recipe }
 import ./timetable { Slot, one_job_at_a_time }
 import ./usage { Usage, leads_to_dish, reaches_dish }
@@ -33,11 +34,8 @@ pub fn make(recipe: Recipe) -> Plan {
   }
 
   found = usage.trace_usage(recipe)
-  var proposed = List<Slot>()
-  for step, is_needed in found.is_needed {
-    if is_needed { proposed.push(Slot { step, start: 0 }) }
-  }
-
+  order = ordering.quickest_order(recipe.steps, found.is_needed)
+  proposed = order.map(step => Slot { step, start: 0 })
   Plan { usage: found, slots: timetable.settle(recipe.steps, found.is_needed, proposed) }
 }
 
