@@ -11,7 +11,7 @@ test "other work is done during a wait" {
   ])
     == [
       "1. [0:00] Boil 2 eggs. Work for 1 min, then leave for 7 min, until 0:08.",
-      "2. [0:01] Meanwhile, slice 1 loaf (crusty). Work for 2 min.",
+      "2. [0:06] Meanwhile, slice 1 loaf (crusty). Work for 2 min.",
       "3. [0:08] Serve the eggs from step 1, the loaf from step 2 and salt. Work for 1 min.",
       "",
       "Ready at 0:09.",

@@ -1,4 +1,5 @@
 // Decides what's cooked and when. The rules in NOTES.md are claimed here, of the whole plan.
+import ./freshness
 import ./ordering
 import ./recipe { Recipe }
 import ./timetable { Slot, one_job_at_a_time }
@@ -35,7 +36,9 @@ pub fn make(recipe: Recipe) -> Plan {
 
   found = usage.trace_usage(recipe)
   order = ordering.quickest_order(recipe.steps, found.is_needed)
-  proposed = order.map(step => Slot { step, start: 0 })
+  early =
+    timetable.settle(recipe.steps, found.is_needed, order.map(step => Slot { step, start: 0 }))
+  proposed = freshness.just_in_time(recipe.steps, early)
   Plan { usage: found, slots: timetable.settle(recipe.steps, found.is_needed, proposed) }
 }
 

@@ -24,6 +24,21 @@ test "the cook pauses if starting a long job would hold up the dish" {
   ]) == "0 wake, 3 knead, 8 slice, 38 bake"
 }
 
+test "pasta is boiled to be ready with its sauce, and doesn't stand" {
+  expect timeline([
+    `tomato ] simmer (5 min, wait 1 h)  \`,
+    `pasta  ] boil (1 min, wait 10 min) | toss (1 min)`,
+    `cheese ] grate (3 min)             /`,
+  ]) == "0 simmer, 54 boil, 62 grate, 65 toss"
+}
+
+test "the oven is heated during the last wait, and not the first" {
+  expect timeline([
+    `      ] heat (1 min, wait 15 min)                          \ bake (wait 30 min)`,
+    `flour ] knead (10 min, wait 2 h) ] shape (5 min, wait 1 h) /`,
+  ]) == "0 knead, 130 shape, 179 heat, 195 bake"
+}
+
 type Minutes = Int where 0 <= it <= 12
 data Drawn { work: Minutes, wait: Minutes, reach: u8 }
 
@@ -61,4 +76,17 @@ fn best_possible(steps: [Step], ready: Map<Int, Int>, now: Int) -> Int {
 test "no order of a small recipe's steps is quicker" (first: List<Drawn>, last: Drawn) {
   drawn = recipe_of(first.first_items(6) + [last])
   expect make(drawn).total_time(drawn) == best_possible(drawn.steps, Map(), 0)
+}
+
+test "putting steps off never delays the dish, and needs no mending" (
+  first: List<Drawn>,
+  last: Drawn,
+) {
+  steps = recipe_of(first + [last]).steps
+  is_needed = steps.map(_ => true)
+  as_drawn = List.filled_by(steps.size, at => Slot { step: Size(at), start: 0 })
+  early = timetable.settle(steps, is_needed, as_drawn)
+  late = freshness.just_in_time(steps, early)
+  expect timetable.settle(steps, is_needed, late) == late
+  expect late[0].start == 0 and late[late.size - 1].start <= early[early.size - 1].start
 }
