@@ -72,6 +72,7 @@ pub fn lines(recipe: Recipe, made: Plan) -> List<Text> {
   })
 
   var trays = trays_with_ingredients(recipe, made), written = List<Text>(), last_ready = 0
+  starts = Map.of(made.slots, slot => (slot.step, slot.start))
   for index, slot in made.slots {
     doing = steps[slot.step].action
     inputs = trays[slot.step].inputs.sorted_by(input => input.line).map(input => input.mention)
@@ -79,7 +80,13 @@ pub fn lines(recipe: Recipe, made: Plan) -> List<Text> {
       opening(trays[slot.step], slot.start < last_ready) + sentence.with_inputs(doing.words, inputs)
     last_ready = slot.ready(steps)
 
-    times = timing(doing, clock(last_ready, shows_seconds))
+    var times = timing(doing, clock(last_ready, shows_seconds))
+    if doing.wait > 0 and steps[slot.step].enters is some(next) and starts[next] > last_ready {
+      times.add(
+        " Set a timer, as the step that takes it isn't until {clock(starts[next], shows_seconds)}."
+      )
+    }
+
     written.push(
       "{index + 1}. [{clock(slot.start, shows_seconds)}] {sentence.capitalized(words)}.{times}"
     )

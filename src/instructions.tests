@@ -41,3 +41,12 @@ test "a job with no food in it is waited for, and isn't an ingredient" {
     `dough                                     /`,
   ])[2] == "3. [0:10] Once steps 1 and 2 are ready, bake dough. Leave for 20 min, until 0:30."
 }
+
+test "the cook is warned of a wait that ends during other work" {
+  expect written([
+    `pie   ] bake (1 min, wait 20 min) \ serve (1 min)`,
+    `apple ] carve (30 min)            /`,
+  ])[0]
+    == "1. [0:00] Bake pie. Work for 1 min, then leave for 20 min, until 0:21. "
+      + "Set a timer, as the step that takes it isn't until 0:31."
+}
