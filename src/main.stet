@@ -2,9 +2,11 @@
 import cli
 import io
 import printf
+import ./fraction { Fraction }
 import ./mistake { Mistake }
+import ./number
 import ./page
-import ./recipe
+import ./recipe { Recipe }
 
 const bad_recipe: u8 = 1
 const cannot_start: u8 = 2
@@ -13,9 +15,32 @@ const output_lost: u8 = 3
 // Turns a recipe that's drawn as brackets into a shopping list and timed instructions.
 data Options {
   file: cli.FileOrDash?,  // the recipe, or standard input if it's left out
+  scale: Positive?,       // multiply the amounts by N, such as 2, 1.5 or 2/3
+  serves: Positive?,      // scale the amounts to serve N
+} where scale is none or serves is none, "give --scale or --serves, but not both"
+
+Options is cli.Cli { file as "FILE", scale as "--scale N", serves as "--serves N" }
+
+data Positive { value: Fraction }
+
+Positive is Shown {
+  fn text(self) -> Text { @value.text() }
 }
 
-Options is cli.Cli { file as "FILE" }
+Positive is FromText {
+  misfit = "must be a number above 0, such as 2, 1.5 or 2/3"
+
+  fn read(text: Str) -> Positive? {
+    value = try number.parse(text)
+    if value.is_zero() { none } else { Positive { value } }
+  }
+}
+
+// Returns none if it's asked to serve some number, and the recipe doesn't say how many it serves.
+fn Options.factor(self, written: Recipe) -> Fraction? {
+  if @serves is some(wanted) { return wanted.value.over(try written.serves) }
+  @scale?.value else fraction.whole(1)
+}
 
 // Says where the mistake is and what it is, and points to it in its line.
 fn explain(name: Str, text: Str, found: Mistake) -> Text {
@@ -38,7 +63,12 @@ fn main() -> u8 {
     return bad_recipe
   }
 
-  io.with_stdout(add => add(page.write(parsed))) catch e {
+  factor = options.factor(parsed) else return io.report(
+    bad_recipe,
+    "brackets: --serves needs a line such as Serves 4 above the drawing",
+  )
+
+  io.with_stdout(add => add(page.write(parsed, factor))) catch e {
     return io.report(output_lost, "brackets: the output is incomplete: {e}")
   }
 

@@ -51,6 +51,62 @@ test "a recipe comes from a file or from standard input" with scenarios {
   })
 }
 
+test "the amounts are scaled by a factor, or to serve some number" with scenarios {
+  with_tool(() => {
+    expected = CommandResult {
+      stdout: """
+        # Omelette
+
+        Serves 3. Takes 4 min 30 s, with 4 min 30 s hands-on.
+
+        ## Unused: these never reach the finished dish
+
+        - 3 sprigs chives, on line 7
+        - the step "chop", on line 7
+
+        ## Scaling
+
+        Amounts are multiplied by 1 1/2. Times, and numbers in the actions, are as written.
+        Only an amount at the start of an ingredient is scaled, so check these:
+
+        - salt (a pinch), on line 5
+
+        ## Shopping list
+
+        - 4 1/2 eggs
+        - salt (a pinch)
+        - 3/4 tbsp butter
+
+        ## Instructions
+
+        1. [0:00:00] Melt 3/4 tbsp butter. Work for 30 s, then leave for 1 min, until 0:01:30.
+        2. [0:00:30] Meanwhile, beat 4 1/2 eggs and salt (a pinch). Work for 1 min.
+        3. [0:01:30] Cook the mixture from step 2 and the butter from step 1. Work for 3 min.
+
+        Ready at 0:04:30.
+
+        """,
+    }
+
+    expect run_command("omelette --scale 3/2") == expected
+    expect run_command("omelette --serves 3") == expected
+  })
+}
+
+test "a scale that makes no sense is refused" with scenarios {
+  with_tool(() => {
+    for options in ["--scale 0", "--scale -1", "--serves 1/0", "--scale 2 --serves 2"] {
+      refused = run_command("omelette {options}")
+      expect refused.exit_code == 2 and refused.stdout == ""
+    }
+
+    expect run_command("--serves 2", input: "1 egg ] fry (2 min)") == CommandResult {
+      exit_code: 1,
+      stderr: "brackets: --serves needs a line such as Serves 4 above the drawing\n",
+    }
+  })
+}
+
 test "a mistake is shown in its line, and nothing else is printed" with scenarios {
   with_tool(() => {
     write_file("bad", "# Eggs\n2 eggs ] boil\n")
@@ -101,5 +157,5 @@ test "a damaged recipe is written out or refused, and never panics" (
     return
   }
 
-  expect page.write(parsed).contains("## Shopping list")
+  expect page.write(parsed, fraction.whole(2)).contains("## Shopping list")
 }

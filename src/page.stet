@@ -1,7 +1,9 @@
 // Writes the finished page, as Markdown that also reads well as plain text.
+import ./fraction { Fraction }
 import ./instructions
 import ./plan { Plan }
-import ./recipe { Recipe }
+import ./recipe { Recipe, Row }
+import ./scaling
 import ./seconds
 import ./shopping
 import ./usage { Usage }
@@ -22,8 +24,20 @@ fn shopping_lines(found: Usage) -> List<Text> {
   shopping.list(found.used.map(row => row.ingredient)).map(item => "- {item.text()}")
 }
 
+fn row_line(row: Row) -> Text { "- {row.ingredient.text()}, on line {row.line}" }
+
+fn scaling_lines(factor: Fraction, found: Usage) -> List<Text> {
+  if factor == fraction.whole(1) { return [] }
+  summary =
+    "Amounts are multiplied by {factor.text()}. Times, and numbers in the actions, are as written."
+  doubtful = found.used.filter(row => scaling.needs_a_look(row.ingredient)).map(row_line)
+  if doubtful.is_empty() { return [summary] }
+  [summary, "Only an amount at the start of an ingredient is scaled, so check these:", ""]
+    + doubtful
+}
+
 fn unused_lines(recipe: Recipe, found: Usage) -> List<Text> {
-  var lines = found.unused.map(row => "- {row.ingredient.text()}, on line {row.line}")
+  var lines = found.unused.map(row_line)
   for at, step in recipe.steps {
     if not found.is_needed[at] {
       lines.push("- the step \"{step.action.words}\", on line {step.place.line}")
@@ -33,10 +47,12 @@ fn unused_lines(recipe: Recipe, found: Usage) -> List<Text> {
   lines
 }
 
-pub fn write(recipe: Recipe) -> Text {
+pub fn write(written: Recipe, factor: Fraction) -> Text {
+  recipe = scaling.scaled(written, factor)
   made = plan.make(recipe)
   heading(recipe, made)
     + section("Unused: these never reach the finished dish", unused_lines(recipe, made.usage))
+    + section("Scaling", scaling_lines(factor, made.usage))
     + section("Shopping list", shopping_lines(made.usage))
     + section("Instructions", instructions.lines(recipe, made))
 }

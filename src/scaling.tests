@@ -1,0 +1,20 @@
+fn scale(row: Str, factor: Str) -> Text {
+  written = recipe.parse("{row} ] mix (1 min)")
+  scaled(written, number.parse(factor) else panic("bad factor")).rows[0].ingredient.text()
+}
+
+test "a scaled quantity is an exact fraction" {
+  expect scale("3/4 cup milk", "1/3") == "1/4 cup milk"
+  expect scale("3/4 cup milk", "1.5") == "1 1/8 cups milk"
+  expect scale("100 g flour", "1/7") == "14 2/7 g flour"
+  expect scale("0.1 l oil", "3") == "3/10 l oil"
+  expect scale("2-3 cloves garlic", "1/2") == "1 to 1 1/2 cloves garlic"
+  expect scale("salt, to taste", "2") == "salt (to taste)"
+}
+
+test "a number that scaling leaves alone is pointed out" {
+  expect needs_a_look(
+    ingredient.parse(each("a lemon", "1 cup (240 ml) milk", "1 cup oil, plus ½ tsp"))
+  )
+  expect not needs_a_look(ingredient.parse("1 1/2 cups milk, warm"))
+}
