@@ -1,6 +1,7 @@
 // One row's ingredient, such as "2 cups flour, sifted".
 import ./amount { Amount }
 import ./mistake { Problem }
+import ./noun
 
 pub data Ingredient {
   amount: Amount?,  // This is none for "salt, to taste".
@@ -30,8 +31,17 @@ pub fn parse(text: Str) -> Ingredient {
   Ingredient { amount: quantity, name, note }
 }
 
+// Returns the name in the singular or the plural, as its count asks.
+pub fn Ingredient.counted_name(self) -> Text {
+  if @amount is some(count) and count.unit is none {
+    return noun.inflected(@name, count.is_plural())
+  }
+
+  @name
+}
+
 // Writes it for use in a sentence, where a comma would seem to start another ingredient.
 pub fn Ingredient.text(self) -> Text {
-  thing = if @amount is some(quantity) { "{quantity.text()} {@name}" } else { @name }
+  thing = if @amount is some(quantity) { "{quantity.text()} {@counted_name()}" } else { @name }
   if @note.is_empty() { thing } else { "{thing} ({@note})" }
 }

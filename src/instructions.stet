@@ -46,7 +46,7 @@ fn trays_with_ingredients(recipe: Recipe, made: Plan) -> List<Tray> {
     step = row.enters else panic("an ingredient that's used enters a step")
     trays[step].inputs.push(Input {
       line: row.line,
-      name: row.ingredient.name,
+      name: row.ingredient.counted_name(),
       mention: row.ingredient.text(),
     })
   }

@@ -12,6 +12,14 @@ test "a scaled quantity is an exact fraction" {
   expect scale("salt, to taste", "2") == "salt (to taste)"
 }
 
+test "a counted name agrees with its new count, if its words are known" {
+  expect scale("1 large Egg", "2") == "2 large Eggs"
+  expect scale("2 bay leaves", "1/2") == "1 bay leaf"
+  expect scale("2 tomatoes", "1/4") == "1/2 tomato"
+  expect scale("1 bag carrots", "1") == "1 bag carrots"
+  expect scale("200 g onion", "2") == "400 g onion"
+}
+
 test "a number that scaling leaves alone is pointed out" {
   expect needs_a_look(
     ingredient.parse(each("a lemon", "1 cup (240 ml) milk", "1 cup oil, plus ½ tsp"))

@@ -2,6 +2,7 @@
 import unicode
 import ./amount { Unit }
 import ./ingredient { Ingredient }
+import ./noun
 import ./number
 
 // What ingredients have to share, besides their name, to be added up.
@@ -32,7 +33,8 @@ fn combine(uses: [Ingredient]) -> Ingredient {
 pub fn list(ingredients: [Ingredient]) -> List<Ingredient> {
   var by_name = Map<Text, Map<Measure, List<Ingredient>>>()
   for position, item in ingredients {
-    edit by_measure = by_name.get_or_insert(unicode.name_key(item.name), Map())
+    key = noun.inflected(unicode.name_key(item.name), is_plural: false)
+    edit by_measure = by_name.get_or_insert(key, Map())
     by_measure.get_or_insert(measure(item, position), []).push(item)
   }
 

@@ -9,6 +9,10 @@ test "amounts of one thing in one unit are added up exactly" {
   expect list_for(["2-3 cloves garlic", "1 clove garlic"]) == ["3 to 4 cloves garlic"]
 }
 
+test "a singular and its plural are one thing" {
+  expect list_for(["1 egg", "1 egg yolk", "2 eggs"]) == ["3 eggs", "1 egg yolk"]
+}
+
 test "other units of the same thing are listed next to it" {
   expect list_for(["1 cup oil", "1 tsp salt", "2 tbsp oil", "salt, to taste"])
     == ["1 cup oil", "2 tbsp oil", "1 tsp salt", "salt (to taste)"]
