@@ -114,13 +114,20 @@ fn Bracket.left_open(self) -> Mistake {
   Mistake { place: Place { line: @bottom, column: @top.column }, problem: :no_bottom }
 }
 
-// Lines that start with # are skipped, even in the middle of a bracket.
+// Returns the words of a line such as "# Toast". "#10 can tomatoes" isn't one, or it would be lost.
+pub fn comment(row: Str) -> Str? {
+  (hashes, rest) = unicode.split_prefix_where(unicode.trim(row), c => c == '#')
+  if hashes.is_empty() or not (rest.is_empty() or rest.starts_with(" ")) { return none }
+  rest.trim()
+}
+
+// Comments are skipped, even in the middle of a bracket.
 pub fn read(text: Str) -> Drawing {
   var drawing = Drawing {}, open = Map<Int, Size>()
   for index, row in text.lines() {
     line = index + 1
     check_characters(line, row.trim_end())
-    if row.trim_start().starts_with("#") { continue }
+    if comment(row) is not none { continue }
     for cell in split_cells(line, row) { drawing.add_cell(edit open, cell) }
     for _, at in open {
       if drawing.brackets[at].bottom < line { fail drawing.brackets[at].left_open() }

@@ -39,6 +39,10 @@ test "comments, square remarks and CR LF are let through" {
   expect outline(["a [or b] \\ mix\r", "# c | d", "e        /\r", ""]) == "a [or b]; e; 10:1-3 mix"
 }
 
+test "an ingredient that starts with # isn't a comment" {
+  expect outline(["## Sauce", "#", "#10 can beans ] heat"]) == "#10 can beans; 15:3-3 heat"
+}
+
 test "a broken bracket is refused where it breaks" {
   expect refusal([`a \ mix`, `b  /`]) == "2:4 no_top"
   expect refusal([`1 / 2 cup oil`]) == "1:3 no_top"

@@ -1,5 +1,4 @@
 // Works out from a drawing which ingredients and mixtures enter each action.
-import unicode
 import ./action { Action }
 import ./drawing { Bracket, Drawing, Phrase }
 import ./fraction { Fraction }
@@ -110,8 +109,7 @@ fn find_dish(steps: [Step], brackets: [Bracket]) -> Size {
 }
 
 fn read_title(text: Str) -> Text? {
-  heading = try text.trim_start().cut('\n').0.strip_prefix("#")
-  title = unicode.trim(heading.trim_chars("#"))
+  title = try drawing.comment(text.trim_start().cut('\n').0)
   if title.is_empty() { none } else { title }
 }
 
