@@ -26,6 +26,12 @@ echo '2 eggs ] boil' > in
 expect_exit 1 "$PROGRAM" in
 expect_text err 'in:1:10: '
 
+examples=$(dirname "$0")/../examples
+expect_exit 0 "$PROGRAM" "$examples/spaghetti.txt"
+expect_text out 'Takes 36 min, with 16 min hands-on.'
+expect_exit 0 "$PROGRAM" "$examples/banana-bread.txt" --serves 12
+expect_text out '- 1 1/8 cups sugar'
+
 expect_exit 2 "$PROGRAM" missing
 expect_text err 'no such file or folder'
 
