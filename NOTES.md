@@ -15,3 +15,17 @@ SPEC.md is a short brief. These are the answers that the program takes.
 4. Scaled quantities are exact fractions. Nothing is rounded.
 5. The shopping list has exactly what the instructions use.
 6. A drawing that can't be read is refused, with the place of the mistake. It's never guessed at.
+
+## Other rules
+- Among the orders that the search tries, the one that has the dish ready soonest wins. Each step is then put off as long as the dish can afford, so that food doesn't stand and the oven isn't heated hours early.
+- If a wait ends before the next step takes the mixture, the instruction says to set a timer.
+- The cook has to be free to start any step, even one that's only a wait.
+- Elapsed times are hours:minutes, with seconds only if some step needs them.
+- Every action needs its times. A time is one length and not a range, in whole seconds, and at most 100 years.
+- A mixture can't be split between two brackets, and two brackets can't tie for the finished dish. Both are refused.
+- Tabs and control characters are refused. Columns are counted as a terminal shows them.
+- An amount that could be misread is refused, such as `1,5 l`, `1-1/2 cups` or `1 500 g`.
+- Unused ingredients and steps are listed at the top of the page, and the exit code is still 0.
+- Only the amount at the start of an ingredient is scaled. When scaling, the page lists each used ingredient that has no amount or has another number in it. Eggs aren't rounded either.
+- Units are never converted. The shopping list adds up lines with the same name and unit, unless the name has a number in it.
+- A counted name changes between singular and plural only if all its words are known to src/noun.stet. Otherwise it stays as written.
