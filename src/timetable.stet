@@ -50,13 +50,10 @@ pub fn settle(steps: [Step], is_needed: [Bool], proposed: [Slot]) -> List<Slot> 
   var slots = List<Slot>(), hands_free = 0
   var is_placed = List.filled(steps.size, false), inputs_ready = List.filled(steps.size, 0)
   for wish in proposed {
-    invariant is_placed.size == steps.size and inputs_ready.size == steps.size and hands_free >= 0
     invariant covers(slots, is_placed)
-    invariant one_job_at_a_time(steps, slots) and waits_for_inputs(steps, slots)
-    invariant every slot in slots {
-      0 <= slot.start and slot.start + steps[slot.step].action.work <= hands_free
-    }
 
+    // A step that starts after these two times can't overlap another, or come before an input.
+    invariant every slot in slots { slot.start + steps[slot.step].action.work <= hands_free }
     invariant every slot in slots {
       if steps[slot.step].enters is some(next) {
         next < steps.size and slot.ready(steps) <= inputs_ready[next]

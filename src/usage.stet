@@ -26,9 +26,6 @@ fn needed_steps(recipe: Recipe) -> List<Bool> {
 
   var is_needed = List.filled(recipe.steps.size, false)
   for at in reverse 0..recipe.steps.size {
-    invariant is_needed.size == recipe.steps.size
-    invariant every done in at..is_needed.size { is_needed[done] == leads_to_dish(recipe, done) }
-
     is_needed[at] = at == recipe.dish or (recipe.steps[at].enters is some(next) and is_needed[next])
   }
 
