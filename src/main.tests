@@ -93,6 +93,42 @@ test "the amounts are scaled by a factor, or to serve some number" with scenario
   })
 }
 
+test "a number in two pieces is scaled whole, and added up with others" with scenarios {
+  with_tool(() => {
+    input = [
+      `1 and 1/2 cups flour \ mix (3 min)`,
+      `2 & 1/4 tsp yeast    |`,
+      `2 or 3 eggs          |`,
+      `1/2 cup flour        /`,
+    ].join("\n")
+
+    expect run_command("--scale 2", input: input) == CommandResult {
+      stdout: """
+        # Recipe
+
+        Takes 3 min, with 3 min hands-on.
+
+        ## Scaling
+
+        Amounts are multiplied by 2. Times, and numbers in the actions, are as written.
+
+        ## Shopping list
+
+        - 4 cups flour
+        - 4 1/2 tsp yeast
+        - 4 to 6 eggs
+
+        ## Instructions
+
+        1. [0:00] Mix 3 cups flour, 4 1/2 tsp yeast, 4 to 6 eggs and 1 cup flour. Work for 3 min.
+
+        Ready at 0:03.
+
+        """,
+    }
+  })
+}
+
 test "a scale that makes no sense is refused" with scenarios {
   with_tool(() => {
     for options in ["--scale 0", "--scale -1", "--serves 1/0", "--scale 2 --serves 2"] {
