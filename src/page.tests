@@ -19,3 +19,84 @@ test "a number in two pieces, and a range with or, are scaled whole" {
   expect doubled("2 & 1/4 tsp yeast") == "4 1/2 tsp yeast"
   expect doubled("2 or 3 eggs") == "4 to 6 eggs"
 }
+
+// What follows writes amounts in every way that a cook may, and works out what the page has to say
+// without the program's fractions or its reader.
+
+type Eighths = Int where 1 <= it <= 40
+type Term = Int where 1 <= it <= 6
+data Factor { top: Term, bottom: Term }
+
+table Mixed | joint: Str {
+  spaced    | " "
+  worded    | " and "
+  capital   | " And "
+  ampersand | " & "
+  tight     | "&"
+}
+
+table Range | joint: Str {
+  hyphen    | "-"
+  dash      | " – "
+  up_to     | " to "
+  loud_to   | " TO "
+  either    | " or "
+  capital   | " Or "
+}
+
+table DrawnUnit | written: Str | one: Str | many: Str {
+  gram          | "g"          | "g"      | "g"
+  pound         | " lbs."      | "lb"     | "lb"
+  fluid_ounce   | " fl oz"     | "fl oz"  | "fl oz"
+  cup           | " Cups"      | "cup"    | "cups"
+}
+
+// `span` is how far a range's top is above its bottom.
+data DrawnAmount { low: Eighths, span: Eighths?, mixed: Mixed, range: Range, unit: DrawnUnit }
+
+fn written_number(eighths: Int, mixed: Mixed) -> Text {
+  (units, part) = (eighths / 8, eighths % 8)
+  if part == 0 { return "{units}" }
+  if units == 0 { "{part}/8" } else { "{units}{mixed.joint}{part}/8" }
+}
+
+fn printed_number(eighths: Int, factor: Factor) -> Text {
+  (top, bottom) = (eighths * factor.top, 8 * factor.bottom)
+  (units, left) = (top / bottom, top % bottom)
+  if left == 0 { return "{units}" }
+  part = "{left / left.gcd(bottom)}/{bottom / left.gcd(bottom)}"
+  if units == 0 { part } else { "{units} {part}" }
+}
+
+fn DrawnAmount.written(self) -> Text {
+  low = written_number(@low, @mixed)
+  span = @span else return "{low}{@unit.written}"
+  "{low}{@range.joint}{written_number(@low + span, @mixed)}{@unit.written}"
+}
+
+fn DrawnAmount.printed(self, factor: Factor) -> Text {
+  high = @low + (@span else 0)
+  start = if @span is none { "" } else { "{printed_number(@low, factor)} to " }
+  unit = if high * factor.top > 8 * factor.bottom { @unit.many } else { @unit.one }
+  "{start}{printed_number(high, factor)} {unit}"
+}
+
+test "however an amount is written, all of it is scaled wherever it's printed" (
+  first: DrawnAmount,
+  has_of: Bool,
+  factor: Factor,
+) {
+  written = "{first.written()}{if has_of { " of" } else { "" }}"
+  expected = first.printed(factor)
+  printed = page_for(
+    "{written} milk ] warm (1 min) ] stir (1 min)\n{written} oil",
+    "{factor.top}/{factor.bottom}",
+  )
+
+  expect printed.lines().filter(line => line.contains("milk") or line.contains("oil")) == [
+    "- {expected} oil, on line 2",
+    "- {expected} milk",
+    "1. [0:00] Warm {expected} milk. Work for 1 min.",
+    "2. [0:01] Stir the milk from step 1. Work for 1 min.",
+  ]
+}
