@@ -25,6 +25,7 @@ SPEC.md is a short brief. These are the answers that the program takes.
 - A mixture can't be split between two brackets, and two brackets can't tie for the finished dish. Both are refused.
 - Tabs and control characters are refused. Columns are counted as a terminal shows them.
 - An amount that could be misread is refused, such as `1,5 l`, `1-1/2 cups` or `1 500 g`.
+- The words in an amount may be in capitals. Only an ingredient's number may be written as `1 and 1/2`: a time, an option or the `Serves` line may not.
 - Unused ingredients and steps are listed at the top of the page, and the exit code is still 0.
 - Only the amount at the start of an ingredient is scaled. When scaling, the page lists each used ingredient that has no amount or has another number in it. Eggs aren't rounded either.
 - Units are never converted. The shopping list adds up lines with the same name and unit, unless the name has a number in it.

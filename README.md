@@ -53,7 +53,7 @@ Ready at 0:09.
 
 ## Drawing a recipe
 - **The top** may have a `# Title` and a line such as `Serves 4`. Later lines that start with `# ` are comments.
-- **Ingredients** go down the left, one to a line, as in `1 1/2 cups flour, sifted`. An amount can be `2`, `0.75`, `3/4`, `1½` or `2-3`, or be left out.
+- **Ingredients** go down the left, one to a line, as in `1 1/2 cups flour, sifted`. An amount can be `2`, `0.75`, `3/4`, `1½`, `1 and 1/2` or `1 & 1/2`, or a range such as `2-3`, `2 to 3` or `2 or 3`, or be left out.
 - **A bracket** is `\` at the top, `|` down the side and `/` at the bottom, all in one column, with spaces around them. `]` is a bracket for one line. You can also draw with `┐ │ ├ ┘`, and lead up to a bracket with dashes.
 - **It gathers** the ingredients on its lines, and each earlier mixture whose action is written on one of them. So `] peel (1 min)` after an action carries on with that whole mixture.
 - **Its action** goes to its right, on any of its lines, and ends with its times: `(2 min)` of work, `(wait 1 h 30 min)`, or `(30 s, wait 5 min)` for work and then a wait. Add `= batter` to name the mixture. Write `_` to say where the inputs go in the sentence, as in `pour _ into a tin`.

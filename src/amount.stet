@@ -1,5 +1,6 @@
 // How much of an ingredient there is: a number or a range, and a unit.
 import ./fraction { Fraction }
+import ./joint
 import ./mistake { Problem }
 import ./number
 
@@ -57,15 +58,13 @@ fn read_unit(text: Str) -> (Unit, Str)? {
 
 // Returns the top of a range, from a text such as "-3 eggs", and the text that follows it.
 fn read_range_end(text: Str) -> (Fraction, Str)? {
-  joint = text.trim_start()
-  end = try (joint.strip_prefix("-") else joint.strip_prefix("–") else joint.strip_prefix("to "))
-  number.read(end.trim_start())
+  number.read_in_amount(try joint.skip(text, ["-", "–", "to", "or"]))
 }
 
 // Splits a text such as "2 cups flour" into its amount, if it has one, and the rest. Its words have
 // to be one space apart.
 pub fn read(text: Str) -> (Amount?, Str) {
-  (low, after_low) = number.read(text) else {
+  (low, after_low) = number.read_in_amount(text) else {
     if text.bytes.decode_char(0) is some((first, _)) and number.is_numeral(first) {
       fail Problem.bad_amount
     }
@@ -86,7 +85,10 @@ pub fn read(text: Str) -> (Amount?, Str) {
   rest = after.strip_prefix(" ") else fail Problem.bad_amount
 
   // In "1 500 g flour", scaling only the 1 would give a wrong amount that looks right.
-  if number.read(rest) is some((_, tail)) and not tail.starts_with("-") { fail Problem.two_numbers }
+  if number.read_in_amount(rest) is some((_, tail)) and not tail.starts_with("-") {
+    fail Problem.two_numbers
+  }
+
   (Amount { low, high, unit: none }, rest)
 }
 

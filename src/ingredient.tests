@@ -28,6 +28,20 @@ test "an amount can be a range" {
   expect reread("2 9-inch crusts") == "2 9-inch crusts"
 }
 
+test "1 and 1/2 is treated as 1 1/2 is" {
+  row = each("N cups milk", "Ng salt", "N-2 eggs", "1 or N eggs")
+  half = each("1 and 1/2", "1 & 1/2", "1 AND ½", "1&½")
+  expect parse(row.replace("N", half)) == parse(row.replace("N", "1 1/2"))
+  expect parse("2 {half}-inch pieces ginger").name == "{half}-inch pieces ginger"
+}
+
+test "or makes a range only between two numbers" {
+  expect reread("2 or 3 cloves garlic") == "2 to 3 cloves garlic"
+  expect parse(each("3 or 2 eggs", "2 or 2 eggs")) fails Problem.bad_range
+  row = each("2 oranges", "2 or more eggs", "1 cup or 240 ml milk")
+  expect reread(row) == row
+}
+
 test "an amount that could be misread is refused" {
   expect parse(
     each("1,5 l milk", "1,000 g flour", "1/0 cup milk", "2% milk", "2x eggs", "⅐ cup oil")

@@ -129,6 +129,18 @@ test "a number in two pieces is scaled whole, and added up with others" with sce
   })
 }
 
+test "only an ingredient's number may be written as 1 and 1/2" with scenarios {
+  with_tool(() => {
+    expect run_command("omelette --scale 1&1/2").exit_code == 2
+    expect recipe.parse("Serves 1 and 1/2\n1 egg ] fry (2 min)") fails Mistake {
+      problem: :bad_serves,
+      ..,
+    }
+
+    expect recipe.parse("1 egg ] fry (1 and 1/2 min)") fails Mistake { problem: :bad_time, .. }
+  })
+}
+
 test "a scale that makes no sense is refused" with scenarios {
   with_tool(() => {
     for options in ["--scale 0", "--scale -1", "--serves 1/0", "--scale 2 --serves 2"] {

@@ -2,6 +2,7 @@
 import big { Nat }
 import system
 import ./fraction { Fraction }
+import ./joint
 
 table glyph_parts(glyph: Char) -> (u64, u64)? {
   '½'  => (1, 2)
@@ -56,21 +57,33 @@ fn read_decimal(text: Str) -> (Fraction, Str)? {
   (fraction.ratio(units.mul(bottom).add(digits), bottom), rest)
 }
 
+// Reads a fraction below 1, and adds it to the whole number that came before the text.
+fn read_part(units: Fraction, text: Str) -> (Fraction, Str)? {
+  (part, rest) = try read_ratio(text)
+  if fraction.whole(1).is_above(part) { (units.plus(part), rest) } else { none }
+}
+
 // Reads 1, 1 1/2 or 1½.
 fn read_mixed(text: Str) -> (Fraction, Str)? {
   (digits, after) = try read_digits(text)
   units = fraction.ratio(digits, Nat.from_u64(1))
-  if read_ratio(after.trim_start()) is some((part, rest)) and fraction.whole(1).is_above(part) {
-    return (units.plus(part), rest)
-  }
+  read_part(units, after.trim_start()) else (units, after)
+}
 
-  (units, after)
+// Reads 1 and 1/2, or 1 & ½.
+fn read_joined(text: Str) -> (Fraction, Str)? {
+  (digits, after) = try read_digits(text)
+  part = try joint.skip(after, ["and", "&"])
+  read_part(fraction.ratio(digits, Nat.from_u64(1)), part)
 }
 
 // Returns the number that the text starts with, and the text that follows it.
 pub fn read(text: Str) -> (Fraction, Str)? {
   read_ratio(text) else read_decimal(text) else read_mixed(text)
 }
+
+// An ingredient's number may also be written as 1 and 1/2. A time, an option or Serves may not.
+pub fn read_in_amount(text: Str) -> (Fraction, Str)? { read_joined(text) else read(text) }
 
 // Reads a text that's one number and nothing else.
 pub fn parse(text: Str) -> Fraction? {
