@@ -141,6 +141,158 @@ test "only an ingredient's number may be written as 1 and 1/2" with scenarios {
   })
 }
 
+test "further amounts are scaled with the first" with scenarios {
+  with_tool(() => {
+    input = [
+      `1 cup plus 2 tbsp sugar \ mix (3 min)`,
+      `1 lb 12 oz apples       |`,
+      `1 cup (240 ml) milk     /`,
+    ].join("\n")
+
+    expect run_command("--scale 2", input: input) == CommandResult {
+      stdout: """
+        # Recipe
+
+        Takes 3 min, with 3 min hands-on.
+
+        ## Scaling
+
+        Amounts are multiplied by 2. Times, and numbers in the actions, are as written.
+
+        ## Shopping list
+
+        - 2 cups plus 4 tbsp sugar
+        - 2 lb 24 oz apples
+        - 2 cups (480 ml) milk
+
+        ## Instructions
+
+        1. [0:00] Mix 2 cups plus 4 tbsp sugar, 2 lb 24 oz apples and 2 cups (480 ml) milk. Work for 3 min.
+
+        Ready at 0:03.
+
+        """,
+    }
+  })
+}
+
+test "further amounts are scaled in the unused list too, and aren't part of the name"
+    with scenarios {
+  with_tool(() => {
+    input = [
+      `# Glaze`,
+      `Serves 6`,
+      "",
+      `1-2 cups (240-480ml) milk      ] warm (1 min) \ whisk (2 min)`,
+      `1 cup + 2 tbsp (225 g) sugar                  /`,
+      `3 oz (85 grams) of butter`,
+    ].join("\n")
+
+    expect run_command("--serves 2", input: input) == CommandResult {
+      stdout: """
+        # Glaze
+
+        Serves 2. Takes 3 min, with 3 min hands-on.
+
+        ## Unused: these never reach the finished dish
+
+        - 1 oz (28 1/3 g) butter, on line 6
+
+        ## Scaling
+
+        Amounts are multiplied by 1/3. Times, and numbers in the actions, are as written.
+
+        ## Shopping list
+
+        - 1/3 to 2/3 cup (80 to 160 ml) milk
+        - 1/3 cup plus 2/3 tbsp (75 g) sugar
+
+        ## Instructions
+
+        1. [0:00] Warm 1/3 to 2/3 cup (80 to 160 ml) milk. Work for 1 min.
+        2. [0:01] Whisk the milk from step 1 and 1/3 cup plus 2/3 tbsp (75 g) sugar. Work for 2 min.
+
+        Ready at 0:03.
+
+        """,
+    }
+  })
+}
+
+test "an ingredient with further amounts keeps its own line, next to the others of its name"
+    with scenarios {
+  with_tool(() => {
+    input = [
+      `1 cup (240 ml) milk   \ mix (3 min)`,
+      `1 and ½ tsp salt      |`,
+      `1 cup milk            |`,
+      `1 cup and 1 tbsp milk |`,
+      `1/2 cup milk          /`,
+    ].join("\n")
+
+    expect run_command("", input: input) == CommandResult {
+      stdout: """
+        # Recipe
+
+        Takes 3 min, with 3 min hands-on.
+
+        ## Shopping list
+
+        - 1 cup (240 ml) milk
+        - 1 1/2 cups milk
+        - 1 cup plus 1 tbsp milk
+        - 1 1/2 tsp salt
+
+        ## Instructions
+
+        1. [0:00] Mix 1 cup (240 ml) milk, 1 1/2 tsp salt, 1 cup milk, 1 cup plus 1 tbsp milk and 1/2 cup milk. Work for 3 min.
+
+        Ready at 0:03.
+
+        """,
+    }
+  })
+}
+
+test "a number in a name or a note stays as written, and is pointed out" with scenarios {
+  with_tool(() => {
+    input = [
+      `2 cans (400 g) tomatoes          \ mix (3 min)`,
+      `1 lb (450 g) beef, in 2 cm cubes |`,
+      `1 tsp salt and pepper            /`,
+    ].join("\n")
+
+    expect run_command("--scale 2", input: input) == CommandResult {
+      stdout: """
+        # Recipe
+
+        Takes 3 min, with 3 min hands-on.
+
+        ## Scaling
+
+        Amounts are multiplied by 2. Times, and numbers in the actions, are as written.
+        Only an amount at the start of an ingredient is scaled, so check these:
+
+        - 4 cans (400 g) tomatoes, on line 1
+        - 2 lb (900 g) beef (in 2 cm cubes), on line 2
+
+        ## Shopping list
+
+        - 4 cans (400 g) tomatoes
+        - 2 lb (900 g) beef (in 2 cm cubes)
+        - 2 tsp salt and pepper
+
+        ## Instructions
+
+        1. [0:00] Mix 4 cans (400 g) tomatoes, 2 lb (900 g) beef (in 2 cm cubes) and 2 tsp salt and pepper. Work for 3 min.
+
+        Ready at 0:03.
+
+        """,
+    }
+  })
+}
+
 test "a scale that makes no sense is refused" with scenarios {
   with_tool(() => {
     for options in ["--scale 0", "--scale -1", "--serves 1/0", "--scale 2 --serves 2"] {

@@ -20,6 +20,13 @@ test "a number in two pieces, and a range with or, are scaled whole" {
   expect doubled("2 or 3 eggs") == "4 to 6 eggs"
 }
 
+test "an amount in several measures is scaled whole, and nothing is carried" {
+  expect doubled("1 cup plus 2 tbsp sugar") == "2 cups plus 4 tbsp sugar"
+  expect doubled("1 lb 4 oz apples") == "2 lb 8 oz apples"
+  expect doubled("1 lb 12 oz apples") == "2 lb 24 oz apples"
+  expect doubled("1 cup (240 ml) milk") == "2 cups (480 ml) milk"
+}
+
 // What follows writes amounts in every way that a cook may, and works out what the page has to say
 // without the program's fractions or its reader.
 
