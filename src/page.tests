@@ -58,6 +58,19 @@ table DrawnUnit | written: Str | one: Str | many: Str {
   cup           | " Cups"      | "cup"    | "cups"
 }
 
+table Link  | before: Str | after: Str | printed_before: Str | printed_after: Str {
+  direct    | " "         | ""         | " "                 | ""
+  plus      | " plus "    | ""         | " plus "            | ""
+  capital   | " Plus "    | ""         | " plus "            | ""
+  sign      | " + "       | ""         | " plus "            | ""
+  tight     | "+"         | ""         | " plus "            | ""
+  worded    | " and "     | ""         | " plus "            | ""
+  ampersand | " & "       | ""         | " plus "            | ""
+  inside    | " ("        | ")"        | " ("                | ")"
+  close     | "("         | ")"        | " ("                | ")"
+  padded    | " ( "       | " )"       | " ("                | ")"
+}
+
 // `span` is how far a range's top is above its bottom.
 data DrawnAmount { low: Eighths, span: Eighths?, mixed: Mixed, range: Range, unit: DrawnUnit }
 
@@ -90,11 +103,17 @@ fn DrawnAmount.printed(self, factor: Factor) -> Text {
 
 test "however an amount is written, all of it is scaled wherever it's printed" (
   first: DrawnAmount,
+  further: List<(Link, DrawnAmount)>,
   has_of: Bool,
   factor: Factor,
 ) {
-  written = "{first.written()}{if has_of { " of" } else { "" }}"
-  expected = first.printed(factor)
+  var written = first.written(), expected = first.printed(factor)
+  for (link, drawn) in further {
+    written.add("{link.before}{drawn.written()}{link.after}")
+    expected.add("{link.printed_before}{drawn.printed(factor)}{link.printed_after}")
+  }
+
+  if has_of { written.add(" of") }
   printed = page_for(
     "{written} milk ] warm (1 min) ] stir (1 min)\n{written} oil",
     "{factor.top}/{factor.bottom}",
