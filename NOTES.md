@@ -12,7 +12,7 @@ SPEC.md is a short brief. These are the answers that the program takes.
 1. Every ingredient reaches the finished dish, or I'm told that it's unused.
 2. No step starts before its inputs are ready.
 3. I never have two hands-on jobs at once.
-4. Scaled quantities are exact fractions. Nothing is rounded.
+4. Scaled quantities are exact fractions. Nothing is rounded. Every part of an amount is scaled by the same factor, wherever the page prints it.
 5. The shopping list has exactly what the instructions use.
 6. A drawing that can't be read is refused, with the place of the mistake. It's never guessed at.
 
@@ -27,6 +27,7 @@ SPEC.md is a short brief. These are the answers that the program takes.
 - An amount that could be misread is refused, such as `1,5 l`, `1-1/2 cups` or `1 500 g`.
 - The words in an amount may be in capitals. Only an ingredient's number may be written as `1 and 1/2`: a time, an option or the `Serves` line may not.
 - Unused ingredients and steps are listed at the top of the page, and the exit code is still 0.
-- Only the amount at the start of an ingredient is scaled. When scaling, the page lists each used ingredient that has no amount or has another number in it. Eggs aren't rounded either.
-- Units are never converted. The shopping list adds up lines with the same name and unit, unless the name has a number in it.
+- A further amount is refused where a first one would be: if it's 0, if its range doesn't rise, or if no name follows. It isn't part of the name, and `+`, `and` or `&` before it is printed as `plus`. An `of` ends the amounts.
+- Only the amounts before an ingredient's name are scaled. When scaling, the page lists each used ingredient that has no amount, or has a number in its name or note. Eggs aren't rounded either.
+- Units are never converted. The shopping list adds up lines with the same name and unit, unless the name has a number in it or the line has further amounts. Lines with one name stand together.
 - A counted name changes between singular and plural only if all its words are known to src/noun.stet. Otherwise it stays as written.

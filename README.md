@@ -54,6 +54,8 @@ Ready at 0:09.
 ## Drawing a recipe
 - **The top** may have a `# Title` and a line such as `Serves 4`. Later lines that start with `# ` are comments.
 - **Ingredients** go down the left, one to a line, as in `1 1/2 cups flour, sifted`. An amount can be `2`, `0.75`, `3/4`, `1½`, `1 and 1/2` or `1 & 1/2`, or a range such as `2-3`, `2 to 3` or `2 or 3`, or be left out.
+- **Further amounts** may follow an amount in a measure, which is mg, g, kg, ml, l, tsp, tbsp, fl oz, oz, lb, cup, pint, quart or gallon. Each is in a measure too, and may be a range. It comes directly (`1 lb 4 oz apples`), after `plus`, `+`, `and` or `&` (`1 cup plus 2 tbsp sugar`), or alone in parentheses (`1 cup (240 ml) milk`). All are scaled, but nothing is converted or carried, so twice `1 lb 12 oz` is `2 lb 24 oz`. Such an ingredient keeps its own line on the shopping list.
+- **Any other number isn't scaled.** It stays as written, and the page lists it under "check these". Twice `2 cans (400 g) tomatoes` is `4 cans (400 g) tomatoes`.
 - **A bracket** is `\` at the top, `|` down the side and `/` at the bottom, all in one column, with spaces around them. `]` is a bracket for one line. You can also draw with `┐ │ ├ ┘`, and lead up to a bracket with dashes.
 - **It gathers** the ingredients on its lines, and each earlier mixture whose action is written on one of them. So `] peel (1 min)` after an action carries on with that whole mixture.
 - **Its action** goes to its right, on any of its lines, and ends with its times: `(2 min)` of work, `(wait 1 h 30 min)`, or `(30 s, wait 5 min)` for work and then a wait. Add `= batter` to name the mixture. Write `_` to say where the inputs go in the sentence, as in `pour _ into a tin`.
@@ -64,7 +66,7 @@ Ready at 0:09.
 These are proved, for any recipe once it has been read:
 - Each ingredient either flows into the finished dish or is on the plan's unused list, and never both.
 - In the plan, no step starts before its inputs' work and waits are over, and no two hands-on jobs overlap.
-- Scaling multiplies each ingredient's amount exactly, and changes no step. Adding, multiplying and dividing fractions is exact at any size.
+- Scaling multiplies each ingredient's amount and each of its further amounts by exactly the same factor, at both ends of a range, and changes no step. Adding, multiplying and dividing fractions is exact at any size.
 
 It's checked on every run that the plan has each step of the dish once, after the steps that feed it.
 

@@ -5,80 +5,127 @@ import ./mistake { Problem }
 import ./number
 
 // Units are never converted, so these are only spellings. An unlisted one is part of the name.
-pub table Unit | one: Str  | many: Str | others: Str = "" {
-  milligram    | "mg"      | "mg"      | "milligram,milligrams"
-  gram         | "g"       | "g"       | "gram,grams"
-  kilogram     | "kg"      | "kg"      | "kilogram,kilograms"
-  milliliter   | "ml"      | "ml"      | "milliliter,milliliters,millilitre,millilitres"
-  liter        | "l"       | "l"       | "liter,liters,litre,litres"
-  teaspoon     | "tsp"     | "tsp"     | "tsps,teaspoon,teaspoons"
-  tablespoon   | "tbsp"    | "tbsp"    | "tbsps,tablespoon,tablespoons"
-  fluid_ounce  | "fl oz"   | "fl oz"   | "fluid ounce,fluid ounces"
-  ounce        | "oz"      | "oz"      | "ounce,ounces"
-  pound        | "lb"      | "lb"      | "lbs,pound,pounds"
-  cup          | "cup"     | "cups"
-  pint         | "pint"    | "pints"
-  quart        | "quart"   | "quarts"
-  gallon       | "gallon"  | "gallons"
-  pinch        | "pinch"   | "pinches"
-  dash         | "dash"    | "dashes"
-  drop         | "drop"    | "drops"
-  handful      | "handful" | "handfuls"
-  bunch        | "bunch"   | "bunches"
-  sprig        | "sprig"   | "sprigs"
-  stalk        | "stalk"   | "stalks"
-  head         | "head"    | "heads"
-  clove        | "clove"   | "cloves"
-  slice        | "slice"   | "slices"
-  piece        | "piece"   | "pieces"
-  sheet        | "sheet"   | "sheets"
-  stick        | "stick"   | "sticks"
-  can          | "can"     | "cans"
-  tin          | "tin"     | "tins"
-  jar          | "jar"     | "jars"
-  packet       | "packet"  | "packets"
+// A measure is a unit of weight or volume.
+pub table Unit | is_measure: Bool | one: Str  | many: Str | others: Str = "" {
+  milligram    | true             | "mg"      | "mg"      | "milligram,milligrams"
+  gram         | true             | "g"       | "g"       | "gram,grams"
+  kilogram     | true             | "kg"      | "kg"      | "kilogram,kilograms"
+  milliliter   | true             | "ml"      | "ml"      | "milliliter,milliliters,millilitre,millilitres"
+  liter        | true             | "l"       | "l"       | "liter,liters,litre,litres"
+  teaspoon     | true             | "tsp"     | "tsp"     | "tsps,teaspoon,teaspoons"
+  tablespoon   | true             | "tbsp"    | "tbsp"    | "tbsps,tablespoon,tablespoons"
+  fluid_ounce  | true             | "fl oz"   | "fl oz"   | "fluid ounce,fluid ounces"
+  ounce        | true             | "oz"      | "oz"      | "ounce,ounces"
+  pound        | true             | "lb"      | "lb"      | "lbs,pound,pounds"
+  cup          | true             | "cup"     | "cups"
+  pint         | true             | "pint"    | "pints"
+  quart        | true             | "quart"   | "quarts"
+  gallon       | true             | "gallon"  | "gallons"
+  pinch        | false            | "pinch"   | "pinches"
+  dash         | false            | "dash"    | "dashes"
+  drop         | false            | "drop"    | "drops"
+  handful      | false            | "handful" | "handfuls"
+  bunch        | false            | "bunch"   | "bunches"
+  sprig        | false            | "sprig"   | "sprigs"
+  stalk        | false            | "stalk"   | "stalks"
+  head         | false            | "head"    | "heads"
+  clove        | false            | "clove"   | "cloves"
+  slice        | false            | "slice"   | "slices"
+  piece        | false            | "piece"   | "pieces"
+  sheet        | false            | "sheet"   | "sheets"
+  stick        | false            | "stick"   | "sticks"
+  can          | false            | "can"     | "cans"
+  tin          | false            | "tin"     | "tins"
+  jar          | false            | "jar"     | "jars"
+  packet       | false            | "packet"  | "packets"
 }
 
 // `low` and `high` are equal unless it's a range, as in 2-3 cloves. Eggs and the like have no unit.
 pub data Amount { low: Fraction, high: Fraction, unit: Unit? }
 
-// Returns the unit that the text starts with, and the text after it and any "of".
+// How a further amount is written: "1 lb 4 oz", "1 cup plus 2 tbsp" or "1 cup (240 ml)".
+pub type Link = direct | plus | parentheses
+
+// An amount that follows an ingredient's first one. Both are in measures.
+pub data Further { link: Link, amount: Amount }
+
+const plus_joints: List<Str> = ["plus", "+", "and", "&"]
+
+// A number or a range as it's written. It isn't checked until it's known to be an amount, since
+// "1 cup 00 flour" has a 0 in its name.
+data Count { low: Fraction, top: Fraction? }
+
+fn Count.amount(self, unit: Unit?) -> Amount {
+  if @low.is_zero() { fail Problem.zero_amount }
+  if @top is some(top) and not top.is_above(@low) { fail Problem.bad_range }
+  Amount { low: @low, high: @top else @low, unit }
+}
+
+// Each of these readers returns a value from the start of the text, and the text that follows it.
+
+fn read_count(text: Str) -> (Count, Str)? {
+  (low, after) = try number.read_in_amount(text)
+  if joint.skip(after, ["-", "–", "to", "or"]) is some(end)
+      and number.read_in_amount(end) is some((top, rest)) {
+    return (Count { low, top }, rest)
+  }
+
+  (Count { low, top: none }, after)
+}
+
+fn can_follow_unit(c: Char) -> Bool { c is ' ' | '(' | ')' | '+' | '&' or number.is_numeral(c) }
+
 fn read_unit(text: Str) -> (Unit, Str)? {
-  lower = text.lower_ascii()
   for unit in Unit.all {
     for spelling in "{unit.one},{unit.many},{unit.others}".split(',') {
-      if spelling.is_empty() or not lower.starts_with(spelling) { continue }
-      rest = text[spelling.size..].trim_prefix(".").strip_prefix(" ") else continue
-      return (unit, rest.trim_prefix("of "))
+      if spelling.is_empty() or not text.bytes.starts_with_no_case_ascii(spelling) { continue }
+      rest = text[spelling.size..].trim_prefix(".")
+      if rest.bytes.decode_char(0) is some((next, _)) and not can_follow_unit(next) { continue }
+      return (unit, rest)
     }
   }
 
   none
 }
 
-// Returns the top of a range, from a text such as "-3 eggs", and the text that follows it.
-fn read_range_end(text: Str) -> (Fraction, Str)? {
-  number.read_in_amount(try joint.skip(text, ["-", "–", "to", "or"]))
+fn read_link(text: Str) -> (Link, Str) {
+  if joint.skip(text, plus_joints) is some(rest) { return (:plus, rest) }
+  if joint.skip(text, ["("]) is some(rest) { return (:parentheses, rest) }
+  (:direct, text.trim_start())
 }
 
-// Splits a text such as "2 cups flour" into its amount, if it has one, and the rest. Its words have
-// to be one space apart.
-pub fn read(text: Str) -> (Amount?, Str) {
-  (low, after_low) = number.read_in_amount(text) else {
+fn read_further(text: Str) -> (Further, Str)? {
+  (link, start) = read_link(text)
+  (count, after) = try read_count(start)
+  (unit, tail) = try read_unit(after.trim_start())
+  if not unit.is_measure { return none }
+  rest = if link is :parentheses { try joint.skip(tail, [")"]) } else { tail }
+  (Further { link, amount: count.amount(unit) }, rest)
+}
+
+// Splits a text such as "1 lb 4 oz flour" into its amount, if it has one, any further amounts, and
+// the rest. Its words have to be one space apart.
+pub fn read(text: Str) -> (Amount?, List<Further>, Str) {
+  (count, after) = read_count(text) else {
     if text.bytes.decode_char(0) is some((first, _)) and number.is_numeral(first) {
       fail Problem.bad_amount
     }
 
-    return (none, text)
+    return (none, [], text)
   }
 
-  if low.is_zero() { fail Problem.zero_amount }
-  range_end = read_range_end(after_low)
-  if range_end is some((top, _)) and not top.is_above(low) { fail Problem.bad_range }
-  (high, after) = range_end else (low, after_low)
+  counted = count.amount(none)
+  if read_unit(after.trim_start()) is some((unit, after_unit)) {
+    var further = List<Further>(), name = after_unit
+    while unit.is_measure and read_further(name) is some((next, after_next)) {
+      further.push(next)
+      name = after_next
+    }
 
-  if read_unit(after.trim_start()) is some((unit, name)) {
-    return (Amount { low, high, unit }, name)
+    // In "4 cloves" or "2 cup(s) milk", what looks like a unit is part of the name.
+    if not further.is_empty() or name.starts_with(" ") {
+      return (Amount { ..counted, unit }, further, name.trim_start().trim_prefix("of "))
+    }
   }
 
   if after.is_empty() { fail Problem.no_name }
@@ -89,7 +136,7 @@ pub fn read(text: Str) -> (Amount?, Str) {
     fail Problem.two_numbers
   }
 
-  (Amount { low, high, unit: none }, rest)
+  (counted, [], rest)
 }
 
 pub fn Amount.plus(self, other: Amount) -> Amount {
@@ -104,4 +151,12 @@ pub fn Amount.text(self) -> Text {
   count = if @low == @high { @low.text() } else { "{@low.text()} to {@high.text()}" }
   unit = @unit else return count
   "{count} {if @is_plural() { unit.many } else { unit.one }}"
+}
+
+pub fn Further.text(self) -> Text {
+  match @link {
+    :direct => @amount.text()
+    :plus => "plus {@amount.text()}"
+    :parentheses => "({@amount.text()})"
+  }
 }

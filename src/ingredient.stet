@@ -1,10 +1,11 @@
 // One row's ingredient, such as "2 cups flour, sifted".
-import ./amount { Amount }
+import ./amount { Amount, Further }
 import ./mistake { Problem }
 import ./noun
 
 pub data Ingredient {
-  amount: Amount?,  // This is none for "salt, to taste".
+  amount: Amount?,         // This is none for "salt, to taste".
+  further: List<Further>,  // This has the 4 oz of "1 lb 4 oz apples".
   name: Text,
   note: Text,  // This is what follows the comma.
 }
@@ -26,9 +27,9 @@ fn split_note(text: Str) -> (Str, Str) {
 // The text's words have to be one space apart.
 pub fn parse(text: Str) -> Ingredient {
   (thing, note) = split_note(text)
-  (quantity, name) = amount.read(thing)
+  (quantity, further, name) = amount.read(thing)
   if name.is_empty() { fail Problem.no_name }
-  Ingredient { amount: quantity, name, note }
+  Ingredient { amount: quantity, further, name, note }
 }
 
 // Returns the name in the singular or the plural, as its count asks.
@@ -42,6 +43,7 @@ pub fn Ingredient.counted_name(self) -> Text {
 
 // Writes it for use in a sentence, where a comma would seem to start another ingredient.
 pub fn Ingredient.text(self) -> Text {
-  thing = if @amount is some(quantity) { "{quantity.text()} {@counted_name()}" } else { @name }
+  further = @further.map(next => " {next.text()}").join("")
+  thing = if @amount is some(first) { "{first.text()}{further} {@counted_name()}" } else { @name }
   if @note.is_empty() { thing } else { "{thing} ({@note})" }
 }

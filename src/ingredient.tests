@@ -4,7 +4,8 @@ test "an ingredient has an amount, a name and a note" {
   flour = parse("1 1/2 cups plain flour, sifted, twice")
   expect flour.amount?.text() == "1 1/2 cups"
   expect flour.name == "plain flour" and flour.note == "sifted, twice"
-  expect parse("salt, to taste") == Ingredient { amount: none, name: "salt", note: "to taste" }
+  expect parse("salt, to taste")
+    == Ingredient { amount: none, further: [], name: "salt", note: "to taste" }
   expect parse("1 can (400 g, drained) beans").name == "(400 g, drained) beans"
 }
 
@@ -40,6 +41,40 @@ test "or makes a range only between two numbers" {
   expect parse(each("3 or 2 eggs", "2 or 2 eggs")) fails Problem.bad_range
   row = each("2 oranges", "2 or more eggs", "1 cup or 240 ml milk")
   expect reread(row) == row
+}
+
+test "only a measure starts or continues an amount in several parts" {
+  measure = each("mg,g,kg,ml,l,tsp,tbsp,fl oz,oz,lb,cup,pint,quart,gallon".split(',').list())
+  expect parse("1 {measure} (1 {measure}) oil").name == "oil"
+  expect amount.Unit.all.count(unit => unit.is_measure) == 14
+  expect parse("2 cans (400 g) tomatoes").name == "(400 g) tomatoes"
+  expect parse("1 cup (2 sticks) butter").name == "(2 sticks) butter"
+  expect reread("1lb4oz of apples") == "1 lb 4 oz apples"
+}
+
+test "a number that isn't a further amount stays in the name" {
+  name = each(
+    "00 flour",
+    "2% milk",
+    "3-2 mix",
+    "4-oz fillets",
+    "2 large eggs",
+    "(about 240 ml) milk",
+    "(240 ml, cold) milk",
+    "(1 lb 4 oz) flour",
+    "(0 g sugar) syrup",
+    "(240 ml milk",
+  )
+
+  expect parse("1 cup {name}").name == name and parse("1 cup (8 oz) {name}").name == name
+  expect parse("1 cup of 2 oz sweets").name == "2 oz sweets"
+  expect parse("2 cup(s) milk").name == "cup(s) milk"
+}
+
+test "a further amount is checked as the first is" {
+  expect parse(each("1 lb 0 oz apples", "1 cup (0 ml) milk")) fails Problem.zero_amount
+  expect parse(each("1 cup (480-240 ml) milk", "1 cup + 1-1/2 tsp milk")) fails Problem.bad_range
+  expect parse(each("1 lb 4 oz", "1 cup (240 ml), cold")) fails Problem.no_name
 }
 
 test "an amount that could be misread is refused" {

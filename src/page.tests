@@ -18,6 +18,7 @@ test "a number in two pieces, and a range with or, are scaled whole" {
   expect doubled("1 and 1/2 cups flour") == "3 cups flour"
   expect doubled("2 & 1/4 tsp yeast") == "4 1/2 tsp yeast"
   expect doubled("2 or 3 eggs") == "4 to 6 eggs"
+  expect doubled("1/8 TO 2/8 lbs. oil") == "1/4 to 1/2 lb oil"
 }
 
 test "an amount in several measures is scaled whole, and nothing is carried" {
@@ -25,6 +26,7 @@ test "an amount in several measures is scaled whole, and nothing is carried" {
   expect doubled("1 lb 4 oz apples") == "2 lb 8 oz apples"
   expect doubled("1 lb 12 oz apples") == "2 lb 24 oz apples"
   expect doubled("1 cup (240 ml) milk") == "2 cups (480 ml) milk"
+  expect doubled("1/8g+1/8g milk") == "1/4 g plus 1/4 g milk"
 }
 
 // What follows writes amounts in every way that a cook may, and works out what the page has to say

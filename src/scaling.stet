@@ -1,5 +1,5 @@
 // Scales a recipe's quantities. Its times stay as they are.
-import ./amount { Amount }
+import ./amount { Amount, Further }
 import ./fraction { Fraction }
 import ./ingredient { Ingredient }
 import ./number
@@ -12,27 +12,53 @@ spec fn is_product(after: Fraction, before: Fraction, factor: Fraction) -> Bool 
   )
 }
 
-// Says that the row's amount is multiplied exactly, and that nothing else about it changes.
+spec fn is_multiplied(after: Amount, before: Amount, factor: Fraction) -> Bool {
+  is_product(after.low, before.low, factor)
+    and is_product(after.high, before.high, factor)
+    and after.unit == before.unit
+}
+
+spec fn are_multiplied(after: [Further], before: [Further], factor: Fraction) -> Bool {
+  after.size == before.size and every at in 0..before.size {
+    after[at].link == before[at].link and is_multiplied(after[at].amount, before[at].amount, factor)
+  }
+}
+
+// Says that each of the row's amounts is multiplied exactly, and that nothing else about it
+// changes.
 spec fn is_scaled(after: Row, before: Row, factor: Fraction) -> Bool {
   after.line == before.line
     and after.enters == before.enters
     and after.ingredient.name == before.ingredient.name
     and after.ingredient.note == before.ingredient.note
+    and are_multiplied(after.ingredient.further, before.ingredient.further, factor)
     and match (after.ingredient.amount, before.ingredient.amount) {
-      (some(new), some(given)) => is_product(new.low, given.low, factor)
-        and is_product(new.high, given.high, factor)
-        and new.unit == given.unit
+      (some(new), some(given)) => is_multiplied(new, given, factor)
       (none, none) => true
       else => false
     }
 }
 
+fn scaled_amount(given: Amount, factor: Fraction) -> Amount {
+  claim is_multiplied(result, given, factor)
+
+  Amount { low: given.low.times(factor), high: given.high.times(factor), unit: given.unit }
+}
+
 fn scaled_row(row: Row, factor: Fraction) -> Row {
   claim is_scaled(result, row, factor)
 
-  given = row.ingredient.amount else return row
-  new = Amount { low: given.low.times(factor), high: given.high.times(factor), unit: given.unit }
-  Row { ..row, ingredient: Ingredient { ..row.ingredient, amount: new } }
+  given = row.ingredient
+  new = Ingredient {
+    ..given,
+    amount: given.amount.map(first => scaled_amount(first, factor)),
+    further: given.further.map(next => Further {
+      ..next,
+      amount: scaled_amount(next.amount, factor),
+    }),
+  }
+
+  Row { ..row, ingredient: new }
 }
 
 pub fn scaled(written: Recipe, factor: Fraction) -> Recipe {
@@ -47,8 +73,8 @@ pub fn scaled(written: Recipe, factor: Fraction) -> Recipe {
   }
 }
 
-// Says whether scaling may have missed something, as in "juice of 1 lemon" or "1 cup (240 ml)
-// milk".
+// Says whether scaling may have missed something, as in "juice of 1 lemon" or "2 cans (400 g)
+// tomatoes".
 pub fn needs_a_look(item: Ingredient) -> Bool {
   item.amount is none or number.appears_in(item.name) or number.appears_in(item.note)
 }

@@ -22,7 +22,7 @@ test "a counted name agrees with its new count, if its words are known" {
 
 test "a number that scaling leaves alone is pointed out" {
   expect needs_a_look(
-    ingredient.parse(each("a lemon", "1 cup (240 ml) milk", "1 cup oil, plus ½ tsp"))
+    ingredient.parse(each("a lemon", "2 cans (400 g) tomatoes", "1 cup oil, plus ½ tsp"))
   )
-  expect not needs_a_look(ingredient.parse("1 1/2 cups milk, warm"))
+  expect not needs_a_look(ingredient.parse(each("1 1/2 cups milk, warm", "1 cup (240 ml) milk")))
 }

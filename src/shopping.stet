@@ -8,10 +8,12 @@ import ./number
 // What ingredients have to share, besides their name, to be added up.
 type Measure = by(Unit?) | alone(position: Size)
 
-// Two of "1 cup (240 ml) milk" aren't "2 cups (240 ml) milk", so such a line is kept by itself.
+// A line with further amounts, or with a number in its name, is kept by itself. Adding up only its
+// first amount could leave some out.
 fn measure(item: Ingredient, position: Size) -> Measure {
   quantity = item.amount else return :alone(position)
-  if number.appears_in(item.name) { :alone(position) } else { :by(quantity.unit) }
+  if not item.further.is_empty() or number.appears_in(item.name) { return :alone(position) }
+  :by(quantity.unit)
 }
 
 // Returns the total of several uses of one thing. Its note says how much each use's note is about.
@@ -26,7 +28,7 @@ fn combine(uses: [Ingredient]) -> Ingredient {
     if not use.note.is_empty() { notes.push("{amounts[at].text()} {use.note}") }
   }
 
-  Ingredient { amount: total, name: uses[0].name, note: notes.join("; ") }
+  Ingredient { amount: total, further: [], name: uses[0].name, note: notes.join("; ") }
 }
 
 // The list is in order of first use, with the lines for one name together.

@@ -24,7 +24,13 @@ test "a total keeps each part's note" {
 }
 
 test "lines that can't be added up are all kept" {
-  row = each("juice of 1 lemon", "a knob of butter", "1 cup (240 ml) milk", "1 lb 4 oz flour")
+  row = each(
+    "juice of 1 lemon",
+    "a knob of butter",
+    "1 cup (240 ml) milk",
+    "1 lb 4 oz flour",
+    "2 cans (400 g) tomatoes",
+  )
   expect list_for([row, row]) == [row, row]
 }
 
@@ -43,6 +49,42 @@ test "the list has exactly what's used" (uses: List<Use>) {
         .filter(line => line.name == food.name and line.amount?.unit?.one == spoon.name)
         .map(line => line.amount?.low.times(fraction.whole(12)).text())
       if needed == 0 { expect bought.is_empty() } else { expect bought == [some("{needed}")] }
+    }
+  }
+}
+
+// Counts the twelfths of a spoon of one food, in first and further amounts alike.
+fn twelfths_in(lines: [Ingredient], food: Food, spoon: Spoon) -> Text {
+  var total = fraction.whole(0)
+  for line in lines.filter(line => line.name == food.name) {
+    for part in line.further.map(next => next.amount) + [line.amount else panic("no amount")] {
+      if part.unit?.one == spoon.name { total = total.plus(part.low) }
+    }
+  }
+
+  total.times(fraction.whole(12)).text()
+}
+
+test "the list has exactly what's used, even in further amounts" (
+  uses: List<(Use, (Twelfths, Spoon)?)>,
+) {
+  var rows = List<Ingredient>(), parts = List<Use>()
+  for (use, further) in uses {
+    var written = "{use.twelfths}/12 {use.spoon.name}"
+    parts.push(use)
+    if further is some((twelfths, spoon)) {
+      written.add(" plus {twelfths}/12 {spoon.name}")
+      parts.push(Use { twelfths, spoon, food: use.food })
+    }
+
+    rows.push(ingredient.parse("{written} {use.food.name}"))
+  }
+
+  lines = list(rows)
+  for food in Food.all {
+    for spoon in Spoon.all {
+      needed = parts.filter(use => use.food == food and use.spoon == spoon).sum(use => use.twelfths)
+      expect twelfths_in(lines, food, spoon) == "{needed}"
     }
   }
 }
