@@ -129,6 +129,20 @@ test "a number in two pieces is scaled whole, and added up with others" with sce
   })
 }
 
+test "an amount that goes on in words is refused, scaled or not" with scenarios {
+  with_tool(() => {
+    for (options, input) in [
+      ("--scale 2", "1 and a half cups oats ] toast (3 min)"),
+      ("", "1 cup plus a tablespoon sugar ] melt (3 min)"),
+    ] {
+      expect run_command(options, input: input) == CommandResult {
+        exit_code: 1,
+        stderr: "-:1:1: can't read this amount: write it as 2, 0.5, 1 1/2 or 2-3, followed by a space\n{input}\n^\n",
+      }
+    }
+  })
+}
+
 test "only an ingredient's number may be written as 1 and 1/2" with scenarios {
   with_tool(() => {
     expect run_command("omelette --scale 1&1/2").exit_code == 2
