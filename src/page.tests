@@ -1,3 +1,4 @@
+import ./mistake { Mistake }
 import ./number
 import ./recipe
 
@@ -127,4 +128,44 @@ test "however an amount is written, all of it is scaled wherever it's printed" (
     "1. [0:00] Warm {expected} milk. Work for 1 min.",
     "2. [0:01] Stir the milk from step 1. Work for 1 min.",
   ]
+}
+
+table Addition | joint: Str {
+  plus         | " plus "
+  capital      | " PLUS "
+  sign         | " + "
+  tight        | "+"
+  worded       | " and "
+  hyphen       | " and-"
+  ampersand    | " & "
+}
+
+// None of these is a fraction below 1 or an amount in a measure.
+table Unreadable | text: Str {
+  words          | "a half cups"
+  spoon          | "a tablespoon"
+  vague          | "more"
+  unitless       | "2"
+  improper       | "3/2"
+  decimal        | "0.5"
+  comma          | "1,5 tbsp"
+  not_measured   | "2 pinches"
+  enclosed       | "(2 tbsp)"
+}
+
+test "whatever the amount, it's refused if what's added to it can't be read" (
+  first: DrawnAmount,
+  further: List<(Link, DrawnAmount)>,
+  addition: Addition,
+  added: Unreadable,
+) {
+  measured = first.written()
+    + further.map(((link, drawn)) => "{link.before}{drawn.written()}{link.after}").join("")
+  count = written_number(first.low, first.mixed)
+  for start in [measured, count, "{count} cans"] {
+    expect page_for("{start}{addition.joint}{added.text} oats ] toast (1 min)", "2") fails Mistake {
+      problem: :bad_amount,
+      ..,
+    }
+  }
 }
