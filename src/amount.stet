@@ -103,6 +103,12 @@ fn read_further(text: Str) -> (Further, Str)? {
   (Further { link, amount: count.amount(unit) }, rest)
 }
 
+// Checks what follows an amount. In "1 and a half cups", the rest of the amount would pass for the
+// name, and wouldn't be scaled.
+fn check_nothing_added(rest: Str) {
+  if joint.skip(rest, plus_joints) is not none { fail Problem.bad_amount }
+}
+
 // Splits a text such as "1 lb 4 oz flour" into its amount, if it has one, any further amounts, and
 // the rest. Its words have to be one space apart.
 pub fn read(text: Str) -> (Amount?, List<Further>, Str) {
@@ -122,12 +128,15 @@ pub fn read(text: Str) -> (Amount?, List<Further>, Str) {
       name = after_next
     }
 
+    check_nothing_added(name)
+
     // In "4 cloves" or "2 cup(s) milk", what looks like a unit is part of the name.
     if not further.is_empty() or name.starts_with(" ") {
       return (Amount { ..counted, unit }, further, name.trim_start().trim_prefix("of "))
     }
   }
 
+  check_nothing_added(after)
   if after.is_empty() { fail Problem.no_name }
   rest = after.strip_prefix(" ") else fail Problem.bad_amount
 

@@ -77,6 +77,20 @@ test "a further amount is checked as the first is" {
   expect parse(each("1 lb 4 oz", "1 cup (240 ml), cold")) fails Problem.no_name
 }
 
+test "and or plus is refused only as a whole word, straight after an amount" {
+  expect parse(
+    each(
+      "1 1/2 and 1/4 cups oats",
+      "1.5 & 1/4 cups oats",
+      "1 plus 1/2 cups oats",
+      "2 cans + 1 cup oats",
+      "1 cup plus",
+    )
+  ) fails Problem.bad_amount
+  row = each("2 andouille sausages", "1 lb andouille", "1 cup half and half", "2 eggs plus 1 yolk")
+  expect reread(row) == row
+}
+
 test "an amount that could be misread is refused" {
   expect parse(
     each("1,5 l milk", "1,000 g flour", "1/0 cup milk", "2% milk", "2x eggs", "⅐ cup oil")
