@@ -73,5 +73,5 @@ It's checked on every run that the plan has each step of the dish once, after th
 
 These are only tested:
 - Reading the drawing, its numbers and its times, and turning the options into a factor.
-- Adding up the shopping list, and the wording and printing of the page. A script checks the rules above on the printed page, for random recipes of up to 10,000 ingredients.
+- Adding up the shopping list, and the wording and printing of the page. A script checks the rules above on the printed page, for random recipes of up to 10,000 ingredients. That every part of an amount is read, and printed scaled in each place, is tested on random amounts in all the forms above.
 - That the plan is quick. It's compared with every possible order for random recipes of up to seven steps. The search has a fixed budget, so a large recipe may not get the very quickest plan.

@@ -57,6 +57,16 @@ def check(seed, height):
     assert len(ready) == len(steps)
 
 
+def check_long_amount(pairs):
+    """Any number of further amounts may follow the first."""
+    text = "1 cup" + " + 1 and 1/2 tsp (7 or 8 ml)" * pairs + " milk ] warm (1 min)"
+    command = [os.environ["PROGRAM"], "--scale", "2"]
+    page = subprocess.run(command, input=text, text=True, stdout=subprocess.PIPE, check=True).stdout
+    milk = "2 cups" + " plus 3 tsp (14 to 16 ml)" * pairs + " milk"
+    assert f"\n- {milk}\n" in page and f"] Warm {milk}. " in page
+
+
 for seed in range(40):
     check(seed, height=2 + seed)
 check(0, height=10_000)
+check_long_amount(pairs=50_000)
