@@ -6,6 +6,7 @@ SPEC.md is a short brief. These are the answers that the program takes.
 - **Which mixture is the finished dish,** if the brackets don't all join up? The one that's furthest right. The rest is reported as unused, and is neither bought nor cooked.
 - **May a mixture wait for longer than its time?** Yes. A wait is the least time before the next step, and the cook may be busy when it ends. The instructions say when each wait is over, so that the cook can set a timer.
 - **Do times scale?** No. Twice the batter doesn't bake for twice as long.
+- **Is a second amount in some other form scaled,** as in `1 cup or 240 ml`, `1 cup/240 ml` or `1 cup (about 240 ml)`? No. It stays as written, and is listed under "check these".
 - **Is equipment limited?** No. The cook is the only thing that steps compete for.
 
 ## Rules that must always hold
