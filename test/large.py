@@ -1,72 +1,288 @@
 #!/usr/bin/env python3
 # Runs the built program on random recipes, one of them huge, and checks the rules on what it prints.
+#
+# Only the order of the steps and their starts are read from the page. They're checked against the
+# rules, and all the rest of the page is worked out here and compared.
 import os, random, re, subprocess
+from collections import Counter
+from dataclasses import dataclass, field
 from fractions import Fraction
 
-STEP = re.compile(r"(\d+)\. \[(\d+):(\d\d)\] (?:Meanwhile, s|S)tir-(\d+) (.*?)\.")
+START = re.compile(r"\d+\. \[(\d+):(\d\d)(?::(\d\d))?\] .*?[Ss]tir-(\d+)")
+MEASURES = ["g", "tbsp", "cup"]
+
+
+@dataclass
+class Row:
+    line: int
+    name: str
+    amounts: list  # Each is (low, high, unit). Any after the first are further amounts.
+
+
+@dataclass
+class Step:
+    id: int
+    line: int
+    work: int
+    wait: int
+    inputs: list  # These are Rows and Steps, from the top down.
+    has_food: bool
+
+
+@dataclass
+class Recipe:
+    has_seconds: bool
+    serves: int
+    lines: list = field(default_factory=list)
+    rows: list = field(default_factory=list)
+    steps: list = field(default_factory=list)
+    dish: Step = None
+
+
+def number(value):
+    units, part = divmod(value, 1)
+    return " ".join(str(piece) for piece in [units, part] if piece)
+
+
+def duration(seconds):
+    parts = [(seconds // 3600, "h"), (seconds // 60 % 60, "min"), (seconds % 60, "s")]
+    return " ".join(f"{count} {unit}" for count, unit in parts if count) or "0 min"
+
+
+def ingredient(name, amounts, factor):
+    said = []
+    for low, high, unit in amounts:
+        low, high = low * factor, high * factor
+        count = number(low) if low == high else f"{number(low)} to {number(high)}"
+        plural = "s" if high > 1 and unit in ("cup", None) else ""
+        if unit is None:
+            return f"{count} {name}{plural}"
+        said.append(f"{count} {unit}{plural}")
+    return f"{' plus '.join(said)} {name}".strip()
+
+
+def draw_amount(rng, unit):
+    low = Fraction(rng.randint(1, 20), rng.randint(1, 12))
+    return low, low + rng.choice([0, 0, 0, Fraction(rng.randint(1, 5), 3)]), unit
+
+
+def draw_row(rng, line):
+    name = rng.choice(["flour", "Flour", "milk", "egg", f"food-{line}", "food-0"])
+    if name == "egg":
+        return Row(line, name, [draw_amount(rng, None)])
+    count = rng.choice([0, 1, 1, 1, 1, 2, 3])
+    return Row(line, name, [draw_amount(rng, rng.choice(MEASURES)) for _ in range(count)])
+
+
+def draw_time(rng, recipe, minutes):
+    odd = rng.randint(0, 59) if recipe.has_seconds and rng.random() < 0.3 else 0
+    return rng.choice([0, rng.randint(1, minutes), rng.randint(1, minutes)]) * 60 + odd
+
+
+def draw_margin(rng, recipe, height, has_food):
+    """Adds lines, and returns a piece (top, bottom, source) for each. A blank one has no source."""
+    pieces = []
+    for at in range(height):
+        line = len(recipe.lines) + 1
+        is_blank = not (has_food and at == height // 2) and rng.random() < 0.2
+        row = None if is_blank else draw_row(rng, line)
+        recipe.rows += [row] if row else []
+        recipe.lines.append(ingredient(row.name, row.amounts, 1) if row else "")
+        pieces.append((line, line, row))
+    return pieces
+
+
+def draw_brackets(rng, recipe, pieces, level):
+    """Adds a column of brackets around runs of the pieces, and returns the new pieces."""
+    gathered, at = [], 0
+    while at < len(pieces):
+        taken = pieces[at : at + rng.randint(1, 4)]
+        at += len(taken)
+        top, bottom = taken[0][0], taken[-1][1]
+        inputs = [source for _, _, source in taken if source]
+        has_food = any(isinstance(source, Row) or source.has_food for source in inputs)
+        work, wait = draw_time(rng, recipe, 10), draw_time(rng, recipe, 90)
+        step = Step(len(recipe.steps), top, work, wait, inputs, has_food)
+        recipe.steps.append(step)
+        label = f"stir-{step.id} ({work} s, wait {duration(wait)})"
+        for line in range(top, bottom + 1):
+            mark = "]" if top == bottom else {top: "\\", bottom: "/"}.get(line, "|")
+            before = recipe.lines[line - 1].ljust(100 + 50 * level)
+            recipe.lines[line - 1] = f"{before}{mark} {label if line == top else ''}"
+        gathered.append((top, bottom, step))
+    return gathered
 
 
 def draw(rng, height):
-    """Returns the drawing, each row's amount, and each step's (work, wait, inputs)."""
-    amounts = [Fraction(rng.randint(1, 20), rng.randint(1, 12)) for _ in range(height)]
-    lines = [f"{amount} g food-{row}".ljust(24) for row, amount in enumerate(amounts)]
-    pieces = [(row, row, f"food-{row}") for row in range(height)]
-    steps = []
-    while len(pieces) > 1:
-        gathered, at = [], 0
-        while at < len(pieces):
-            taken = pieces[at : at + rng.randint(1, 4)]
-            at += len(taken)
-            top, bottom = taken[0][0], taken[-1][1]
-            work, wait = rng.randint(0, 10), rng.choice([0, rng.randint(1, 90)])
-            label = f"stir-{len(steps)} ({work} min, wait {wait} min)"
-            for row in range(top, bottom + 1):
-                mark = "]" if top == bottom else {top: "\\", bottom: "/"}.get(row, "|")
-                lines[row] += f"{mark} {label if row == top else ''}".ljust(36)
-            gathered.append((top, bottom, len(steps)))
-            steps.append((work, wait, [piece[2] for piece in taken]))
-        pieces = gathered
-    return "\n".join(lines + ["1 g spare"]), amounts, steps
+    """Draws a dish of this height, between two parts that don't reach it."""
+    recipe = Recipe(has_seconds=rng.random() < 0.5, serves=rng.randint(1, 9))
+    recipe.lines.append(f"Serves {recipe.serves}")
+    above = draw_margin(rng, recipe, rng.randint(0, 4), has_food=False)
+    pieces = draw_margin(rng, recipe, height, has_food=True)
+    below = draw_margin(rng, recipe, rng.randint(0, 4), has_food=False)
+    level = 0
+    while level == 0 or len(pieces) > 1:
+        # The other parts stay a column to the left of the dish.
+        if level > 0 and rng.random() < 0.6:
+            above = draw_brackets(rng, recipe, above, level - 1)
+            below = draw_brackets(rng, recipe, below, level - 1)
+        pieces = draw_brackets(rng, recipe, pieces, level)
+        level += 1
+    recipe.dish = pieces[0][2]
+    return recipe
+
+
+def feeding(step):
+    """Yields the step, and each row and step that ends up in it."""
+    yield step
+    for source in step.inputs:
+        yield from feeding(source) if isinstance(source, Step) else [source]
+
+
+def read_timetable(recipe, needed, page):
+    """Returns each step's start by its id, in the page's order, if one cook can keep to them."""
+    starts, hands_free = {}, 0
+    for hours, minutes, seconds, name in START.findall(page):
+        step = recipe.steps[int(name)]
+        start = int(hours) * 3600 + int(minutes) * 60 + int(seconds or 0)
+        assert step.id not in starts and start >= hands_free, step.id
+        for source in step.inputs:
+            if isinstance(source, Step):
+                assert start >= starts[source.id] + source.work + source.wait, step.id
+        starts[step.id], hands_free = start, start + step.work
+    assert set(starts) == {step.id for step in needed} and min(starts.values()) == 0
+    return starts
+
+
+def shopping_list(used, factor):
+    by_name = {}
+    for row in used:
+        can_add = len(row.amounts) == 1 and not row.name.startswith("food-")
+        key = row.amounts[0][2] if can_add else row.line
+        by_name.setdefault(row.name.lower(), {}).setdefault(key, []).append(row)
+    for rows in (rows for by_unit in by_name.values() for rows in by_unit.values()):
+        amounts = rows[0].amounts
+        if len(rows) > 1:
+            lows, highs, units = zip(*(row.amounts[0] for row in rows))
+            amounts = [(sum(lows), sum(highs), units[0])]
+        yield f"- {ingredient(rows[0].name, amounts, factor)}"
+
+
+def listed(things):
+    return " and ".join([", ".join(things[:-1]), things[-1]]) if things[1:] else "".join(things)
+
+
+def instructions(recipe, starts, factor):
+    steps = [recipe.steps[id] for id in starts]
+    shows_seconds = any(step.work % 60 or step.wait % 60 for step in steps)
+    takers = {each.id: step for step in steps for each in step.inputs if isinstance(each, Step)}
+
+    def clock(time):
+        return f"{time // 3600}:{time // 60 % 60:02}" + (f":{time % 60:02}" if shows_seconds else "")
+
+    numbers, names, ready = {}, {}, 0
+    for step in steps:
+        start, foods, jobs = starts[step.id], [], []
+        for source in step.inputs:
+            if isinstance(source, Row):
+                said = ingredient(source.name, source.amounts, factor)
+                foods.append((said.split()[-1], said))
+            elif source.has_food:
+                name = names[source.id]
+                foods.append((name, f"the {name} from step {numbers[source.id]}"))
+            else:
+                jobs.append(numbers[source.id])
+        numbers[step.id] = len(numbers) + 1
+        names[step.id] = foods[0][0] if len(foods) == 1 else "mixture"
+
+        verb = "Meanwhile, stir" if start < ready else "Stir"
+        if jobs:
+            which = listed([str(job) for job in sorted(jobs)])
+            verb = f"Once steps {which} are ready, stir" if jobs[1:] else f"Once step {which} is ready, stir"
+        ready = start + step.work + step.wait
+        line = f"{numbers[step.id]}. [{clock(start)}] {verb}-{step.id} {listed([said for _, said in foods])}"
+        line = line.rstrip() + "."
+        if step.work:
+            line += f" Work for {duration(step.work)}" + (", then leave" if step.wait else ".")
+        if step.wait:
+            line += f"{'' if step.work else ' Leave'} for {duration(step.wait)}, until {clock(ready)}."
+            if step.id in takers and (taken := starts[takers[step.id].id]) > ready:
+                line += f" Set a timer, as the step that takes it isn't until {clock(taken)}."
+        yield line
+    yield from ["", f"Ready at {clock(ready)}."]
+
+
+def expected_page(recipe, used, starts, factor):
+    def row_line(row):
+        return f"- {ingredient(row.name, row.amounts, factor)}, on line {row.line}"
+
+    def section(title, lines):
+        return ["", f"## {title}", ""] + lines if lines else []
+
+    used_lines = {row.line for row in used}
+    unused = [row_line(row) for row in recipe.rows if row.line not in used_lines]
+    unused += [f'- the step "stir-{s.id}", on line {s.line}' for s in recipe.steps if s.id not in starts]
+    scaling = [f"Amounts are multiplied by {number(factor)}. Times, and numbers in the actions, are as written."]
+    if doubtful := [row_line(row) for row in used if not row.amounts or row.name.startswith("food-")]:
+        scaling += ["Only an amount at the start of an ingredient is scaled, so check these:", ""] + doubtful
+    total = duration(starts[recipe.dish.id] + recipe.dish.work + recipe.dish.wait)
+    working = duration(sum(recipe.steps[id].work for id in starts))
+    return (
+        ["# Recipe", "", f"Serves {number(recipe.serves * factor)}. Takes {total}, with {working} hands-on."]
+        + section("Unused: these never reach the finished dish", unused)
+        + section("Scaling", scaling if factor != 1 else [])
+        + section("Shopping list", list(shopping_list(used, factor)))
+        + section("Instructions", list(instructions(recipe, starts, factor)))
+    )
+
+
+def run(text, *options):
+    command = [os.environ["PROGRAM"], *options]
+    return subprocess.run(command, input=text, text=True, stdout=subprocess.PIPE, check=True).stdout
 
 
 def check(seed, height):
-    text, amounts, steps = draw(random.Random(seed), height)
-    command = [os.environ["PROGRAM"], "--scale", "5/7"]
-    page = subprocess.run(command, input=text, text=True, stdout=subprocess.PIPE, check=True).stdout
-    assert f"- 5/7 g spare, on line {height + 1}\n" in page
+    """Returns the kinds of thing that the recipe had."""
+    rng = random.Random(seed)
+    recipe = draw(rng, height)
+    guests = rng.randint(1, 12)
+    options, factor = rng.choice(
+        [(["--scale", "5/7"], Fraction(5, 7)), (["--serves", str(guests)], Fraction(guests, recipe.serves))]
+    )
+    page = run("\n".join(recipe.lines), *options)
 
-    bought = {food: said for said, food in re.findall(r"(?m)^- (.*) g (food-\d+)$", page)}
-    assert len(bought) == height
-    for row, amount in enumerate(amounts):
-        assert sum(map(Fraction, bought[f"food-{row}"].split())) == amount * Fraction(5, 7)
+    needed = [source for source in feeding(recipe.dish) if isinstance(source, Step)]
+    used = [source for source in feeding(recipe.dish) if isinstance(source, Row)]
+    starts = read_timetable(recipe, needed, page)
+    expected = expected_page(recipe, used, starts, factor)
+    for printed, line in zip(page.splitlines(), expected):
+        assert printed == line, (seed, printed, line)
+    assert len(page.splitlines()) == len(expected), seed
 
-    hands_free, ready, numbers = 0, {}, {}
-    for number, hours, minutes, name, said in STEP.findall(page):
-        step, start = int(name), int(hours) * 60 + int(minutes)
-        work, wait, inputs = steps[step]
-        assert step not in ready and start >= hands_free, (seed, number)
-        mentions = re.split(", | and ", said)
-        assert len(mentions) == len(inputs), (seed, number)
-        for mention, source in zip(mentions, inputs):
-            if source in bought:
-                assert mention == f"{bought[source]} g {source}", (seed, number)
-            else:
-                assert mention.endswith(f" from step {numbers[source]}"), (seed, number)
-                assert start >= ready[source], (seed, number)
-        hands_free, ready[step], numbers[step] = start + work, start + work + wait, number
-    assert len(ready) == len(steps)
+    odd_steps = {step.id for step in recipe.steps if step.work % 60 or step.wait % 60}
+    return {
+        "an unused row": len(used) < len(recipe.rows),
+        "an unused step": len(needed) < len(recipe.steps),
+        "a job without food": "Once step " in page,
+        "two jobs for one step": "Once steps " in page,
+        "a step that takes no time": any(step.work + step.wait == 0 for step in needed),
+        "a time in seconds": bool(odd_steps & set(starts)),
+        "seconds in unused steps alone": bool(odd_steps) and not odd_steps & set(starts),
+        "a timer": "Set a timer" in page,
+        "lines that are added up": len(list(shopping_list(used, factor))) < len(used),
+    }
 
 
 def check_long_amount(pairs):
     """Any number of further amounts may follow the first."""
-    text = "1 cup" + " + 1 and 1/2 tsp (7 or 8 ml)" * pairs + " milk ] warm (1 min)"
-    command = [os.environ["PROGRAM"], "--scale", "2"]
-    page = subprocess.run(command, input=text, text=True, stdout=subprocess.PIPE, check=True).stdout
+    page = run("1 cup" + " + 1 and 1/2 tsp (7 or 8 ml)" * pairs + " milk ] warm (1 min)", "--scale", "2")
     milk = "2 cups" + " plus 3 tsp (14 to 16 ml)" * pairs + " milk"
     assert f"\n- {milk}\n" in page and f"] Warm {milk}. " in page
 
 
-for seed in range(40):
-    check(seed, height=2 + seed)
-check(0, height=10_000)
+drawn = Counter()
+for seed in range(400):
+    drawn.update(check(seed, height=1 + seed % 41 if seed < 200 else 1 + seed % 8))
+assert all(drawn.values()), f"some kind of recipe was never drawn: {drawn}"
+check(0, height=12_600)  # A fifth of the lines are blank, which leaves over 10,000 ingredients.
 check_long_amount(pairs=50_000)
