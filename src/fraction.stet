@@ -10,6 +10,15 @@ pub spec fn Fraction.equals(self, top: Int, bottom: Int) -> Bool {
   @numerator.value() * bottom == top * @denominator.value()
 }
 
+// Two fractions that equal one ratio equal each other.
+pub proof fn one_value(a: Fraction, b: Fraction, top: Int, bottom: Int) {
+  require bottom > 0, a.equals(top, bottom), b.equals(top, bottom)
+  claim a.equals(b.numerator.value(), b.denominator.value())
+
+  prove bottom * (a.numerator.value() * b.denominator.value())
+    == bottom * (b.numerator.value() * a.denominator.value())
+}
+
 pub fn whole(number: u64) -> Fraction {
   claim result.equals(number, 1)
 

@@ -7,6 +7,7 @@ import ./mistake { Mistake }
 import ./number
 import ./page
 import ./recipe { Recipe }
+import ./scaling
 
 const bad_recipe: u8 = 1
 const cannot_start: u8 = 2
@@ -38,6 +39,16 @@ Positive is FromText {
 
 // Returns none if it's asked to serve some number, and the recipe doesn't say how many it serves.
 fn Options.factor(self, written: Recipe) -> Fraction? {
+  claim (result is none) == (@serves is not none and written.serves is none)
+  claim if result is some(factor) {
+    match (@serves, @scale) {
+      (some(wanted), _) =>
+        written.serves is some(count) and scaling.is_product(wanted.value, count, factor)
+      (none, some(scale)) => factor == scale.value
+      (none, none) => factor.equals(1, 1)
+    }
+  }
+
   if @serves is some(wanted) { return wanted.value.over(try written.serves) }
   @scale?.value else fraction.whole(1)
 }

@@ -5,7 +5,7 @@ import ./ingredient { Ingredient }
 import ./number
 import ./recipe { Recipe, Row }
 
-spec fn is_product(after: Fraction, before: Fraction, factor: Fraction) -> Bool {
+pub spec fn is_product(after: Fraction, before: Fraction, factor: Fraction) -> Bool {
   after.equals(
     before.numerator.value() * factor.numerator.value(),
     before.denominator.value() * factor.denominator.value(),
@@ -65,11 +65,32 @@ pub fn scaled(written: Recipe, factor: Fraction) -> Recipe {
   claim result.rows.size == written.rows.size
   claim every at in 0..written.rows.size { is_scaled(result.rows[at], written.rows[at], factor) }
   claim result.steps == written.steps and result.dish == written.dish
+  claim match (result.serves, written.serves) {
+    (some(new), some(given)) => is_product(new, given, factor)
+    (none, none) => true
+    else => false
+  }
 
   Recipe {
     ..written,
     serves: written.serves.map(count => count.times(factor)),
     rows: written.rows.map(row => scaled_row(row, factor)),
+  }
+}
+
+// A recipe that's scaled to serve some number says that it serves just that number.
+pub proof fn serves_as_many_as_asked(written: Recipe, wanted: Fraction, factor: Fraction) {
+  require written.serves is some(count) and is_product(wanted, count, factor)
+  claim scaled(written, factor).serves is some(new)
+    and new.equals(wanted.numerator.value(), wanted.denominator.value())
+
+  if written.serves is some(count) and scaled(written, factor).serves is some(new) {
+    fraction.one_value(
+      new,
+      wanted,
+      count.numerator.value() * factor.numerator.value(),
+      count.denominator.value() * factor.denominator.value(),
+    )
   }
 }
 
