@@ -93,9 +93,40 @@ pub fn Fraction.to_u64(self) -> u64? {
   if @is_whole() { @numerator.to_u64() } else { none }
 }
 
+// Reads 3, 3/4 or 1 1/2 as a cook would, and returns it as a top and a bottom.
+spec fn value_of(text: [u8]) -> (Int, Int)? {
+  opaque
+  (left, slash) = text.cut('/')
+  under = slash else return (try parsed_int(text), 1)
+  bottom = try parsed_int(under)
+  (first, space) = left.cut(' ')
+  over = space else return (try parsed_int(first), bottom)
+  ((try parsed_int(first)) * bottom + (try parsed_int(over)), bottom)
+}
+
+proof fn reads_back(units: Int, top: Int, bottom: Int) {
+  require units >= 0, top >= 0, bottom >= 0
+  claim value_of(decimal(units)) == some((units, 1))
+  claim value_of(decimal(top) + "/" + decimal(bottom)) == some((top, bottom))
+  claim value_of(decimal(units) + " " + decimal(top) + "/" + decimal(bottom))
+    == some((units * bottom + top, bottom))
+
+  int_reads_back(units, 0)
+  int_reads_back(top, 0)
+  int_reads_back(bottom, 0)
+  cut_join(decimal(units), '/', "")
+  cut_join(decimal(top), '/', decimal(bottom))
+  cut_join(decimal(top), ' ', "")
+  cut_join(decimal(units) + " " + decimal(top), '/', decimal(bottom))
+  cut_join(decimal(units), ' ', decimal(top))
+}
+
 // Writes it as a cook would: 3, 3/4 or 1 1/2.
 pub fn Fraction.text(self) -> Text {
+  claim value_of(result) is some((top, bottom)) and bottom > 0 and @equals(top, bottom)
+
   division = @numerator.div_rem(@denominator) else panic("a denominator is never 0")
+  proof reads_back(division.quotient.value(), division.remainder.value(), @denominator.value())
   if division.remainder.is_zero() { return division.quotient.decimal() }
   part = "{division.remainder.decimal()}/{@denominator.decimal()}"
   if division.quotient.is_zero() { part } else { "{division.quotient.decimal()} {part}" }

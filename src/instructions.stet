@@ -16,8 +16,22 @@ data Input {
 // oven.
 data Tray { inputs: List<Input> = [], preparations: List<Text> = [] }
 
+// Reads 1:05 or 1:05:30 as a cook would, and returns the seconds in it.
+spec fn time_on(face: [u8]) -> Int? {
+  fields = face.parts(':')
+  if not 2 <= fields.size <= 3 { return none }
+  hours = try parsed_int(fields[0])
+  minutes = try parsed_int(fields[1])
+  past = if fields.size == 3 { try parsed_int(fields[2]) } else { 0 }
+  if 0 <= minutes < 60 and 0 <= past < 60 { hours * 3_600 + minutes * 60 + past } else { none }
+}
+
 // Writes 1:05, or 1:05:30.
 fn clock(elapsed: Int, shows_seconds: Bool) -> Text {
+  claim if elapsed >= 0 and (shows_seconds or elapsed % 60 == 0) {
+    time_on(result) == some(elapsed)
+  }
+
   minutes = "{elapsed / 3_600}:{(elapsed / 60 % 60).zero_pad(2)}"
   if shows_seconds { "{minutes}:{(elapsed % 60).zero_pad(2)}" } else { minutes }
 }

@@ -31,11 +31,48 @@ pub fn parse(text: Str) -> Seconds {
   Seconds.of(total.to_u64() else fail Problem.time_too_long) else fail Problem.time_too_long
 }
 
+// Reads words such as "1", "h", "5", "min" as a cook would, and returns the seconds in them.
+spec fn length_of(words: [[u8]]) -> Int? {
+  decreases words.size
+
+  if words.size == 0 { return 0 }
+  if words.size == 1 { return none }
+  rest = try length_of(words[..words.size - 2])
+  count = try parsed_int(words[words.size - 2])
+  unit = words[words.size - 1]
+  if unit == "h" { return rest + count * 3_600 }
+  if unit == "min" { return rest + count * 60 }
+  if unit == "s" { rest + count } else { none }
+}
+
+// Says that a text such as "1 h 5 min" stands for exactly this time.
+pub spec fn reads_as(written: [u8], seconds: Int) -> Bool {
+  length_of(written.parts(' ')) == some(seconds)
+}
+
 // Writes a time as "1 h 5 min".
 pub fn text(seconds: Int) -> Text {
   require seconds >= 0
+  claim reads_as(result, seconds)
 
-  parts = [(seconds / 3_600, "h"), (seconds / 60 % 60, "min"), (seconds % 60, "s")]
   if seconds == 0 { return "0 min" }
-  parts.filter(((count, _)) => count > 0).map(((count, unit)) => "{count} {unit}").join(" ")
+  var words = List<Text>()
+  if seconds >= 3_600 { words += ["{seconds / 3_600}", "h"] }
+  prove length_of(words) == some(seconds / 3_600 * 3_600)
+  if seconds / 60 % 60 > 0 { words += ["{seconds / 60 % 60}", "min"] }
+  prove length_of(words) == some(seconds / 60 * 60)
+  if seconds % 60 > 0 { words += ["{seconds % 60}", "s"] }
+  prove length_of(words) == some(seconds)
+  proof splits_back(words)
+  words.join(" ")
+}
+
+proof fn splits_back(words: [[u8]]) {
+  require words.size > 0, every word in words { not word.has(' ') }
+  claim words.join(" ").parts(' ') == words
+
+  if words.size > 1 {
+    splits_back(words[..words.size - 1])
+    parts_join(words[..words.size - 1].join(" "), ' ', words[words.size - 1])
+  }
 }
