@@ -1,16 +1,49 @@
 // Searches for the order of steps that gets the dish ready soonest, by doing work during waits.
 //
-// The problem is NP-hard, so this is a branch-and-bound search with a budget. Nothing here has to
-// be trusted: the order is only a proposal to timetable.settle.
-import ./recipe { Step }
+// The problem is NP-hard, so this is a branch-and-bound search with a budget. Its order is proved
+// to be one that can be followed. That it's quick is only tested, and timetable.settle sets the
+// times.
+import ./recipe { Step, flows_forward }
+import ./seconds { Seconds }
 
 // How many times the search may look at a step. It's a count and not a time, so that one recipe
 // always gives the same instructions. It also limits the recursion's depth to its square root.
 const budget = 20_000_000
 
+// Says that if a needed step enters nothing, then all the other needed steps lead to it.
+spec fn has_one_end(steps: [Step], is_needed: [Bool]) -> Bool {
+  is_needed.size == steps.size and every last in 0..steps.size {
+    every at in 0..steps.size {
+      if is_needed[last] and steps[last].enters is none and is_needed[at] and at != last {
+        steps[at].enters is some(next) and at < next < steps.size and is_needed[next]
+      }
+    }
+  }
+}
+
+// Says that the order has only needed steps, none of them twice, and none after the step it enters.
+spec fn is_fair_start(steps: [Step], is_needed: [Bool], order: [Size]) -> Bool {
+  (every step in order {
+    step < steps.size and step < is_needed.size and is_needed[step]
+  })
+    and every later in 0..order.size {
+      every earlier in 0..later {
+        order[earlier] != order[later] and steps[order[later]].enters != some(order[earlier])
+      }
+    }
+}
+
+spec fn is_whole_order(steps: [Step], is_needed: [Bool], order: [Size]) -> Bool {
+  is_fair_start(steps, is_needed, order) and every step in 0..is_needed.size {
+    if is_needed[step] {
+      any placed in order { placed == step }
+    }
+  }
+}
+
 data Job {
-  work: Int,
-  wait: Int,
+  work: Seconds,
+  wait: Seconds,
   enters: Size?,
   tail: Int = 0,  // This is the least time from the end of its work until the dish is ready.
   missing_inputs: Int = 0,
@@ -18,19 +51,55 @@ data Job {
   is_done: Bool = false,
 }
 
-data Search {
+type Search {
   jobs: List<Job>,         // This has an item for each step.
   by_urgency: List<Size>,  // These are the needed steps, with the longest tail first.
   order: List<Size> = [],
   best_order: List<Size>,
   best_time: Int = Int.max_value(),
   looks_left: Int = budget,
+  steps: ProofOnly<List<Step>>,
+  is_needed: ProofOnly<List<Bool>>,
 }
+  claim @jobs.size == @steps.size and has_one_end(@steps, @is_needed)
+  claim every at, job in @jobs {
+    job.enters == @steps[at].enters and (job.enters is not some(next) or at < next < @jobs.size)
+  }
+  claim is_whole_order(@steps, @is_needed, @by_urgency)
+  claim is_whole_order(@steps, @is_needed, @best_order)
+  claim is_fair_start(@steps, @is_needed, @order)
+  // The jobs say what's in `order`, and a job is only done after all its inputs.
+  claim every at in @order { @jobs[at].is_done }
+  claim every at, job in @jobs {
+    if job.is_done {
+      any placed in @order { placed == at }
+    }
+  }
+  claim every job in @jobs {
+    if job.enters is some(next) and @jobs[next].is_done { job.is_done }
+  }
+  claim every at in 0..@jobs.size {
+    @jobs[at].missing_inputs
+      == @jobs.count(job => job.enters is some(next) and next == at and not job.is_done)
+  }
 
 fn Search.new(steps: [Step], is_needed: [Bool]) -> Search {
+  proved require flows_forward(steps), has_one_end(steps, is_needed)
+  claim result.steps == steps and result.is_needed == is_needed
+
   var jobs =
     steps.map(step => Job { work: step.action.work, wait: step.action.wait, enters: step.enters })
   for at in reverse 0..jobs.size {
+    invariant jobs.size == steps.size
+    invariant every i, job in jobs { job.enters == steps[i].enters and not job.is_done }
+    invariant every i in at..jobs.size {
+      if jobs[i].enters is some(next) { jobs[i].tail >= jobs[next].tail }
+    }
+
+    invariant every i in 0..jobs.size {
+      jobs[i].missing_inputs == steps[at..].count(step => step.enters is some(next) and next == i)
+    }
+
     jobs[at].tail = jobs[at].wait
     next = jobs[at].enters else continue
     jobs[at].tail += jobs[next].work + jobs[next].tail
@@ -41,7 +110,13 @@ fn Search.new(steps: [Step], is_needed: [Bool]) -> Search {
   // that can be followed, and it stands in if the search finds none within its budget.
   var by_urgency = List.filled_by(jobs.size, at => Size(at)).filter(at => is_needed[at])
   by_urgency.sort_by(at => -jobs[at].tail)
-  Search { jobs, by_urgency, best_order: by_urgency }
+  Search {
+    jobs,
+    by_urgency,
+    best_order: by_urgency,
+    steps: proof_only(steps),
+    is_needed: proof_only(is_needed),
+  }
 }
 
 fn Job.can_be_next(self) -> Bool { not @is_done and @missing_inputs == 0 }
@@ -64,6 +139,10 @@ fn Search.soonest_finish(self, now: Int) -> Int {
 // Returns the steps that are worth trying next. It never pays to stand idle for so long that
 // another step could have been done in the pause.
 fn Search.candidates(self, now: Int) -> List<Size> {
+  claim every at in result {
+    at < @jobs.size and @is_needed[at] and @jobs[at].can_be_next()
+  }
+
   open = @by_urgency.filter(at => @jobs[at].can_be_next())
   quickest = open.min_by(at => @jobs[at].start(now) + @jobs[at].work) else return []
   free_again = @jobs[quickest].start(now) + @jobs[quickest].work
@@ -72,16 +151,23 @@ fn Search.candidates(self, now: Int) -> List<Size> {
 
 // Tries each way to go on from `order`, with the cook's hands free at `now`.
 fn Search.explore(edit self, now: Int) {
+  claim @jobs == old @jobs and @order == old @order
+  claim @steps == old @steps and @is_needed == old @is_needed
+
   @looks_left -= @by_urgency.size
   soonest = @soonest_finish(now)
   if soonest >= @best_time { return }
   for at in @candidates(now) {
+    invariant @jobs == old @jobs and @order == old @order
+    invariant @steps == old @steps and @is_needed == old @is_needed
+
     if soonest >= @best_time or @looks_left <= 0 { return }
     job = @jobs[at]
     hands_free = job.start(now) + job.work
 
     // Only the dish enters nothing, and it can't start until all the other steps are done.
     next = job.enters else {
+      proof all_are_done(self, at, 0)
       @best_order = @order + [at]
       @best_time = hands_free + job.wait
       return
@@ -99,7 +185,23 @@ fn Search.explore(edit self, now: Int) {
   }
 }
 
+// Once the dish has all its inputs, so has each of those, and so on back to the left.
+proof fn all_are_done(search: Search, dish: Size, from: Int) {
+  require dish < search.jobs.size, search.is_needed[dish], 0 <= from
+  require search.jobs[dish].enters is none, search.jobs[dish].missing_inputs == 0
+  claim every at in from..search.jobs.size {
+    if search.is_needed[at] and at != dish { search.jobs[at].is_done }
+  }
+
+  decreases search.jobs.size - from
+
+  if from < search.jobs.size { all_are_done(search, dish, from + 1) }
+}
+
 pub fn quickest_order(steps: [Step], is_needed: [Bool]) -> List<Size> {
+  proved require flows_forward(steps), has_one_end(steps, is_needed)
+  claim is_whole_order(steps, is_needed, result)
+
   var search = Search.new(steps, is_needed)
   search.explore(0)
   search.best_order
