@@ -12,10 +12,11 @@ pub fn make(recipe: Recipe) -> Plan {
   claim result.usage.used == recipe.rows.filter(row => reaches_dish(recipe, row))
   claim result.usage.unused == recipe.rows.filter(row => not reaches_dish(recipe, row))
 
-  // The cook does each step that leads to the dish once, and no others.
+  // The cook does each step that leads to the dish once, after those that feed it, and no others.
   claim result.usage.is_needed.size == recipe.steps.size
   claim every at in 0..recipe.steps.size { result.usage.is_needed[at] == leads_to_dish(recipe, at) }
   claim timetable.covers(result.slots, result.usage.is_needed)
+  claim timetable.inputs_come_first(recipe.steps, result.slots)
 
   claim one_job_at_a_time(recipe.steps, result.slots)
   claim timetable.waits_for_inputs(recipe.steps, result.slots)

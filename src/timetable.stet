@@ -1,4 +1,4 @@
-// Gives steps their times. Whatever order is proposed, one cook can keep to the result.
+// Gives steps their times. Whatever times are proposed, one cook can keep to the result.
 import ./recipe { Step }
 
 // `start` is in seconds since the cook began.
@@ -15,6 +15,14 @@ pub spec fn covers(slots: [Slot], is_needed: [Bool]) -> Bool {
     and every later in 0..slots.size {
       every earlier in 0..later { slots[earlier].step != slots[later].step }
     }
+}
+
+// Says that no step is listed after the step that it enters, or enters itself.
+pub spec fn inputs_come_first(steps: [Step], slots: [Slot]) -> Bool {
+  every later in 0..slots.size {
+    steps.get(slots[later].step) is some(step)
+      and every earlier in 0..=later { step.enters != some(slots[earlier].step) }
+  }
 }
 
 // Says that the cook's hands are free of each step before any later one on the list starts.
@@ -39,18 +47,19 @@ pub spec fn waits_for_inputs(steps: [Step], slots: [Slot]) -> Bool {
 }
 
 // Keeps the proposed order, and starts each step at its proposed time or as soon after as it can.
-// It panics unless that order has each needed step once, and after its inputs.
 pub fn settle(steps: [Step], is_needed: [Bool], proposed: [Slot]) -> List<Slot> {
   require is_needed.size == steps.size
+  proved require covers(proposed, is_needed), inputs_come_first(steps, proposed)
   claim covers(result, is_needed)
+  claim inputs_come_first(steps, result)
   claim one_job_at_a_time(steps, result)
   claim waits_for_inputs(steps, result)
   claim every slot in result { slot.start >= 0 }
 
   var slots = List<Slot>(), hands_free = 0
-  var is_placed = List.filled(steps.size, false), inputs_ready = List.filled(steps.size, 0)
-  for wish in proposed {
-    invariant covers(slots, is_placed)
+  var inputs_ready = List.filled(steps.size, 0)
+  for at, wish in proposed {
+    invariant slots.size == at and every done in 0..at { slots[done].step == proposed[done].step }
 
     // A step that starts after these two times can't overlap another, or come before an input.
     invariant every slot in slots { slot.start + steps[slot.step].action.work <= hands_free }
@@ -61,8 +70,6 @@ pub fn settle(steps: [Step], is_needed: [Bool], proposed: [Slot]) -> List<Slot> 
     }
 
     step = steps[wish.step]
-    if is_placed[wish.step] { panic("a step was proposed twice") }
-    is_placed[wish.step] = true
     slot = Slot {
       step: wish.step,
       start: max(wish.start, max(hands_free, inputs_ready[wish.step])),
@@ -70,15 +77,10 @@ pub fn settle(steps: [Step], is_needed: [Bool], proposed: [Slot]) -> List<Slot> 
 
     hands_free = slot.start + step.action.work
     if step.enters is some(next) {
-      if is_placed[next] { panic("a step was proposed before its input") }
       inputs_ready[next] = max(inputs_ready[next], slot.ready(steps))
     }
 
     slots.push(slot)
-  }
-
-  if is_placed != is_needed {
-    panic("the proposed steps aren't the ones that the dish needs")
   }
 
   slots

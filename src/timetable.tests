@@ -1,6 +1,3 @@
-import sim
-import tasks
-
 const breakfast = [
   `egg   ] boil (1 min, wait 7 min) \ serve (1 min)`,
   `bread ] slice (2 min)            /`,
@@ -21,7 +18,9 @@ test "a step starts no sooner than was proposed" {
 }
 
 test "an order that repeats a step, leaves one out or puts one before its input is never used" {
-  sim.allow_panics(1)
+  // Every caller of settle has to prove both of these conditions.
+  steps = recipe.parse(breakfast).steps
   order: List<Size> = each([0, 0, 1, 2], [0, 2], [0, 2, 1])
-  expect tasks.isolated(() => starts(order)) fails tasks.StopReport { .. }
+  proposed = order.map(step => Slot { step, start: 0 })
+  claim not (covers(proposed, [true, true, true]) and inputs_come_first(steps, proposed))
 }
