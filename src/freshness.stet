@@ -1,7 +1,7 @@
 // Puts steps off for as long as the dish can afford, so that the pasta isn't boiled an hour before
 // its sauce is ready. Its times are only a proposal to timetable.settle.
 import ./recipe { Step }
-import ./timetable { Slot, inputs_come_first }
+import ./timetable { Slot, inputs_come_first, start_on_the_minute, take_whole_minutes }
 
 // `slots` has to be a settled timetable. Going from its end, each step moves to the latest gap that
 // holds it and doesn't delay its taker. Its own place is always still free, so one is found.
@@ -17,10 +17,19 @@ pub fn just_in_time(steps: [Step], slots: [Slot]) -> List<Slot> {
   }
 
   claim inputs_come_first(steps, result)
+  claim if result.first() is some(first) { first.start == 0 }
+  claim if take_whole_minutes(steps, slots) and start_on_the_minute(slots) {
+    start_on_the_minute(result)
+  }
 
+  spec is_in_minutes = take_whole_minutes(steps, slots) and start_on_the_minute(slots)
   var moved = List<Slot>()  // The latest is first.
   var starts = List.filled(steps.size, 0)
   for left, slot in reverse slots {
+    invariant if is_in_minutes {
+      every start in starts { start % 60 == 0 }
+    }
+
     invariant moved.all_distinct(each => each.step)
     invariant every i in left..slots.size {
       any each in moved { each.step == slots[i].step }
@@ -50,6 +59,7 @@ pub fn just_in_time(steps: [Step], slots: [Slot]) -> List<Slot> {
     var at = moved.partition_point(other => other.start >= end)
     while moved.get(at) is some(other)
         and other.start + steps[other.step].action.work > end - work {
+      invariant if is_in_minutes { end % 60 == 0 }
       invariant every i in 0..at { moved[i].start >= end }
       invariant every i in at..moved.size {
         moved[i].start <= end and step.enters != some(moved[i].step)

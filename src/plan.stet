@@ -1,8 +1,8 @@
 // Decides what's cooked and when. Rules 1 to 3 of NOTES.md are claimed here, of the whole plan.
 import ./freshness
 import ./ordering
-import ./recipe { Recipe }
-import ./timetable { Slot, one_job_at_a_time }
+import ./recipe { Recipe, Step }
+import ./timetable { Slot, is_ready_by, one_job_at_a_time }
 import ./usage { Usage, leads_to_dish, reaches_dish }
 
 pub data Plan { usage: Usage, slots: List<Slot> }
@@ -20,6 +20,20 @@ pub fn make(recipe: Recipe) -> Plan {
 
   claim one_job_at_a_time(recipe.steps, result.slots)
   claim timetable.waits_for_inputs(recipe.steps, result.slots)
+
+  // The clock starts with the first step, and nothing is ready later than the dish.
+  claim result.slots.size > 0 and result.slots[0].start == 0
+  claim every slot in result.slots { slot.start >= 0 }
+  claim every dish in result.slots {
+    every slot in result.slots {
+      if dish.step == recipe.dish { is_ready_by(recipe.steps, slot, dish) }
+    }
+  }
+
+  // A page that leaves out the seconds rounds nothing.
+  claim if timetable.take_whole_minutes(recipe.steps, result.slots) {
+    timetable.start_on_the_minute(result.slots)
+  }
 
   // Nothing is bought and then left on the counter.
   claim every row in result.usage.used {
@@ -40,13 +54,72 @@ pub fn make(recipe: Recipe) -> Plan {
   early =
     timetable.settle(recipe.steps, found.is_needed, order.map(step => Slot { step, start: 0 }))
   proposed = freshness.just_in_time(recipe.steps, early)
-  Plan { usage: found, slots: timetable.settle(recipe.steps, found.is_needed, proposed) }
+  slots = timetable.settle(recipe.steps, found.is_needed, proposed)
+  prove if timetable.take_whole_minutes(recipe.steps, slots) {
+    (every at in 0..recipe.steps.size {
+      if found.is_needed[at] {
+        recipe.steps[at].action.work % 60 == 0 and recipe.steps[at].action.wait % 60 == 0
+      }
+    })
+      and timetable.start_on_the_minute(early)
+      and timetable.start_on_the_minute(proposed)
+  }
+
+  proof dish_is_last(recipe, found.is_needed, slots, 0)
+  Plan { usage: found, slots }
+}
+
+// A step is ready before the one that it enters, and so on rightward to the dish.
+proof fn dish_is_last(recipe: Recipe, is_needed: [Bool], slots: [Slot], from: Int) {
+  require is_needed.size == recipe.steps.size, from >= 0
+  require every at in 0..recipe.steps.size { is_needed[at] == leads_to_dish(recipe, at) }
+  require timetable.covers(slots, is_needed), timetable.waits_for_inputs(recipe.steps, slots)
+  claim every dish in slots {
+    every slot in slots {
+      if dish.step == recipe.dish and slot.step >= from { is_ready_by(recipe.steps, slot, dish) }
+    }
+  }
+
+  decreases recipe.steps.size - from
+
+  if from < recipe.steps.size { dish_is_last(recipe, is_needed, slots, from + 1) }
 }
 
 pub fn Plan.total_time(self, recipe: Recipe) -> Int {
+  claim every slot in @slots { slot.ready(recipe.steps) <= result }
+  claim any slot in @slots { slot.ready(recipe.steps) == result }
+
   @slots.map(slot => slot.ready(recipe.steps)).max() else panic("the dish has a slot")
 }
 
+spec fn work_of(steps: [Step], is_needed: [Bool]) -> Int {
+  range_list(0, steps.size)
+    .sum(at => if is_needed.get(at) == some(true) { Int(steps[at].action.work) } else { 0 })
+}
+
+proof fn adds_each_once(steps: [Step], is_needed: [Bool], slots: [Slot]) {
+  claim if is_needed.size == steps.size and timetable.covers(slots, is_needed) {
+    slots.sum(slot => steps[slot.step].action.work) == work_of(steps, is_needed)
+  }
+
+  decreases slots.size
+
+  if slots.last() is some(last)
+      and is_needed.size == steps.size
+      and timetable.covers(slots, is_needed) {
+    others = is_needed.with_item_at(last.step, false)
+    prove timetable.covers(slots[..slots.size - 1], others)
+    adds_each_once(steps, others, slots[..slots.size - 1])
+    prove work_of(steps, is_needed) == work_of(steps, others) + steps[last.step].action.work
+  }
+}
+
 pub fn Plan.working_time(self, recipe: Recipe) -> Int {
+  claim if @usage.is_needed.size == recipe.steps.size
+      and timetable.covers(@slots, @usage.is_needed) {
+    result == work_of(recipe.steps, @usage.is_needed)
+  }
+
+  proof adds_each_once(recipe.steps, @usage.is_needed, @slots)
   @slots.sum(slot => recipe.steps[slot.step].action.work)
 }

@@ -46,6 +46,25 @@ pub spec fn waits_for_inputs(steps: [Step], slots: [Slot]) -> Bool {
   }
 }
 
+// Says that the first slot's work and wait are over by the time that the second's are.
+pub spec fn is_ready_by(steps: [Step], slot: Slot, other: Slot) -> Bool {
+  steps.get(slot.step) is some(step)
+    and steps.get(other.step) is some(later)
+    and slot.start + step.action.work + step.action.wait
+      <= other.start + later.action.work + later.action.wait
+}
+
+// Says that the steps in these slots all take whole minutes, and wait for whole minutes.
+pub spec fn take_whole_minutes(steps: [Step], slots: [Slot]) -> Bool {
+  every slot in slots {
+    steps.get(slot.step) is some(step) and step.action.work % 60 == 0 and step.action.wait % 60 == 0
+  }
+}
+
+pub spec fn start_on_the_minute(slots: [Slot]) -> Bool {
+  every slot in slots { slot.start % 60 == 0 }
+}
+
 // Keeps the proposed order, and starts each step at its proposed time or as soon after as it can.
 pub fn settle(steps: [Step], is_needed: [Bool], proposed: [Slot]) -> List<Slot> {
   require is_needed.size == steps.size
@@ -55,11 +74,31 @@ pub fn settle(steps: [Step], is_needed: [Bool], proposed: [Slot]) -> List<Slot> 
   claim one_job_at_a_time(steps, result)
   claim waits_for_inputs(steps, result)
   claim every slot in result { slot.start >= 0 }
+  claim if proposed.first() is some(first) and first.start == 0 {
+    result.size > 0 and result[0].start == 0
+  }
+
+  claim if take_whole_minutes(steps, proposed) and start_on_the_minute(proposed) {
+    start_on_the_minute(result)
+  }
 
   var slots = List<Slot>(), hands_free = 0
   var inputs_ready = List.filled(steps.size, 0)
   for at, wish in proposed {
     invariant slots.size == at and every done in 0..at { slots[done].step == proposed[done].step }
+    invariant if at == 0 {
+      hands_free == 0 and every ready in inputs_ready { ready == 0 }
+    } else {
+      slots[0].start == max(proposed[0].start, 0)
+    }
+
+    invariant if take_whole_minutes(steps, proposed) and start_on_the_minute(proposed) {
+      start_on_the_minute(slots)
+        and hands_free % 60 == 0
+        and every ready in inputs_ready { ready % 60 == 0 }
+    }
+
+    invariant waits_for_inputs(steps, slots)
 
     // A step that starts after these two times can't overlap another, or come before an input.
     invariant every slot in slots { slot.start + steps[slot.step].action.work <= hands_free }
