@@ -1,7 +1,7 @@
 // Writes a plan as numbered instructions with elapsed times.
 import ./action { Action }
 import ./plan { Plan }
-import ./recipe { Recipe }
+import ./recipe { Recipe, Step }
 import ./seconds
 import ./sentence
 import ./timetable { Slot }
@@ -26,11 +26,14 @@ spec fn time_on(face: [u8]) -> Int? {
   if 0 <= minutes < 60 and 0 <= past < 60 { hours * 3_600 + minutes * 60 + past } else { none }
 }
 
+spec fn can_show(elapsed: Int, shows_seconds: Bool) -> Bool {
+  elapsed >= 0 and (shows_seconds or elapsed % 60 == 0)
+}
+
 // Writes 1:05, or 1:05:30.
 fn clock(elapsed: Int, shows_seconds: Bool) -> Text {
-  claim if elapsed >= 0 and (shows_seconds or elapsed % 60 == 0) {
-    time_on(result) == some(elapsed)
-  }
+  proved require can_show(elapsed, shows_seconds)
+  claim time_on(result) == some(elapsed)
 
   minutes = "{elapsed / 3_600}:{(elapsed / 60 % 60).zero_pad(2)}"
   if shows_seconds { "{minutes}:{(elapsed % 60).zero_pad(2)}" } else { minutes }
@@ -44,14 +47,36 @@ fn opening(tray: Tray, is_during_wait: Bool) -> Text {
   }
 }
 
-fn timing(doing: Action, ready: Str) -> Text {
-  (work, wait) = (seconds.text(doing.work), seconds.text(doing.wait))
-  match (doing.work > 0, doing.wait > 0) {
-    (true, true) => " Work for {work}, then leave for {wait}, until {ready}."
+// Writes the sentences after an action. `taken` is the start of the step that takes its mixture.
+fn timing(doing: Action, start: Int, taken: Int?, shows_seconds: Bool) -> Text {
+  proved require can_show(start + doing.work + doing.wait, shows_seconds)
+  proved require taken is not some(time) or can_show(time, shows_seconds)
+  claim if doing.work > 0 { result.starts_with(" Work for {seconds.text(doing.work)}") }
+  claim if doing.wait > 0 {
+    result.contains(
+      " for {seconds.text(doing.wait)}, until {clock(start + doing.work + doing.wait, shows_seconds)}."
+    )
+  }
+
+  claim if doing.wait > 0 and taken is some(time) and time > start + doing.work + doing.wait {
+    result.ends_with(" isn't until {clock(time, shows_seconds)}.")
+  }
+
+  ready = start + doing.work + doing.wait
+  (work, wait, until) =
+    (seconds.text(doing.work), seconds.text(doing.wait), clock(ready, shows_seconds))
+  var said: Text = match (doing.work > 0, doing.wait > 0) {
+    (true, true) => " Work for {work}, then leave for {wait}, until {until}."
     (true, false) => " Work for {work}."
-    (false, true) => " Leave for {wait}, until {ready}."
+    (false, true) => " Leave for {wait}, until {until}."
     (false, false) => ""
   }
+
+  if doing.wait > 0 and taken is some(time) and time > ready {
+    said.add(" Set a timer, as the step that takes it isn't until {clock(time, shows_seconds)}.")
+  }
+
+  said
 }
 
 fn trays_with_ingredients(recipe: Recipe, made: Plan) -> List<Tray> {
@@ -79,12 +104,38 @@ fn pass_on(edit trays: [Tray], recipe: Recipe, slot: Slot, number: Int) {
   trays[next].inputs.push(Input { line: step.place.line, name, mention })
 }
 
-pub fn lines(recipe: Recipe, made: Plan) -> List<Text> {
-  steps = recipe.steps
-  shows_seconds = made.slots.any(slot => {
+fn needs_seconds(steps: [Step], slots: [Slot]) -> Bool {
+  slots.any(slot => {
     steps[slot.step].action.work % 60 != 0 or steps[slot.step].action.wait % 60 != 0
   })
+}
 
+pub fn lines(recipe: Recipe, made: Plan) -> List<Text> {
+  proved require made.usage.is_needed.size == recipe.steps.size,
+    timetable.covers(made.slots, made.usage.is_needed)
+  proved require every slot in made.slots { slot.start >= 0 }
+  proved require if timetable.take_whole_minutes(recipe.steps, made.slots) {
+    timetable.start_on_the_minute(made.slots)
+  }
+
+  spec in_seconds = needs_seconds(recipe.steps, made.slots)
+
+  // Each slot has one line, which begins with its start and ends with its other times.
+  claim result.size == made.slots.size + 2
+  claim every at, slot in made.slots {
+    result[at].starts_with("{at + 1}. [{clock(slot.start, in_seconds)}] ")
+  }
+
+  claim every at, slot in made.slots {
+    step = recipe.steps[slot.step]
+    taker = made.slots.first_where(other => step.enters == some(other.step))
+    result[at].ends_with(timing(step.action, slot.start, taker?.start, in_seconds))
+  }
+
+  claim result[result.size - 1] == "Ready at {clock(made.total_time(recipe), in_seconds)}."
+
+  steps = recipe.steps
+  shows_seconds = needs_seconds(steps, made.slots)
   var trays = trays_with_ingredients(recipe, made), written = List<Text>(), last_ready = 0
   starts = Map.of(made.slots, slot => (slot.step, slot.start))
   for index, slot in made.slots {
@@ -94,13 +145,8 @@ pub fn lines(recipe: Recipe, made: Plan) -> List<Text> {
       opening(trays[slot.step], slot.start < last_ready) + sentence.with_inputs(doing.words, inputs)
     last_ready = slot.ready(steps)
 
-    var times = timing(doing, clock(last_ready, shows_seconds))
-    if doing.wait > 0 and steps[slot.step].enters is some(next) and starts[next] > last_ready {
-      times.add(
-        " Set a timer, as the step that takes it isn't until {clock(starts[next], shows_seconds)}."
-      )
-    }
-
+    taken = if steps[slot.step].enters is some(next) { starts.get(next) } else { none }
+    times = timing(doing, slot.start, taken, shows_seconds)
     written.push(
       "{index + 1}. [{clock(slot.start, shows_seconds)}] {sentence.capitalized(words)}.{times}"
     )

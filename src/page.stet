@@ -9,6 +9,13 @@ import ./shopping
 import ./usage { Usage }
 
 fn heading(recipe: Recipe, made: Plan) -> Text {
+  spec takes = seconds.text(made.total_time(recipe))
+  spec hands_on = seconds.text(made.working_time(recipe))
+  claim result.ends_with("Takes {takes}, with {hands_on} hands-on.\n")
+  claim if recipe.serves is some(count) {
+    result.ends_with("\nServes {count.text()}. Takes {takes}, with {hands_on} hands-on.\n")
+  }
+
   serves = if recipe.serves is some(count) { "Serves {count.text()}. " } else { "" }
   total = seconds.text(made.total_time(recipe))
   working = seconds.text(made.working_time(recipe))
