@@ -82,6 +82,41 @@ pub fn Fraction.plus(self, other: Fraction) -> Fraction {
   ratio(top, @denominator.mul(other.denominator))
 }
 
+// Adds fractions as it's taught in school, without reducing. Returns the sum's top and bottom.
+pub spec fn sum_of(terms: [Fraction]) -> (Int, Int) {
+  claim result.1 > 0
+
+  last = terms.last() else return (0, 1)
+  (top, bottom) = sum_of(terms[..terms.size - 1])
+  (
+    top * last.denominator.value() + last.numerator.value() * bottom,
+    bottom * last.denominator.value(),
+  )
+}
+
+pub spec fn Fraction.is_sum_of(self, terms: [Fraction]) -> Bool {
+  @equals(sum_of(terms).0, sum_of(terms).1)
+}
+
+// A running total stays exact, though it's reduced after each term.
+pub proof fn adds_a_term(before: Fraction, after: Fraction, terms: [Fraction], term: Fraction) {
+  require before.is_sum_of(terms)
+  require after.equals(
+    before.numerator.value() * term.denominator.value()
+      + term.numerator.value() * before.denominator.value(),
+    before.denominator.value() * term.denominator.value(),
+  )
+  claim after.is_sum_of(terms + [term])
+
+  (top, bottom) = sum_of(terms)
+  (a, b) = (before.numerator.value(), before.denominator.value())
+  (c, d) = (term.numerator.value(), term.denominator.value())
+  (n, m) = (after.numerator.value(), after.denominator.value())
+  prove sum_of(terms + [term]) == (top * d + c * bottom, bottom * d)
+  prove b * (n * (bottom * d)) == b * ((top * d + c * bottom) * m)
+  prove n * (bottom * d) == (top * d + c * bottom) * m
+}
+
 pub fn Fraction.is_above(self, other: Fraction) -> Bool {
   @numerator.mul(other.denominator).compare(other.numerator.mul(@denominator)) > 0
 }

@@ -13,6 +13,14 @@ test "a singular and its plural are one thing" {
   expect list_for(["1 egg", "1 egg yolk", "2 eggs"]) == ["3 eggs", "1 egg yolk"]
 }
 
+test "different foods are never added up, however alike their names are" {
+  rows: List<Text> = [
+    "1 egg", "1 large egg", "1 egg white", "1 eggplant", "1 pear", "1 pea", "1 plum",
+    "1 plum tomato",
+  ]
+  expect list_for(rows.map(row => row[..])) == rows
+}
+
 test "other units of the same thing are listed next to it" {
   expect list_for(["1 cup oil", "1 tsp salt", "2 tbsp oil", "salt, to taste"])
     == ["1 cup oil", "2 tbsp oil", "1 tsp salt", "salt (to taste)"]
