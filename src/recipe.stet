@@ -21,6 +21,17 @@ pub fn flows_forward(steps: [Step]) -> Bool {
   every at in 0..steps.size { steps[at].enters is not some(next) or at < next < steps.size }
 }
 
+// Says that whatever takes an ingredient, or a mixture with food in it, has food in it too.
+// Instructions only wait for a step that has none, and never ask for its mixture.
+spec fn food_is_marked(rows: [Row], steps: [Step]) -> Bool {
+  (every row in rows {
+    row.enters is not some(at) or (at < steps.size and steps[at].has_food)
+  })
+    and every step in steps {
+      if step.has_food and step.enters is some(next) { next < steps.size and steps[next].has_food }
+    }
+}
+
 pub data Recipe {
   title: Text? = none,
   serves: Fraction? = none,
@@ -39,7 +50,9 @@ data Lines { first: Int, last: Int }
 data Strand { source: Source, span: Lines, written: Lines }
 
 // The strands are in order from the top, and their spans don't overlap.
-data Flow { rows: List<Row>, steps: List<Step> = [], strands: List<Strand> }
+type Flow { rows: List<Row>, steps: List<Step> = [], strands: List<Strand> }
+  claim every strand in @strands { strand.source is not :step(step) or step < @steps.size }
+  claim flows_forward(@steps), food_is_marked(@rows, @steps)
 
 fn Flow.new(margin: [Phrase]) -> Flow {
   var flow = Flow { rows: [], strands: [] }
@@ -66,10 +79,26 @@ fn Flow.gather(edit self, bracket: Bracket) {
   at = @steps.size
   from = @strands.partition_point(strand => strand.span.last < bracket.top.line)
   to = @strands.partition_point(strand => strand.span.first <= bracket.bottom)
-  var span = Lines { first: bracket.top.line, last: bracket.bottom }, has_food = false
   for strand in @strands[from..to] {
     if strand.written.last < bracket.top.line or strand.written.first > bracket.bottom {
       fail Mistake { place: bracket.top, problem: :cuts_mixture }
+    }
+  }
+
+  var span = Lines { first: bracket.top.line, last: bracket.bottom }, has_food = false
+  for strand in @strands[from..to] {
+    invariant @steps.size == at
+    invariant every row in @rows {
+      if row.enters is some(next) {
+        if next == at { has_food } else { next < at and @steps[next].has_food }
+      }
+    }
+
+    invariant every i, step in @steps {
+      if step.enters is some(next) {
+        i < next <= at
+          and (not step.has_food or if next == at { has_food } else { @steps[next].has_food })
+      }
     }
 
     span = Lines {
@@ -128,11 +157,21 @@ fn take_serves(edit sketch: Drawing) -> Fraction? {
 }
 
 pub fn parse(text: Str) -> Recipe {
+  claim if succeeds { food_is_marked(result.rows, result.steps) }
+  claim if succeeds {
+    result.steps[result.dish].has_food and result.steps[result.dish].enters is none
+  }
+
+  claim if succeeds and result.serves is some(count) { not count.is_zero() }
+
   var sketch = drawing.read(text)
   serves = take_serves(edit sketch)
   var flow = Flow.new(sketch.margin)
   sketch.brackets.sort_by(bracket => bracket.top.column)
   for bracket in sketch.brackets { flow.gather(bracket) }
   dish = find_dish(flow.steps, sketch.brackets)
+
+  // No drawing breaks the rules of a Recipe, which the plan's proofs rest on.
+  prove dish < flow.steps.size and flows_forward(flow.steps)
   Recipe { title: read_title(text), serves, rows: flow.rows, steps: flow.steps, dish }
 }
