@@ -14,9 +14,6 @@ pub spec fn Fraction.equals(self, top: Int, bottom: Int) -> Bool {
 pub proof fn one_value(a: Fraction, b: Fraction, top: Int, bottom: Int) {
   require bottom > 0, a.equals(top, bottom), b.equals(top, bottom)
   claim a.equals(b.numerator.value(), b.denominator.value())
-
-  prove bottom * (a.numerator.value() * b.denominator.value())
-    == bottom * (b.numerator.value() * a.denominator.value())
 }
 
 pub fn whole(number: u64) -> Fraction {
@@ -109,11 +106,8 @@ pub proof fn adds_a_term(before: Fraction, after: Fraction, terms: [Fraction], t
   claim after.is_sum_of(terms + [term])
 
   (top, bottom) = sum_of(terms)
-  (a, b) = (before.numerator.value(), before.denominator.value())
   (c, d) = (term.numerator.value(), term.denominator.value())
   (n, m) = (after.numerator.value(), after.denominator.value())
-  prove sum_of(terms + [term]) == (top * d + c * bottom, bottom * d)
-  prove b * (n * (bottom * d)) == b * ((top * d + c * bottom) * m)
   prove n * (bottom * d) == (top * d + c * bottom) * m
 }
 
@@ -139,6 +133,7 @@ spec fn value_of(text: [u8]) -> (Int, Int)? {
   ((try parsed_int(first)) * bottom + (try parsed_int(over)), bottom)
 }
 
+// Each of the three ways to write a fraction reads back as the numbers that it was written from.
 proof fn reads_back(units: Int, top: Int, bottom: Int) {
   require units >= 0, top >= 0, bottom >= 0
   claim value_of(decimal(units)) == some((units, 1))
@@ -149,7 +144,6 @@ proof fn reads_back(units: Int, top: Int, bottom: Int) {
   int_reads_back(units, 0)
   int_reads_back(top, 0)
   int_reads_back(bottom, 0)
-  cut_join(decimal(units), '/', "")
   cut_join(decimal(top), '/', decimal(bottom))
   cut_join(decimal(top), ' ', "")
   cut_join(decimal(units) + " " + decimal(top), '/', decimal(bottom))

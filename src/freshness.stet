@@ -40,6 +40,8 @@ pub fn just_in_time(steps: [Step], slots: [Slot]) -> List<Slot> {
     }
 
     invariant every each in moved { each.step < steps.size and starts[each.step] == each.start }
+
+    // The moved steps are in order of their starts, and each comes after the step that it enters.
     invariant every j in 0..moved.size {
       every i in 0..j { moved[i].start >= moved[j].start }
     }
@@ -60,7 +62,8 @@ pub fn just_in_time(steps: [Step], slots: [Slot]) -> List<Slot> {
     while moved.get(at) is some(other)
         and other.start + steps[other.step].action.work > end - work {
       invariant if is_in_minutes { end % 60 == 0 }
-      invariant every i in 0..at { moved[i].start >= end }
+
+      // The step's taker is among those that are passed, so the step goes before it.
       invariant every i in at..moved.size {
         moved[i].start <= end and step.enters != some(moved[i].step)
       }

@@ -58,6 +58,7 @@ type Search {
   best_order: List<Size>,
   best_time: Int = Int.max_value(),
   looks_left: Int = budget,
+  // These two are what the search was given.
   steps: ProofOnly<List<Step>>,
   is_needed: ProofOnly<List<Bool>>,
 }
@@ -159,7 +160,6 @@ fn Search.explore(edit self, now: Int) {
   if soonest >= @best_time { return }
   for at in @candidates(now) {
     invariant @jobs == old @jobs and @order == old @order
-    invariant @steps == old @steps and @is_needed == old @is_needed
 
     if soonest >= @best_time or @looks_left <= 0 { return }
     job = @jobs[at]

@@ -55,6 +55,8 @@ pub fn make(recipe: Recipe) -> Plan {
     timetable.settle(recipe.steps, found.is_needed, order.map(step => Slot { step, start: 0 }))
   proposed = freshness.just_in_time(recipe.steps, early)
   slots = timetable.settle(recipe.steps, found.is_needed, proposed)
+
+  // All three timetables have the same steps, so whole minutes carry through them.
   prove if timetable.take_whole_minutes(recipe.steps, slots) {
     (every at in 0..recipe.steps.size {
       if found.is_needed[at] {
@@ -97,6 +99,7 @@ spec fn work_of(steps: [Step], is_needed: [Bool]) -> Int {
     .sum(at => if is_needed.get(at) == some(true) { Int(steps[at].action.work) } else { 0 })
 }
 
+// The slots have each needed step once, so their work is that of the needed steps.
 proof fn adds_each_once(steps: [Step], is_needed: [Bool], slots: [Slot]) {
   claim if is_needed.size == steps.size and timetable.covers(slots, is_needed) {
     slots.sum(slot => steps[slot.step].action.work) == work_of(steps, is_needed)

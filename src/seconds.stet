@@ -58,21 +58,17 @@ pub fn text(seconds: Int) -> Text {
   if seconds == 0 { return "0 min" }
   var words = List<Text>()
   if seconds >= 3_600 { words += ["{seconds / 3_600}", "h"] }
-  prove length_of(words) == some(seconds / 3_600 * 3_600)
   if seconds / 60 % 60 > 0 { words += ["{seconds / 60 % 60}", "min"] }
   prove length_of(words) == some(seconds / 60 * 60)
   if seconds % 60 > 0 { words += ["{seconds % 60}", "s"] }
-  prove length_of(words) == some(seconds)
   proof splits_back(words)
   words.join(" ")
 }
 
+// Words that are joined by spaces split back into the same words.
 proof fn splits_back(words: [[u8]]) {
   require words.size > 0, every word in words { not word.has(' ') }
   claim words.join(" ").parts(' ') == words
 
-  if words.size > 1 {
-    splits_back(words[..words.size - 1])
-    parts_join(words[..words.size - 1].join(" "), ' ', words[words.size - 1])
-  }
+  if words.size > 1 { splits_back(words[..words.size - 1]) }
 }

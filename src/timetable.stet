@@ -98,8 +98,6 @@ pub fn settle(steps: [Step], is_needed: [Bool], proposed: [Slot]) -> List<Slot> 
         and every ready in inputs_ready { ready % 60 == 0 }
     }
 
-    invariant waits_for_inputs(steps, slots)
-
     // A step that starts after these two times can't overlap another, or come before an input.
     invariant every slot in slots { slot.start + steps[slot.step].action.work <= hands_free }
     invariant every slot in slots {
