@@ -88,8 +88,14 @@ proof fn dish_is_last(recipe: Recipe, is_needed: [Bool], slots: [Slot], from: In
 }
 
 pub fn Plan.total_time(self, recipe: Recipe) -> Int {
-  claim every slot in @slots { slot.ready(recipe.steps) <= result }
-  claim any slot in @slots { slot.ready(recipe.steps) == result }
+  // These don't call Slot.ready, so that a slip there would show.
+  claim every slot in @slots {
+    slot.start + recipe.steps[slot.step].action.work + recipe.steps[slot.step].action.wait <= result
+  }
+
+  claim any slot in @slots {
+    slot.start + recipe.steps[slot.step].action.work + recipe.steps[slot.step].action.wait == result
+  }
 
   @slots.map(slot => slot.ready(recipe.steps)).max() else panic("the dish has a slot")
 }
