@@ -65,13 +65,22 @@ Ready at 0:09.
 
 ## What's proved, and what's tested
 These are proved, for any recipe once it has been read:
-- Each ingredient either flows into the finished dish or is on the plan's unused list, and never both.
-- In the plan, no step starts before its inputs' work and waits are over, and no two hands-on jobs overlap.
-- Scaling multiplies each ingredient's amount and each of its further amounts by exactly the same factor, at both ends of a range, and changes no step. Adding, multiplying and dividing fractions is exact at any size.
+- **Ingredients.** Each one either flows into the finished dish or is on the plan's unused list, and never both.
+- **The plan** has each step of the dish once, after the steps that feed it, and no others. No step starts before its inputs' work and waits are over, and no two hands-on jobs overlap. None of this relies on a check at run time.
+- **Scaling** multiplies each ingredient's amount, each of its further amounts and the `Serves` count by exactly the same factor, at both ends of a range, and changes no step. The factor is the number given to `--scale`, or the one that brings `Serves` to exactly the number given to `--serves`, or else 1.
+- **The shopping list** counts each ingredient that it's given toward just one line, and has no other lines. A line is either one ingredient unchanged, with all its further amounts, or the exact total of ingredients that are one food and have one amount each, in one unit.
+- **Times.** Each instruction begins with its step's start. It gives the step's work, its wait and when that ends, and when the mixture is taken if that's later. `Takes` and `Ready at` are the time from the first start until the dish is ready, and `hands-on` is all the work in the dish's steps. Each time reads back exactly, so a page without seconds has rounded nothing.
+- **Fractions** are added, multiplied and divided exactly at any size, and each is written as a number that has exactly its value.
 
-It's checked on every run that the plan has each step of the dish once, after the steps that feed it.
+The proofs stop at these places:
+- They cover runs that finish. That the program never stops without a page is only tested. Indexes and sums of times are checked at run time.
+- They start from the recipe as it was read. It's proved that its steps flow rightward and that no step takes the dish, but not that it's what was drawn.
+- They cover each part of the page, and not how the parts are put together.
 
 These are only tested:
-- Reading the drawing, its numbers and its times, and turning the options into a factor.
-- Adding up the shopping list, and the wording and printing of the page. A script checks the rules above on the printed page, for random recipes of up to 10,000 ingredients. That every part of an amount is read, and printed scaled in each place, is tested on random amounts in all the forms above.
+- Reading the drawing, its numbers, its times and the options, and refusing what can't be read.
+- Which names count as one food, that lines which can be added up are, and the notes on a total.
+- Putting the page together: that it's made with the options' factor, that the list is given the used ingredients, that the unused ones are printed, that each instruction names its inputs, and all the wording. A script checks the rules on the printed page and compares every line with a model, for random recipes of up to 10,000 ingredients. Those have unused steps, jobs without food, times in seconds and ingredients that share a name.
+- That every part of an amount is read, and printed scaled in each place. That's tested on random amounts in all the forms above.
+- That fractions are in lowest terms.
 - That the plan is quick. It's compared with every possible order for random recipes of up to seven steps. The search has a fixed budget, so a large recipe may not get the very quickest plan.
