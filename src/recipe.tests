@@ -105,3 +105,9 @@ test "any nest of brackets reads back as it was drawn" (size: u8, moves: List<Mo
   expect recipe.steps.map(step => step.enters) == step_enters
   expect recipe.dish == moves.size
 }
+
+test "times that come before an action's last ones are refused, and not left out of the plan" {
+  expect dish_of([`flour ] knead (10 min) (wait 15 min)`]) == "1:9 two_times"
+  expect dish_of([`beans ] soak (wait overnight), then drain (1 min)`]) == "1:9 two_times"
+  expect dish_of([`pasta \ boil (1 min, wait 10 min)`, `water / drain (1 min)`]) == "1:9 two_times"
+}
