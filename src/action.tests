@@ -19,3 +19,45 @@ test "an action without its words or its times is refused" {
   ) fails Problem.bad_time
   expect parse(each("whisk (2 min) hard", "whisk (2 min) =")) fails Problem.bad_label
 }
+
+table Form | written: Str             | has_work: Bool | has_wait: Bool {
+  work     | "(# min)"                | true           | false
+  worded   | "(Work #m)"              | true           | false
+  wait     | "( wait 0 h # minutes )" | false          | true
+  both     | "(# MIN, WAIT # min)"    | true           | true
+}
+
+// These are meant as times, but can't be read.
+const vague_times: List<Str> = [
+  "(wait overnight)", "(8-10 min)", "(work 1 to 2 h)", "(2 min; wait 1 h)", "(covered, 20 min)",
+  "(wait 1 h",
+]
+
+table Remark | text: Str {
+  nothing    | ""
+  verb       | ", then drain"
+  heat       | " at 180 C (350 F)"
+  size       | " (2 cm, evenly)"
+  advice     | " (work quickly, waiting spoils it)"
+  guide      | " until golden (about 5 min)"
+  share      | " (2 min a side)"
+}
+
+data Timed { remark: Remark, form: Form, minutes: u8 }
+
+fn Timed.written(self) -> Text { "{@remark.text} {@form.written.replace("#", "{@minutes}")}" }
+
+test "an action is accepted only if all the times in it are counted" (
+  earlier: List<Timed>,
+  last: Timed,
+) {
+  time = Int(last.minutes) * 60
+  alone = parse("boil{last.written()}")
+  expect alone.words == "boil{last.remark.text}"
+  expect alone.work == (if last.form.has_work { time } else { 0 })
+  expect alone.wait == (if last.form.has_wait { time } else { 0 })
+
+  for before in earlier.map(timed => timed.written()) + vague_times.map(text => " {text}") {
+    expect parse("boil{before}{last.written()}") fails _
+  }
+}
