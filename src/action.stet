@@ -1,4 +1,5 @@
 // What's written beside a bracket, such as "whisk (2 min, wait 10 min) = batter".
+import ./joint
 import ./mistake { Problem }
 import ./seconds { Seconds }
 
@@ -20,6 +21,14 @@ fn parse_times(text: Str) -> (Seconds, Seconds) {
   (work, seconds.parse(rest.trim().strip_prefix("wait") else fail Problem.bad_time))
 }
 
+// Says whether what's in some parentheses is meant as times, even if they can't be read.
+fn looks_like_times(remark: Str) -> Bool {
+  remark.split(',').any(piece => {
+    joint.skip(piece, ["wait"]) is not none
+      or seconds.looks_like_time(joint.skip(piece, ["work"]) else piece)
+  })
+}
+
 pub fn parse(text: Str) -> Action {
   if text.is_blank() { fail Problem.no_action }
   (before, some(tail)) = text.cut_last('(') else fail Problem.no_times
@@ -27,6 +36,11 @@ pub fn parse(text: Str) -> Action {
   words = before.trim().trim_suffix(".").trim()
   if words.is_empty() { fail Problem.no_action }
   (work, wait) = parse_times(times)
+
+  // In "knead (10 min) (wait 1 h)", the plan would leave no time for the kneading.
+  if words.split('(').list()[1..].any(opened => looks_like_times(opened.cut(')').0)) {
+    fail Problem.two_times
+  }
 
   var action = Action { words, work, wait }
   if not label.is_blank() {

@@ -113,10 +113,7 @@ fn check_nothing_added(rest: Str) {
 // the rest. Its words have to be one space apart.
 pub fn read(text: Str) -> (Amount?, List<Further>, Str) {
   (count, after) = read_count(text) else {
-    if text.bytes.decode_char(0) is some((first, _)) and number.is_numeral(first) {
-      fail Problem.bad_amount
-    }
-
+    if number.begins(text) { fail Problem.bad_amount }
     return (none, [], text)
   }
 

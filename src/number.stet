@@ -26,6 +26,10 @@ table glyph_parts(glyph: Char) -> (u64, u64)? {
 // Says whether the character is a digit or a fraction of any kind, even one that can't be read.
 pub fn is_numeral(c: Char) -> Bool { c is '0'..='9' | '¼'..='¾' | '⅐'..='⅟' }
 
+pub fn begins(text: Str) -> Bool {
+  text.bytes.decode_char(0) is some((first, _)) and is_numeral(first)
+}
+
 pub fn appears_in(text: Str) -> Bool { text.char_list().any(is_numeral) }
 
 // Each of these readers returns a value from the start of the text, and the text that follows it.

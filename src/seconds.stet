@@ -1,4 +1,5 @@
 // Lengths of time, as they're written in a recipe and in its instructions.
+import unicode
 import ./fraction
 import ./mistake { Problem }
 import ./number
@@ -12,6 +13,12 @@ table unit_size(word: Str) -> u64? {
   "h" or "hr" or "hrs" or "hour" or "hours" => 3_600
   "d" or "day" or "days"                    => 86_400
   else                                      => none
+}
+
+// Says whether a text runs from a number to a unit of time, as "5 min" and "8-10 min" do.
+pub fn looks_like_time(text: Str) -> Bool {
+  (count, unit) = unicode.split_suffix_where(text.trim(), unicode.is_letter)
+  number.begins(count) and unit_size(unit.lower_ascii()) is not none
 }
 
 // Reads a text such as "90 s", "1 1/2 hours" or "1h 30m".
