@@ -111,3 +111,7 @@ test "times that come before an action's last ones are refused, and not left out
   expect dish_of([`beans ] soak (wait overnight), then drain (1 min)`]) == "1:9 two_times"
   expect dish_of([`pasta \ boil (1 min, wait 10 min)`, `water / drain (1 min)`]) == "1:9 two_times"
 }
+
+test "a range of times is refused even if its line breaks at the dash" {
+  expect dish_of([`flour \ bake (wait 45 min -`, `water / 1 h)`]) == "1:9 bad_time"
+}
