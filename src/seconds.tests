@@ -18,3 +18,25 @@ test "a time that isn't one exact length is refused" {
   ) fails Problem.time_too_long
   expect parse("36500 days") == 3_153_600_000
 }
+
+table Unit | size: Int {
+  d        | 86_400
+  h        | 3_600
+  min      | 60
+  s        | 1
+}
+
+type Halves = Int where 1 <= it <= 240
+data Length { halves: Halves, unit: Unit, is_carried: Bool }
+
+fn Length.seconds(self) -> Int { (@halves * @unit.size).ceil_div(2) }
+
+fn Length.written(self) -> Text {
+  if @is_carried { text(@seconds()) } else { "{@seconds()}/{@unit.size} {@unit.name}" }
+}
+
+test "the two ends of a range are never added up, though its dash is lost" (a: Length, b: Length) {
+  (low, high) = if a.seconds() <= b.seconds() { (a, b) } else { (b, a) }
+  expect parse(low.written()) == low.seconds() and parse(high.written()) == high.seconds()
+  expect parse("{low.written()} {high.written()}") fails Problem.bad_time
+}
