@@ -22,7 +22,7 @@ SPEC.md is a short brief. These are the answers that the program takes.
 - If a wait ends before the next step takes the mixture, the instruction says to set a timer.
 - The cook has to be free to start any step, even one that's only a wait.
 - Elapsed times are hours:minutes, with seconds only if some step needs them.
-- Every action needs its times. A time is one length and not a range, in whole seconds, and at most 100 years.
+- Every action needs its times. A time is one length and not a range, in whole seconds, and at most 100 years. Its parts go from larger to smaller, so `45 min 1 h` and `1 h 90 min` are refused.
 - A mixture can't be split between two brackets, and two brackets can't tie for the finished dish. Both are refused.
 - Tabs and control characters are refused. Columns are counted as a terminal shows them.
 - An amount that could be misread is refused, such as `1,5 l`, `1-1/2 cups` or `1 500 g`. So is one that's followed straight away by an `and`, `&`, `plus` or `+` that brings neither its fraction nor a further amount.

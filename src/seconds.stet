@@ -23,13 +23,18 @@ pub fn looks_like_time(text: Str) -> Bool {
 
 // Reads a text such as "90 s", "1 1/2 hours" or "1h 30m".
 pub fn parse(text: Str) -> Seconds {
-  var total = fraction.whole(0), rest = text.trim()
+  var total = fraction.whole(0), rest = text.trim(), last_size = u64.max_value()
   loop {
     (count, after) = number.read(rest) else fail Problem.bad_time
     tail = after.trim_start()
     end = tail.bytes.find_where(byte => not byte.is_letter()) else tail.size
     size = unit_size(tail[..end].lower_ascii()) else fail Problem.bad_time
-    total = total.plus(count.times(fraction.whole(size)))
+    part = count.times(fraction.whole(size))
+
+    // "45 min 1 h" is a range whose dash ended a line, and was taken for a leader.
+    if size >= last_size or not (total.is_zero() or total.is_above(part)) { fail Problem.bad_time }
+    total = total.plus(part)
+    last_size = size
     rest = tail[end..].trim_start()
     if rest.is_empty() { break }
   }
