@@ -96,3 +96,9 @@ test "the list has exactly what's used, even in further amounts" (
     }
   }
 }
+
+test "a number in a note isn't run together with a count, or hidden in a total" {
+  expect list_for(["1 lemon, 1/2 juiced", "1 lemon"]) == ["1 lemon (1/2 juiced)", "1 lemon"]
+  expect list_for(["1 cup flour, plus 2 tbsp for dusting", "2 cups flour"])
+    == ["1 cup flour (plus 2 tbsp for dusting)", "2 cups flour"]
+}
