@@ -12,9 +12,14 @@ type Measure = by(Unit?) | alone(position: Size)
 // Names that differ only in case, or as a known singular and plural do, are one food.
 fn food(name: Str) -> Text { noun.inflected(unicode.name_key(name), is_plural: false) }
 
-// Says that an ingredient has one amount, in this unit, so adding that up leaves nothing out.
+// Says that an ingredient has one amount, in this unit, and no other number, so adding that up
+// leaves nothing out.
 spec fn is_only_in(item: Ingredient, unit: Unit?) -> Bool {
-  item.further.size == 0 and item.amount is some(quantity) and quantity.unit == unit
+  item.further.size == 0
+    and item.amount is some(quantity)
+    and quantity.unit == unit
+    and not number.appears_in(item.name)
+    and not number.appears_in(item.note)
 }
 
 spec fn is_total(total: Amount, amounts: [Amount]) -> Bool {
