@@ -2,6 +2,7 @@
 import ./amount { Amount, Further }
 import ./mistake { Problem }
 import ./noun
+import ./number
 
 pub data Ingredient {
   amount: Amount?,         // This is none for "salt, to taste".
@@ -30,6 +31,11 @@ pub fn parse(text: Str) -> Ingredient {
   (quantity, further, name) = amount.read(thing)
   if name.is_empty() { fail Problem.no_name }
   Ingredient { amount: quantity, further, name, note }
+}
+
+// Says whether it has a number that isn't one of its amounts, and so can't be scaled or added up.
+pub fn Ingredient.has_other_number(self) -> Bool {
+  number.appears_in(@name) or number.appears_in(@note)
 }
 
 // Returns the name in the singular or the plural, as its count asks.

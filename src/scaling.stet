@@ -2,7 +2,6 @@
 import ./amount { Amount, Further }
 import ./fraction { Fraction }
 import ./ingredient { Ingredient }
-import ./number
 import ./recipe { Recipe, Row }
 
 pub spec fn is_product(after: Fraction, before: Fraction, factor: Fraction) -> Bool {
@@ -96,6 +95,4 @@ pub proof fn serves_as_many_as_asked(written: Recipe, wanted: Fraction, factor: 
 
 // Says whether scaling may have missed something, as in "juice of 1 lemon" or "2 cans (400 g)
 // tomatoes".
-pub fn needs_a_look(item: Ingredient) -> Bool {
-  item.amount is none or number.appears_in(item.name) or number.appears_in(item.note)
-}
+pub fn needs_a_look(item: Ingredient) -> Bool { item.amount is none or item.has_other_number() }

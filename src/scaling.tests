@@ -1,3 +1,5 @@
+import ./number
+
 fn scale(row: Str, factor: Str) -> Text {
   written = recipe.parse("{row} ] mix (1 min)")
   scaled(written, number.parse(factor) else panic("bad factor")).rows[0].ingredient.text()

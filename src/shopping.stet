@@ -41,11 +41,11 @@ spec fn can_combine(uses: [Ingredient]) -> Bool {
   uses.size == 1 or (uses.size > 1 and every use in uses { is_only_in(use, uses[0].amount?.unit) })
 }
 
-// A line with further amounts, or with a number in its name, is kept by itself. Adding up only its
-// first amount could leave some out.
+// A line with further amounts, or with a number in its name or note, is kept by itself. Adding up
+// only its first amount could leave some out.
 fn measure(item: Ingredient, position: Size) -> Measure {
   quantity = item.amount else return :alone(position)
-  if not item.further.is_empty() or number.appears_in(item.name) { return :alone(position) }
+  if not item.further.is_empty() or item.has_other_number() { return :alone(position) }
   :by(quantity.unit)
 }
 
