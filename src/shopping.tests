@@ -102,3 +102,8 @@ test "a number in a note isn't run together with a count, or hidden in a total" 
   expect list_for(["1 cup flour, plus 2 tbsp for dusting", "2 cups flour"])
     == ["1 cup flour (plus 2 tbsp for dusting)", "2 cups flour"]
 }
+
+test "a T is a tablespoon and a t is a teaspoon, so they aren't added up" {
+  expect list_for(["1 t sugar", "2 T sugar", "1 t Sugar"]) == ["2 t sugar", "2 T sugar"]
+  expect list_for(["1 lb T-bone", "1 lb t-bone"]) == ["2 lb T-bone"]
+}
