@@ -107,3 +107,38 @@ test "a T is a tablespoon and a t is a teaspoon, so they aren't added up" {
   expect list_for(["1 t sugar", "2 T sugar", "1 t Sugar"]) == ["2 t sugar", "2 T sugar"]
   expect list_for(["1 lb T-bone", "1 lb t-bone"]) == ["2 lb T-bone"]
 }
+
+type Spoonfuls = Int where 1 <= it <= 20
+
+table Spelling | written: Str | teaspoons: Int {
+  small        | "t"          | 1
+  large        | "T"          | 3
+  small_dot    | "t."         | 1
+  large_dot    | "T."         | 3
+  small_level  | "level t"    | 1
+  large_level  | "level T"    | 3
+  small_known  | "tsp"        | 1
+  large_known  | "tbsp"       | 3
+  unknown      | "Tbs"        | 3
+}
+
+// Reads a line such as "2 T sugar" as a cook would.
+fn teaspoons_in(line: Str) -> Int {
+  (count, some(spoon)) = line.cut_last(' ').0.cut(' ') else panic("no spoon")
+  spelling = Spelling.all.first_where(known => known.written == spoon) else panic("a new spoon")
+  (count.to_int() else panic("no count")) * spelling.teaspoons
+}
+
+test "the printed list has as much as the rows, however their spoons are spelled" (
+  uses: List<(Spoonfuls, Spelling, Bool)>,
+) {
+  rows = uses.map(
+    ((
+      count,
+      spoon,
+      is_capital,
+    )) => "{count} {spoon.written} {if is_capital { "Sugar" } else { "sugar" }}"
+  )
+  expect list_for(rows.map(row => row[..])).sum(line => teaspoons_in(line))
+    == rows.sum(row => teaspoons_in(row))
+}
