@@ -30,5 +30,5 @@ SPEC.md is a short brief. These are the answers that the program takes.
 - Unused ingredients and steps are listed at the top of the page, and the exit code is still 0.
 - A further amount is refused where a first one would be: if it's 0, if its range doesn't rise, or if no name follows. It isn't part of the name, and `+`, `and` or `&` before it is printed as `plus`. An `of` ends the amounts.
 - Only the amounts before an ingredient's name are scaled. When scaling, the page lists each used ingredient that has no amount, or has a number in its name or note. Eggs aren't rounded either.
-- Units are never converted. The shopping list adds up lines with the same name and unit, unless the name or the note has a number in it or the line has further amounts. Lines with one name stand together.
+- Units are never converted. The shopping list adds up lines with the same name and unit, unless the name or the note has a number in it or the line has further amounts. Lines with one name stand together. Capitals don't matter in a name, except that `T` and `t` are different spoons.
 - A counted name changes between singular and plural only if all its words are known to src/noun.stet. Otherwise it stays as written.

@@ -9,8 +9,17 @@ import ./number
 // What ingredients have to share, besides their name, to be added up.
 type Measure = by(Unit?) | alone(position: Size)
 
-// Names that differ only in case, or as a known singular and plural do, are one food.
-fn food(name: Str) -> Text { noun.inflected(unicode.name_key(name), is_plural: false) }
+// Names that differ only in case, or as a known singular and plural do, are one food. But a name
+// may hold a unit that isn't listed, and a T is a tablespoon where a t is a teaspoon.
+data Kind { name: Text, spoons: List<Text> }
+
+fn food(name: Str) -> Kind {
+  words = unicode.split_where(name, c => not unicode.is_letter(c) and c != '-')
+  Kind {
+    name: noun.inflected(unicode.name_key(name), is_plural: false),
+    spoons: words.filter(word => word is "t" | "T").map(word => copy word),
+  }
+}
 
 // Says that an ingredient has one amount, in this unit, and no other number, so adding that up
 // leaves nothing out.
