@@ -102,3 +102,7 @@ test "an amount that could be misread is refused" {
   expect parse("0 eggs") fails Problem.zero_amount
   expect parse(each("2", "2, large", ", chopped")) fails Problem.no_name
 }
+
+test "a count of cans and their size aren't taken for a range" {
+  expect parse(each("1 - 14 oz can tomatoes", "2-15 oz cans beans")) fails Problem.two_numbers
+}
