@@ -169,3 +169,40 @@ test "whatever the amount, it's refused if what's added to it can't be read" (
     }
   }
 }
+
+type Container =
+  | can
+  | cans
+  | tin
+  | jar
+  | packets
+  | package
+  | pkg
+  | box
+  | boxes
+  | bag
+  | bottles
+  | carton
+
+test "a count of containers is scaled or refused, and never mixed up with their size" (
+  count: Term,
+  size: Eighths,
+  unit: DrawnUnit,
+  container: Container,
+) {
+  sized = "{count + size}{unit.written}"
+  rest = "{container.name}{each(" ", ". ", " of ")}beans"
+  expect doubled("{count} ({sized}) {rest}") == "{2 * count} ({sized}) {rest}"
+  for between in [" ", "-", " - ", "–"] {
+    both = "{count}{between}{sized}"
+    for start in [both, "{both} (400 g)", "1 cup (240 ml) plus {both}"] {
+      expect doubled("{start} {rest}") fails Mistake { .. }
+    }
+  }
+
+  // These can only be ranges.
+  range = "{2 * count} to {2 * (count + size)} {unit.many}"
+  expect doubled("{count} to {sized} {rest}") == "{range} {rest}"
+  expect doubled("{count}-{sized} canned beans") == "{range} canned beans"
+  expect doubled("1 l ({count}-{sized}) {rest}") == "2 l ({range}) {rest}"
+}
