@@ -51,6 +51,12 @@ pub data Further { link: Link, amount: Amount }
 
 const plus_joints: List<Str> = ["plus", "+", "and", "&"]
 
+const containers: List<Str> = [
+  "bag", "bags", "bottle", "bottles", "box", "boxes", "can", "cans", "carton", "cartons",
+  "container", "containers", "jar", "jars", "pack", "packs", "package", "packages", "packet",
+  "packets", "pkg", "pkgs", "tin", "tins", "tub", "tubs",
+]
+
 // A number or a range as it's written. It isn't checked until it's known to be an amount, since
 // "1 cup 00 flour" has a 0 in its name.
 data Count { low: Fraction, top: Fraction? }
@@ -109,6 +115,12 @@ fn check_nothing_added(rest: Str) {
   if joint.skip(rest, plus_joints) is not none { fail Problem.bad_amount }
 }
 
+// "2-15 oz cans beans" means two cans, and would pass for a range. One in parentheses is a range.
+fn check_not_count_and_size(amounts: Str, name: Str) {
+  has_dash = amounts.split(')').any(piece => piece.cut('(').0.char_list().any(c => c is '-' | '–'))
+  if has_dash and joint.skip(name, containers) is not none { fail Problem.two_numbers }
+}
+
 // Splits a text such as "1 lb 4 oz flour" into its amount, if it has one, any further amounts, and
 // the rest. Its words have to be one space apart.
 pub fn read(text: Str) -> (Amount?, List<Further>, Str) {
@@ -126,6 +138,9 @@ pub fn read(text: Str) -> (Amount?, List<Further>, Str) {
     }
 
     check_nothing_added(name)
+    if unit.is_measure {
+      check_not_count_and_size(text[..text.size - name.size], name)
+    }
 
     // In "4 cloves" or "2 cup(s) milk", what looks like a unit is part of the name.
     if not further.is_empty() or name.starts_with(" ") {
