@@ -28,3 +28,8 @@ test "a number that scaling leaves alone is pointed out" {
   )
   expect not needs_a_look(ingredient.parse(each("1 1/2 cups milk, warm", "1 cup (240 ml) milk")))
 }
+
+test "an amount isn't half scaled in silence" {
+  expect needs_a_look(ingredient.parse(each("2 or three eggs", "2 eggs, plus one yolk")))
+  expect ingredient.parse("1 ¹\u{2044}₂ cups flour") fails :bad_amount
+}
