@@ -206,3 +206,22 @@ test "a count of containers is scaled or refused, and never mixed up with their 
   expect doubled("{count}-{sized} canned beans") == "{range} canned beans"
   expect doubled("1 l ({count}-{sized}) {rest}") == "2 l ({range}) {rest}"
 }
+
+test "a number that isn't scaled is pointed out and never added up, however it's written" {
+  other =
+    each("3 ½ ⅐ ↉ ¹\u{2044}₂ ² ３ ٣ Ⅲ one Two THREE twelve twenty-four hundred".words().list())
+  row = each("2 eggs plus N yolks", "2 eggs, plus N yolks", "2 cans (N-ounce) beans")
+    .replace("N", other)
+  printed = page_for("{row} \\ mix (1 min)\n{row} /", "2")
+  expect printed.count(", on line ") == 2 and printed.count("\n- 4 ") == 4
+}
+
+test "a word that only has a number's letters in it isn't pointed out" {
+  name = each("honey", "bone broth", "tenderloin", "half and half")
+  expect not page_for("1 cup {name} ] mix (1 min)", "2").contains("check these")
+}
+
+test "a whole number is never scaled without a fraction that can't be read" (count: Term) {
+  row = "{count}{each("", " ")}{each("¹\u{2044}₂", "³/₄", "１/２", "⅐", "⅒", "⅟16")} cups flour"
+  expect doubled(row) fails Mistake { problem: :bad_amount, .. }
+}
