@@ -25,7 +25,7 @@ SPEC.md is a short brief. These are the answers that the program takes.
 - Every action needs its times. A time is one length and not a range, in whole seconds, and at most 100 years. Its parts go from larger to smaller, so `45 min 1 h` and `1 h 90 min` are refused.
 - A mixture can't be split between two brackets, and two brackets can't tie for the finished dish. Both are refused.
 - Tabs and control characters are refused. Columns are counted as a terminal shows them.
-- An amount that could be misread is refused, such as `1,5 l`, `1-1/2 cups`, `1 500 g`, or a dashed range before a container, as in `2-15 oz cans`. So is one that's followed straight away by an `and`, `&`, `plus` or `+` that brings neither its fraction nor a further amount.
+- An amount that could be misread is refused, such as `1,5 l`, `1-1/2 cups`, `1 500 g`, `1 ¹⁄₂ cups`, or a dashed range before a container, as in `2-15 oz cans`. So is one that's followed straight away by an `and`, `&`, `plus` or `+` that brings neither its fraction nor a further amount.
 - The words in an amount may be in capitals. Only an ingredient's number may be written as `1 and 1/2`: a time, an option or the `Serves` line may not.
 - Unused ingredients and steps are listed at the top of the page, and the exit code is still 0.
 - A further amount is refused where a first one would be: if it's 0, if its range doesn't rise, or if no name follows. It isn't part of the name, and `+`, `and` or `&` before it is printed as `plus`. An `of` ends the amounts.

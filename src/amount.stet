@@ -152,9 +152,11 @@ pub fn read(text: Str) -> (Amount?, List<Further>, Str) {
   if after.is_empty() { fail Problem.no_name }
   rest = after.strip_prefix(" ") else fail Problem.bad_amount
 
-  // In "1 500 g flour", scaling only the 1 would give a wrong amount that looks right.
-  if number.read_in_amount(rest) is some((_, tail)) and not tail.starts_with("-") {
-    fail Problem.two_numbers
+  // In "1 500 g flour" or "1 ⅐ cups oil", scaling only the 1 would give a wrong amount that looks
+  // right.
+  if number.begins(rest) {
+    (_, tail) = number.read_in_amount(rest) else fail Problem.bad_amount
+    if not tail.starts_with("-") { fail Problem.two_numbers }
   }
 
   (counted, [], rest)

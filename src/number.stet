@@ -1,6 +1,7 @@
 // Reads numbers as cooks write them: 2, 0.75, 3/4, 1 1/2, ½ and 1½.
 import big { Nat }
 import system
+import unicode
 import ./fraction { Fraction }
 import ./joint
 
@@ -24,13 +25,27 @@ table glyph_parts(glyph: Char) -> (u64, u64)? {
 }
 
 // Says whether the character is a digit or a fraction of any kind, even one that can't be read.
-pub fn is_numeral(c: Char) -> Bool { c is '0'..='9' | '¼'..='¾' | '⅐'..='⅟' }
+pub fn is_numeral(c: Char) -> Bool {
+  unicode.category(c) is :decimal_number | :letter_number | :other_number
+}
 
 pub fn begins(text: Str) -> Bool {
   text.bytes.decode_char(0) is some((first, _)) and is_numeral(first)
 }
 
-pub fn appears_in(text: Str) -> Bool { text.char_list().any(is_numeral) }
+// "a" and "half" are left out, as they're seldom counts in a name or a note: "cut in half".
+const in_words: List<Text> = [
+  "one", "two", "three", "four", "five", "six", "seven", "eight", "nine", "ten", "eleven", "twelve",
+  "thirteen", "fourteen", "fifteen", "sixteen", "seventeen", "eighteen", "nineteen", "twenty",
+  "thirty", "forty", "fifty", "sixty", "seventy", "eighty", "ninety", "hundred",
+]
+
+pub fn appears_in(text: Str) -> Bool {
+  text.char_list().any(is_numeral)
+    or unicode
+      .split_where(text, c => not unicode.is_letter(c))
+      .any(word => in_words.has(word.lower_ascii()))
+}
 
 // Each of these readers returns a value from the start of the text, and the text that follows it.
 
