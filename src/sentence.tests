@@ -29,3 +29,9 @@ test "lists, capitals and articles" {
   expect definite(each("pinch of salt", "a pinch of salt", "The pinch of salt"))
     == "the pinch of salt"
 }
+
+test "emphasis isn't taken for the inputs' place, and no place is left blank" {
+  expect said("whisk _gently_ in a bowl") == "whisk _gently_ X in a bowl"
+  expect said("pour _ into a tin and level _") == "pour X into a tin and level it"
+  expect with_inputs("line _ with paper", []) == "line it with paper"
+}
