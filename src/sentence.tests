@@ -35,3 +35,29 @@ test "emphasis isn't taken for the inputs' place, and no place is left blank" {
   expect said("pour _ into a tin and level _") == "pour X into a tin and level it"
   expect with_inputs("line _ with paper", []) == "line it with paper"
 }
+
+table Word | text: Str | places: Int = 0 {
+  plain    | "gently"
+  joining  | "into"
+  article  | "the"
+  stressed | "_well_"
+  bold     | "__slowly!__"
+  joined   | "tin_2"
+  place    | "_"       | 1
+  comma    | "_,"      | 1
+  enclosed | "(_)"     | 1
+  long     | "___"     | 1
+}
+
+test "an instruction has its inputs once and whole, all its words, and no blank" (
+  drawn: List<Word>,
+  has_inputs: Bool,
+) {
+  inputs: List<Text> = if has_inputs { ["X"] } else { [] }
+  written = with_inputs("fold" + drawn.map(word => " {word.text}").join(""), inputs)
+  words = written.words().map(word => unicode.trim_where(word, c => c is ',' | '(' | ')'))
+  expect words.count(word => word == "X") == inputs.size
+  expect words.count(word => word is "X" | "it") == max(drawn.sum(word => word.places), inputs.size)
+  expect words[1..].filter(word => word is not "X" | "it" | "using")
+    == drawn.filter(word => word.places == 0).map(word => word.text)
+}
