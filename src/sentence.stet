@@ -39,15 +39,35 @@ fn follows_verbs(words: [Str], at: Size) -> Bool {
   word.ends_with("ly") or word is "well" or word.starts_with("(") or word[0].is_digit()
 }
 
+// A _ in a word, as in _gently_, isn't a place for the inputs.
+fn is_place(word: Str) -> Bool {
+  word.has('_') and not word.char_list().any(c => unicode.is_letter(c) or c.is_digit())
+}
+
+// The first place gets the things, and any later one refers back to them.
+fn fill_places(words: [Str], things: Str) -> Text {
+  var filled = List<Text>(), filling = things
+  for word in words {
+    if is_place(word) {
+      filled.push("{word.cut('_').0}{filling}{unicode.split_suffix_where(word, c => c != '_').1}")
+      filling = "it"
+    } else {
+      filled.push(word)
+    }
+  }
+
+  filled.join(" ")
+}
+
 // Puts the inputs where the action has a _, or else after its verbs.
 pub fn with_inputs(text: Str, inputs: [Text]) -> Text {
   require not text.is_blank()
 
-  if inputs.is_empty() { return text }
-  things = listed(inputs)
-  if text.cut('_') is (before, some(after)) { return "{before}{things}{after}" }
-
   words = text.words().list()
+  things: Text = if inputs.is_empty() { "it" } else { listed(inputs) }
+  if words.any(is_place) { return fill_places(words, things) }
+  if inputs.is_empty() { return text }
+
   var end = 1
   while end < words.size and not follows_verbs(words, end) { end += 1 }
 
