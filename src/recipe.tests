@@ -115,3 +115,19 @@ test "times that come before an action's last ones are refused, and not left out
 test "a range of times is refused even if its line breaks at the dash" {
   expect dish_of([`flour \ bake (wait 45 min -`, `water / 1 h)`]) == "1:9 bad_time"
 }
+
+test "a title or a comment may have any kind of space" {
+  space = each(" ", "\u{a0}", "\u{2009}", "\u{3000}")
+  toast = parse(
+    [
+      space,
+      "#{space}Toast",
+      "Serves 2",
+      `bread  \ toast (1 min)`,
+      "#{space}nuts |",
+      "cheese /",
+    ].join("\n")
+  )
+  expect toast.rows.map(row => row.ingredient.name) == ["bread", "cheese"]
+  expect toast.title == "Toast" and toast.serves == fraction.whole(2)
+}
