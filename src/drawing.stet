@@ -117,8 +117,9 @@ fn Bracket.left_open(self) -> Mistake {
 // Returns the words of a line such as "# Toast". "#10 can tomatoes" isn't one, or it would be lost.
 pub fn comment(row: Str) -> Str? {
   (hashes, rest) = unicode.split_prefix_where(unicode.trim(row), c => c == '#')
-  if hashes.is_empty() or not (rest.is_empty() or rest.starts_with(" ")) { return none }
-  rest.trim()
+  (gap, words) = unicode.split_prefix_where(rest, c => c.is_space())
+  if hashes.is_empty() or (gap.is_empty() and not words.is_empty()) { return none }
+  words
 }
 
 // Comments are skipped, even in the middle of a bracket.

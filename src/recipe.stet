@@ -1,4 +1,5 @@
 // Works out from a drawing which ingredients and mixtures enter each action.
+import unicode
 import ./action { Action }
 import ./drawing { Bracket, Drawing, Phrase }
 import ./fraction { Fraction }
@@ -138,7 +139,7 @@ fn find_dish(steps: [Step], brackets: [Bracket]) -> Size {
 }
 
 fn read_title(text: Str) -> Text? {
-  title = try drawing.comment(text.trim_start().cut('\n').0)
+  title = try drawing.comment(unicode.trim(text).cut('\n').0)
   if title.is_empty() { none } else { title }
 }
 
