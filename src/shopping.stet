@@ -129,6 +129,26 @@ fn by_measure(same_food: [Ingredient]) -> List<List<Ingredient>> {
   groups.values()
 }
 
+fn by_food(ingredients: [Ingredient]) -> List<List<Ingredient>> {
+  claim divides_up(result, ingredients)
+  claim every uses in result {
+    every use in uses { food(use.name) == food(uses[0].name) }
+  }
+
+  // This is what group_by does, but that takes the prover a long search.
+  var groups = Map<Kind, List<Ingredient>>()
+  for position, item in ingredients {
+    invariant divides_up(groups.values(), ingredients[..position])
+    invariant every kind, uses in groups {
+      every use in uses { food(use.name) == kind }
+    }
+
+    groups.get_or_insert(food(item.name), []).push(item)
+  }
+
+  groups.values()
+}
+
 // Returns the uses that each line of the list is for.
 fn group(ingredients: [Ingredient]) -> List<List<Ingredient>> {
   claim divides_up(result, ingredients)
@@ -137,9 +157,7 @@ fn group(ingredients: [Ingredient]) -> List<List<Ingredient>> {
     every use in uses { food(use.name) == food(uses[0].name) }
   }
 
-  by_food = ingredients.group_by(item => food(item.name))
-  foods = by_food.values()
-  prove divides_up(foods, ingredients)
+  foods = by_food(ingredients)
   var groups = List<List<Ingredient>>()
   for at, same_food in foods {
     invariant every item: Ingredient {
