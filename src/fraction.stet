@@ -145,7 +145,6 @@ proof fn reads_back(units: Int, top: Int, bottom: Int) {
   int_reads_back(top, 0)
   int_reads_back(bottom, 0)
   cut_join(decimal(top), '/', decimal(bottom))
-  cut_join(decimal(top), ' ', "")
   cut_join(decimal(units) + " " + decimal(top), '/', decimal(bottom))
   cut_join(decimal(units), ' ', decimal(top))
 }

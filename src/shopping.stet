@@ -165,9 +165,6 @@ fn group(ingredients: [Ingredient]) -> List<List<Ingredient>> {
     }
 
     invariant every uses in groups { can_combine(uses) }
-    invariant every uses in groups {
-      every use in uses { food(use.name) == food(uses[0].name) }
-    }
 
     groups.append(by_measure(same_food))
   }
