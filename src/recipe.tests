@@ -131,3 +131,9 @@ test "a title or a comment may have any kind of space" {
   expect toast.rows.map(row => row.ingredient.name) == ["bread", "cheese"]
   expect toast.title == "Toast" and toast.serves == fraction.whole(2)
 }
+
+test "a second count or time is refused in each form that a number can have" {
+  second = each("2", "2.5", ".5", "3/2", "2 1/2", "2½")
+  expect dish_of(["1 {second} cups milk ] warm (1 min)"]) == "1:1 two_numbers"
+  expect dish_of(["milk ] warm ({second} min) (wait 1 h)"]) == "1:8 two_times"
+}
