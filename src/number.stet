@@ -29,8 +29,9 @@ pub fn is_numeral(c: Char) -> Bool {
   unicode.category(c) is :decimal_number | :letter_number | :other_number
 }
 
+// Says whether the text begins with a number, even one that can't be read.
 pub fn begins(text: Str) -> Bool {
-  text.bytes.decode_char(0) is some((first, _)) and is_numeral(first)
+  text.trim_prefix(".").bytes.decode_char(0) is some((first, _)) and is_numeral(first)
 }
 
 // "a" and "half" are left out, as they're seldom counts in a name or a note: "cut in half".
