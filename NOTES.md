@@ -7,6 +7,11 @@ SPEC.md is a short brief. These are the answers that the program takes.
 - **May a mixture wait for longer than its time?** Yes. A wait is the least time before the next step, and the cook may be busy when it ends. The instructions say when each wait is over, so that the cook can set a timer.
 - **Do times scale?** No. Twice the batter doesn't bake for twice as long.
 - **Is a second amount in some other form scaled,** as in `1 cup or 240 ml`, `1 cup/240 ml` or `1 cup (about 240 ml)`? No. It stays as written, and is listed under "check these".
+- **Are `a` and `half` numbers?** No, or `cut in half` would be pointed out. So twice `2 eggs plus a yolk` is `4 eggs plus a yolk`, with no warning.
+- **Should an amount with a second meaning be refused?** Only in the cases under "Other rules". `4-6 oz fillets` is a range and not four fillets, `1.000 g` is 1 g, `11/2 cups` is 5 1/2 cups, and `1 pound cake` is a pound of cake. None gets a warning. A unit with nothing after it, as in `4 cloves` or `200 g`, is taken for the name.
+- **Does a time in an action's words count?** No. `simmer for 20 min (1 min)` is planned as 1 min, with no warning. Refusing it would also refuse `sear 2 min a side (4 min)`.
+- **Should an action that names its own food need a `_`?** It doesn't. An object is only noticed after a word such as `the`, so `add salt` comes out as "Add salt 2 eggs".
+- **Should two recipes in one file be refused?** They aren't. The page has the first one's title and `Serves`, and the dish that's furthest right. The other dish is listed as unused.
 - **Is equipment limited?** No. The cook is the only thing that steps compete for.
 
 ## Rules that must always hold

@@ -57,7 +57,7 @@ Ready at 0:09.
 - **Further amounts** may follow an amount in a measure, which is mg, g, kg, ml, l, tsp, tbsp, fl oz, oz, lb, cup, pint, quart or gallon. Each is in a measure too, and may be a range. It comes directly (`1 lb 4 oz apples`), after `plus`, `+`, `and` or `&` (`1 cup plus 2 tbsp sugar`), or alone in parentheses (`1 cup (240 ml) milk`). All are scaled, but nothing is converted or carried, so twice `1 lb 12 oz` is `2 lb 24 oz`. Such an ingredient keeps its own line on the shopping list.
 - **Any other `and`, `&`, `plus` or `+`** straight after an amount is refused, as in `1 and a half cups oats`.
 - **Any other number isn't scaled.** It stays as written, and when scaling, the page lists its ingredient under "check these". Twice `2 cans (400 g) tomatoes` is `4 cans (400 g) tomatoes`. English words from `one` to `hundred` count as such numbers, but `a` and `half` aren't noticed, so write `2 eggs plus 1 yolk` and not `2 eggs plus a yolk`.
-- **A bracket** is `\` at the top, `|` down the side and `/` at the bottom, all in one column, with spaces around them. `]` is a bracket for one line. You can also draw with `┐ │ ├ ┘`, and lead up to a bracket with dashes.
+- **A bracket** is `\` at the top, `|` down the side and `/` at the bottom, all in one column, with spaces around them. `]` is a bracket for one line. You can also draw with `┐ │ ├ ┘`, and lead up to a bracket with `-` or `─`, after a space.
 - **It gathers** the ingredients on its lines, and each earlier mixture whose action is written on one of them. So `] peel (1 min)` after an action carries on with that whole mixture.
 - **Its action** goes to its right, on any of its lines, and ends with its times: `(2 min)` of work, `(wait 1 h 30 min)`, or `(30 s, wait 5 min)` for work and then a wait. Times in any earlier parentheses are refused, so give a second action its own bracket, and write a mere remark as `(about 5 min)`. Add `= batter` to name the mixture. Write `_` as a word by itself to say where the inputs go in the sentence, as in `pour _ into a tin`. A second one, or one with no food to stand for, becomes "it".
 - **A bracket that gathers nothing** is a job such as heating the oven. The bracket that gathers it waits for it.
@@ -68,19 +68,19 @@ These are proved, for any recipe once it has been read:
 - **Ingredients.** Each one either flows into the finished dish or is on the plan's unused list, and never both.
 - **The plan** has each step of the dish once, after the steps that feed it, and no others. No step starts before its inputs' work and waits are over, and no two hands-on jobs overlap. None of this relies on a check at run time.
 - **Scaling** multiplies each ingredient's amount, each of its further amounts and the `Serves` count by exactly the same factor, at both ends of a range, and changes no step. The factor is the number given to `--scale`, or the one that brings `Serves` to exactly the number given to `--serves`, or else 1.
-- **The shopping list** counts each ingredient that it's given toward just one line, and has no other lines. A line is either one ingredient unchanged, with all its further amounts, or the exact total of ingredients that are one food and have one amount each, in one unit.
+- **The shopping list** counts each ingredient that it's given toward just one line, and has no other lines. A line is either one ingredient unchanged, with all its further amounts, or the exact total of ingredients that are one food and have one amount each, in one unit. Nothing is added up if a number was found in its name or note.
 - **Times.** Each instruction begins with its step's start. It gives the step's work, its wait and when that ends, and when the mixture is taken if that's later. `Takes` and `Ready at` are the time from the first start until the dish is ready, and `hands-on` is all the work in the dish's steps. Each time reads back exactly, so a page without seconds has rounded nothing.
 - **Fractions** are added, multiplied and divided exactly at any size, and each is written as a number that has exactly its value.
 
 The proofs stop at these places:
 - They cover runs that finish. That the program never stops without a page is only tested. Indexes and sums of times are checked at run time.
-- They start from the recipe as it was read. It's proved that its steps flow rightward and that no step takes the dish, but not that it's what was drawn.
+- They start from the recipe as it was read. It's proved that its steps flow rightward and that no step takes the dish, but not that it's what was drawn. An action's times are only those in its last parentheses.
 - They cover each part of the page, and not how the parts are put together.
 
 These are only tested:
 - Reading the drawing, its numbers, its times and the options, and refusing what can't be read.
-- Which names count as one food, that lines which can be added up are, and the notes on a total.
+- Which names count as one food, finding the numbers in a name or a note, that lines which can be added up are, and the notes on a total.
 - Putting the page together: that it's made with the options' factor, that the list is given the used ingredients, that the unused ones are printed, that each instruction names its inputs, and all the wording. A script checks the rules on the printed page and compares every line with a model, for random recipes of up to 10,000 ingredients. Those have unused steps, jobs without food, times in seconds and ingredients that share a name.
 - That every part of an amount is read, and printed scaled in each place. That's tested on random amounts in all the forms above.
 - That fractions are in lowest terms.
-- That the plan is quick. It's compared with every possible order for random recipes of up to seven steps. The search has a fixed budget, so a large recipe may not get the very quickest plan.
+- That the plan is quick. It's compared with every possible order for random recipes of up to seven steps. The search has a fixed budget, so a recipe of some 30 steps or more may not get the very quickest plan.
