@@ -61,3 +61,103 @@ test "an action is accepted only if all the times in it are counted" (
     expect parse("boil{before}{last.written()}") fails _
   }
 }
+
+// What follows writes times into an action's words, and works out without the program's reader how
+// long the step has to be given.
+
+table TimeUnit | size: Int    | spellings: Str {
+  second       | 1            | "sec secs Second seconds"
+  minute       | 60           | "min mins minute MINUTES"
+  hour         | 3_600        | "h Hr hrs hour hours"
+  day          | 86_400       | "day Days"
+  week         | 7 * 86_400   | "week weeks"
+  month        | 28 * 86_400  | "month months"
+  year         | 365 * 86_400 | "year years"
+}
+
+table Part | written: Str | halves: Int {
+  whole    | ""           | 0
+  point    | ".5"         | 1
+  spaced   | " 1/2"       | 1
+  glyph    | "½"          | 1
+  worded   | " and 1/2"   | 1
+  dashed   | "-1/2"       | 1
+}
+
+table Range | before: Str | joint: Str {
+  hyphen    | ""          | "-"
+  dash      | ""          | " – "
+  up_to     | ""          | " to "
+  either    | ""          | " OR "
+  between   | "between "  | " and "
+}
+
+// These are "2 h", "2 h 10 min", "2-3 h", "2 h to 3 h", "2 h 10 min to 3 h", "2 to 2 h 10 min" and
+// "2 h 10-11 min".
+type Shape = single | two_parts | counts | times | from_two_parts | to_two_parts | last_part
+
+type Few = Int where 1 <= it <= 30
+
+data Mention {
+  count: Few,
+  part: Part,
+  unit: TimeUnit,
+  spelling: u8,
+  is_tight: Bool,
+  shape: Shape,
+  range: Range,
+}
+
+fn Mention.with_unit(self, count: Str, unit: TimeUnit) -> Text {
+  spellings = unit.spellings.words().list()
+  "{count}{if @is_tight { "" } else { " " }}{spellings[Int(@spelling) % spellings.size]}"
+}
+
+// Returns the words, and the least whole number of seconds that's enough for them.
+fn Mention.written(self) -> (Text, Int) {
+  (low, high) = ("{@count}{@part.written}", @with_unit("{@count + 1}", @unit))
+  (first, length) = (@with_unit(low, @unit), ((2 * @count + @part.halves) * @unit.size).ceil_div(2))
+  if @unit is :second or @shape is :single { return (first, length) }
+  smaller = TimeUnit.all[Int(@unit) - 1]
+  (second, longer) = (@with_unit("2", smaller), length + 2 * smaller.size)
+  top = @with_unit("{@count + 2}", @unit)
+  (before, joint) = (@range.before, @range.joint)
+  match @shape {
+    :single | :two_parts => ("{first} {second}", longer)
+    :counts => ("{before}{low}{joint}{high}", length)
+    :times => ("{before}{first}{joint}{high}", length)
+    :from_two_parts => ("{before}{first} {second}{joint}{top}", longer)
+    :to_two_parts => ("{before}{low}{joint}{first} {second}", length)
+    :last_part => ("{before}{first} 2{joint}{@with_unit("3", smaller)}", longer)
+  }
+}
+
+// None of these gives a time.
+table Filler | text: Str {
+  comma      | ", then "
+  heat       | " at 180 C for "
+  tips       | " with a 1M or 2D tip, 90 s and 45m, for "
+  longer     | " with 99 mint leaves, 99 hôtel pans and 99 daylilies for "
+  remark     | " (up to 99 days) for "
+  nested     | " (or (if cold) 99 days at most) for "
+  words      | " overnight or ninety days, approx."
+}
+
+test "an action is accepted just if it's given the longest time that its words state" (
+  mentions: List<(Filler, Mention)>,
+  share: u8,
+) {
+  var words = "boil", longest = 0
+  for (filler, mention) in mentions {
+    (written, length) = mention.written()
+    words.add("{filler.text}{written}")
+    longest = max(longest, length)
+  }
+
+  work = longest * Int(share) / 256
+  expect parse("{words} ({work} s, wait {longest - work} s)")
+    == Action { words, work: Seconds(work), wait: Seconds(longest - work) }
+  if longest > 0 {
+    expect parse("{words} ({work} s, wait {longest - work - 1} s)") fails _
+  }
+}
