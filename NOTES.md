@@ -9,7 +9,8 @@ SPEC.md is a short brief. These are the answers that the program takes.
 - **Is a second amount in some other form scaled,** as in `1 cup or 240 ml`, `1 cup/240 ml` or `1 cup (about 240 ml)`? No. It stays as written, and is listed under "check these".
 - **Are `a` and `half` numbers?** No, or `cut in half` would be pointed out. So twice `2 eggs plus a yolk` is `4 eggs plus a yolk`, with no warning.
 - **Should an amount with a second meaning be refused?** Only in the cases under "Other rules". `4-6 oz fillets` is a range and not four fillets, `1.000 g` is 1 g, `11/2 cups` is 5 1/2 cups, and `1 pound cake` is a pound of cake. None gets a warning. A unit with nothing after it, as in `4 cloves` or `200 g`, is taken for the name.
-- **Does a time in an action's words count?** No. `simmer for 20 min (1 min)` is planned as 1 min, with no warning. Refusing it would also refuse `sear 2 min a side (4 min)`.
+- **What's a unit of time in an action's words?** Those that its parentheses take, less a bare `s`, `m` or `d`, and also `week`, `month` (28 days) and `year` (365 days). So `ferment for 2 weeks` needs `(wait 14 days)`.
+- **Are `1 h and 30 min`, `1 hr. 30 min.` and `1h30m` one time in an action's words?** No, each counts as 1 h, and `a 20-minute rest` isn't noticed. Only the forms in README.md are.
 - **Should an action that names its own food need a `_`?** It doesn't. An object is only noticed after a word such as `the`, so `add salt` comes out as "Add salt 2 eggs".
 - **Should two recipes in one file be refused?** They aren't. The page has the first one's title and `Serves`, and the dish that's furthest right. The other dish is listed as unused.
 - **Is equipment limited?** No. The cook is the only thing that steps compete for.
@@ -21,6 +22,7 @@ SPEC.md is a short brief. These are the answers that the program takes.
 4. Scaled quantities are exact fractions. Nothing is rounded. Every part of an amount is scaled by the same factor, wherever the page prints it.
 5. The shopping list has exactly what the instructions use.
 6. A drawing that can't be read is refused, with the place of the mistake. It's never guessed at.
+7. No step is given less time than its own words state, in the forms that README.md gives.
 
 ## Other rules
 - Among the orders that the search tries, the one that has the dish ready soonest wins. Each step is then put off as long as the dish can afford, so that food doesn't stand and the oven isn't heated hours early.
@@ -28,10 +30,11 @@ SPEC.md is a short brief. These are the answers that the program takes.
 - The cook has to be free to start any step, even one that's only a wait.
 - Elapsed times are hours:minutes, with seconds only if some step needs them.
 - Every action needs its times. A time is one length and not a range, in whole seconds, and at most 100 years. Its parts go from larger to smaller, so `45 min 1 h` and `1 h 90 min` are refused.
+- In an action's words, `between 20 and 25 min` is a range, and `1 and 1/2 h` and `1-1/2 h` are 90 min. Two times that fall, as in `1 h or 20 min`, are separate. A bare unit counts only at a range's lower end, as in `30 s to 1 min`. A comma or a colon ends a number, so `1,5 h` asks for 5 h.
 - A mixture can't be split between two brackets, and two brackets can't tie for the finished dish. Both are refused.
 - Tabs and control characters are refused. Columns are counted as a terminal shows them.
 - An amount that could be misread is refused, such as `1,5 l`, `1-1/2 cups`, `1 500 g`, `1 ¹⁄₂ cups`, or a dashed range before a container, as in `2-15 oz cans`. So is one that's followed straight away by an `and`, `&`, `plus` or `+` that brings neither its fraction nor a further amount.
-- The words in an amount may be in capitals. Only an ingredient's number may be written as `1 and 1/2`: a time, an option or the `Serves` line may not.
+- The words in an amount may be in capitals. Only an ingredient's number may be written as `1 and 1/2`: the times in parentheses, an option or the `Serves` line may not.
 - Unused ingredients and steps are listed at the top of the page, and the exit code is still 0.
 - A further amount is refused where a first one would be: if it's 0, if its range doesn't rise, or if no name follows. It isn't part of the name, and `+`, `and` or `&` before it is printed as `plus`. An `of` ends the amounts.
 - Only the amounts before an ingredient's name are scaled. When scaling, the page lists each used ingredient that has no amount, or has a number in its name or note. Eggs aren't rounded either.

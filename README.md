@@ -60,6 +60,7 @@ Ready at 0:09.
 - **A bracket** is `\` at the top, `|` down the side and `/` at the bottom, all in one column, with spaces around them. `]` is a bracket for one line. You can also draw with `┐ │ ├ ┘`, and lead up to a bracket with `-` or `─`, after a space.
 - **It gathers** the ingredients on its lines, and each earlier mixture whose action is written on one of them. So `] peel (1 min)` after an action carries on with that whole mixture.
 - **Its action** goes to its right, on any of its lines, and ends with its times: `(2 min)` of work, `(wait 1 h 30 min)`, or `(30 s, wait 5 min)` for work and then a wait. Times in any earlier parentheses are refused, so give a second action its own bracket, and write a mere remark as `(about 5 min)`. Add `= batter` to name the mixture. Write `_` as a word by itself to say where the inputs go in the sentence, as in `pour _ into a tin`. A second one, or one with no food to stand for, becomes "it".
+- **A time in an action's words** can't be longer than its work and wait together, so `simmer for 20 min (1 min)` is refused. Write `simmer for 20 min (1 min, wait 20 min)`. Such a time is a number and then a unit of time as a whole word, with or without a space. `1 h 30 min` is one time, a range counts as its lower end, and separate times aren't added. A bare `s`, `m` or `d` isn't noticed, since `1M` is a piping tip. Nor is a time without numerals, such as `overnight`, or a remark in parentheses, such as `(up to 2 h)`.
 - **A bracket that gathers nothing** is a job such as heating the oven. The bracket that gathers it waits for it.
 - **The finished dish** is the rightmost bracket with food in it. Whatever doesn't reach it is listed as unused.
 
@@ -82,5 +83,6 @@ These are only tested:
 - Which names count as one food, finding the numbers in a name or a note, that lines which can be added up are, and the notes on a total.
 - Putting the page together: that it's made with the options' factor, that the list is given the used ingredients, that the unused ones are printed, that each instruction names its inputs, and all the wording. A script checks the rules on the printed page and compares every line with a model, for random recipes of up to 10,000 ingredients. Those have unused steps, jobs without food, times in seconds and ingredients that share a name.
 - That every part of an amount is read, and printed scaled in each place. That's tested on random amounts in all the forms above.
+- That no step is given less time than its words state. That's checked for each action as it's read, and finding the times is tested on random wordings.
 - That fractions are in lowest terms.
 - That the plan is quick. It's compared with every possible order for random recipes of up to seven steps. The search has a fixed budget, so a recipe of some 30 steps or more may not get the very quickest plan.

@@ -1,7 +1,9 @@
 // What's written beside a bracket, such as "whisk (2 min, wait 10 min) = batter".
+import ./fraction
 import ./joint
 import ./mistake { Problem }
 import ./seconds { Seconds }
+import ./stated
 
 // The cook works first, and is then free while the mixture waits.
 pub data Action {
@@ -47,6 +49,11 @@ pub fn parse(text: Str) -> Action {
     name = label.trim().strip_prefix("=") else fail Problem.bad_label
     if name.is_blank() { fail Problem.bad_label }
     action.makes = name.trim()
+  }
+
+  // In "simmer for 20 min (1 min)", the next step would start after a minute.
+  if stated.longest(words).is_above(fraction.whole(u64(work + wait))) {
+    fail Problem.too_little_time
   }
 
   action

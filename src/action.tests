@@ -158,6 +158,6 @@ test "an action is accepted just if it's given the longest time that its words s
   expect parse("{words} ({work} s, wait {longest - work} s)")
     == Action { words, work: Seconds(work), wait: Seconds(longest - work) }
   if longest > 0 {
-    expect parse("{words} ({work} s, wait {longest - work - 1} s)") fails _
+    expect parse("{words} ({work} s, wait {longest - work - 1} s)") fails Problem.too_little_time
   }
 }

@@ -71,7 +71,7 @@ fn Count.amount(self, unit: Unit?) -> Amount {
 
 fn read_count(text: Str) -> (Count, Str)? {
   (low, after) = try number.read_in_amount(text)
-  if joint.skip(after, ["-", "–", "to", "or"]) is some(end)
+  if joint.skip(after, joint.range) is some(end)
       and number.read_in_amount(end) is some((top, rest)) {
     return (Count { low, top }, rest)
   }

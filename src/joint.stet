@@ -1,6 +1,8 @@
 // The words and signs that join the pieces of an amount, as in "1 and 1/2" or "2-3".
 import unicode
 
+pub const range: List<Str> = ["-", "–", "to", "or"]
+
 fn starts_with_letter(text: Str) -> Bool {
   text.bytes.decode_char(0) is some((first, _)) and unicode.is_letter(first)
 }

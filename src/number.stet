@@ -91,9 +91,9 @@ fn read_mixed(text: Str) -> (Fraction, Str)? {
 }
 
 // Reads 1 and 1/2, or 1 & ½.
-fn read_joined(text: Str) -> (Fraction, Str)? {
+fn read_joined(text: Str, joints: [Str]) -> (Fraction, Str)? {
   (digits, after) = try read_digits(text)
-  part = try joint.skip(after, ["and", "&"])
+  part = try joint.skip(after, joints)
   read_part(fraction.ratio(digits, Nat.from_u64(1)), part)
 }
 
@@ -102,8 +102,16 @@ pub fn read(text: Str) -> (Fraction, Str)? {
   read_ratio(text) else read_decimal(text) else read_mixed(text)
 }
 
-// An ingredient's number may also be written as 1 and 1/2. A time, an option or Serves may not.
-pub fn read_in_amount(text: Str) -> (Fraction, Str)? { read_joined(text) else read(text) }
+// An ingredient's number may also be written as 1 and 1/2. A step's times, an option or Serves
+// may not.
+pub fn read_in_amount(text: Str) -> (Fraction, Str)? {
+  read_joined(text, ["and", "&"]) else read(text)
+}
+
+// In an action's words, which are printed as they're written, it may be 1-1/2 too.
+pub fn read_in_words(text: Str) -> (Fraction, Str)? {
+  read_joined(text, ["and", "&", "-"]) else read(text)
+}
 
 // Reads a text that's one number and nothing else.
 pub fn parse(text: Str) -> Fraction? {

@@ -7,7 +7,7 @@ import ./number
 // The limit of 100 years is only here so that sums of times can't overflow.
 pub type Seconds = Int where 0 <= it <= 100 * 365 * 86_400
 
-table unit_size(word: Str) -> u64? {
+pub table unit_size(word: Str) -> u64? {
   "s" or "sec" or "secs" or "second" or "seconds" => 1
   "m" or "min" or "mins" or "minute" or "minutes" => 60
   "h" or "hr" or "hrs" or "hour" or "hours" => 3_600

@@ -1,0 +1,105 @@
+// Finds the times that an action's words state, as in "simmer for 20-25 min".
+import unicode
+import ./fraction { Fraction }
+import ./joint
+import ./number
+import ./seconds
+
+// Only an action's words may have these. A month and a year are as short as they can be.
+table long_unit_size(word: Str) -> u64? {
+  "week" or "weeks"   => 7 * 86_400
+  "month" or "months" => 28 * 86_400
+  "year" or "years"   => 365 * 86_400
+  else                => none
+}
+
+const between_joints: List<Str> = joint.range + ["and"]
+
+// A number or a range, and the seconds in its unit. "1 h 15-20 min" has two parts.
+data Part { low: Fraction, is_range: Bool, size: u64 }
+
+// Each of these readers returns a value from the start of the text, and the text that follows it.
+// `joints` are what may join the ends of a range. A bare s, m or d is a unit only if `allows_bare`.
+
+fn read_part(text: Str, joints: [Str], allows_bare: Bool) -> (Part, Str)? {
+  (low, after) = try number.read_in_words(text.trim_start())
+  var tail = after, is_range = false
+  if joint.skip(after, joints) is some(end)
+      and number.read_in_words(end) is some((high, after_high))
+      and not low.is_above(high) {
+    tail = after_high
+    is_range = true
+  }
+
+  (word, rest) = unicode.split_prefix_where(tail.trim_start(), unicode.is_letter)
+  unit = word.lower_ascii()
+  if not allows_bare and unit is "s" | "m" | "d" { return none }
+  (Part { low, is_range, size: try (seconds.unit_size(unit) else long_unit_size(unit)) }, rest)
+}
+
+// Reads parts for as long as their units get smaller, and returns the least that they can mean.
+fn read_time(text: Str, joints: [Str], allows_bare: Bool) -> (Fraction, Str)? {
+  var total = fraction.whole(0), rest = text, last_size = u64.max_value(), is_past_low = false
+  while read_part(rest, joints, allows_bare) is some((part, after)) and part.size < last_size {
+    // In "1 to 2 h 30 min", the minutes belong to the range's top.
+    if not is_past_low {
+      total = total.plus(part.low.times(fraction.whole(part.size)))
+    }
+
+    is_past_low = is_past_low or part.is_range
+    last_size = part.size
+    rest = after
+  }
+
+  if rest.size == text.size { none } else { (total, rest) }
+}
+
+// Reads a time, or a range of two. In "30 s to 1 min", the top shows that the s is a unit.
+fn read_lower_end(text: Str, joints: [Str]) -> (Fraction, Str)? {
+  if read_time(text, joints, allows_bare: true) is some((low, after))
+      and joint.skip(after.trim_prefix("."), joints) is some(end)
+      and read_time(end, joints, allows_bare: false) is some((high, rest))
+      and high.is_above(low) {
+    return (low, rest)
+  }
+
+  read_time(text, joints, allows_bare: false)
+}
+
+// Empties each pair of parentheses. One that's never closed hides nothing.
+fn without_remarks(words: Str) -> Text {
+  var kept = "", openings = List<Size>()
+  for c in words.chars {
+    if c == ')' and openings.pop() is some(inside) { kept.truncate(inside) }
+    kept.push_char(c)
+    if c == '(' { openings.push(kept.size) }
+  }
+
+  kept
+}
+
+// Splits the text where its first number begins. That's at the point in ".5", but not in
+// "approx.5".
+fn split_at_number(text: Str) -> (Str, Str) {
+  (before, rest) = unicode.split_prefix_where(text, c => not number.is_numeral(c))
+  (lead, word) = unicode.split_suffix_where(before, c => c == '.' or unicode.is_letter(c))
+  if word == "." and not rest.is_empty() { (lead, text[lead.size..]) } else { (before, rest) }
+}
+
+// Returns the seconds in the longest time that's outside parentheses, or 0 if there's none.
+pub fn longest(words: Str) -> Fraction {
+  text = without_remarks(words)
+  var most = fraction.whole(0), rest = text[..]
+  loop {
+    (before, start) = split_at_number(rest)
+    (_, first_size) = start.bytes.decode_char(0) else return most
+    is_between = before.lower_ascii().ends_with("between ")
+    joints = if is_between { between_joints[..] } else { joint.range[..] }
+    if read_lower_end(start, joints) is some((length, after)) {
+      if length.is_above(most) { most = length }
+      rest = after
+    } else {
+      rest = number.read_in_words(start)?.1 else start[first_size..]
+    }
+  }
+}
