@@ -419,3 +419,43 @@ test "a range's top, a remark and a piping tip ask for no more time" with scenar
     }
   })
 }
+
+test "an amount after or, a slash or about is scaled with the first" with scenarios {
+  with_tool(() => {
+    input = [
+      `1 cup or 240 ml milk         \ mix (3 min)`,
+      `500g/1lb 2oz flour           |`,
+      `1/2 cup (About 120 ml) cream |`,
+      `1 cup or 2 sticks butter     /`,
+    ].join("\n")
+
+    expect run_command("--scale 2", input: input) == CommandResult {
+      stdout: """
+        # Recipe
+
+        Takes 3 min, with 3 min hands-on.
+
+        ## Scaling
+
+        Amounts are multiplied by 2. Times, and numbers in the actions, are as written.
+        Only an amount at the start of an ingredient is scaled, so check these:
+
+        - 2 cups or 2 sticks butter, on line 4
+
+        ## Shopping list
+
+        - 2 cups or 480 ml milk
+        - 1000 g or 2 lb 4 oz flour
+        - 1 cup (about 240 ml) cream
+        - 2 cups or 2 sticks butter
+
+        ## Instructions
+
+        1. [0:00] Mix 2 cups or 480 ml milk, 1000 g or 2 lb 4 oz flour, 1 cup (about 240 ml) cream and 2 cups or 2 sticks butter. Work for 3 min.
+
+        Ready at 0:03.
+
+        """,
+    }
+  })
+}
