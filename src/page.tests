@@ -72,6 +72,11 @@ table Link  | before: Str | after: Str | printed_before: Str | printed_after: St
   inside    | " ("        | ")"        | " ("                | ")"
   close     | "("         | ")"        | " ("                | ")"
   padded    | " ( "       | " )"       | " ("                | ")"
+  either    | " or "      | ""         | " or "              | ""
+  loud_or   | " OR "      | ""         | " or "              | ""
+  slash     | "/"         | ""         | " or "              | ""
+  about     | " (about "  | ")"        | " (about "          | ")"
+  rough     | "( ABOUT "  | " )"       | " (about "          | ")"
 }
 
 // `span` is how far a range's top is above its bottom.
