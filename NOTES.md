@@ -6,7 +6,6 @@ SPEC.md is a short brief. These are the answers that the program takes.
 - **Which mixture is the finished dish,** if the brackets don't all join up? The one that's furthest right. The rest is reported as unused, and is neither bought nor cooked.
 - **May a mixture wait for longer than its time?** Yes. A wait is the least time before the next step, and the cook may be busy when it ends. The instructions say when each wait is over, so that the cook can set a timer.
 - **Do times scale?** No. Twice the batter doesn't bake for twice as long.
-- **Is a second amount in some other form scaled,** as in `1 cup or 240 ml`, `1 cup/240 ml` or `1 cup (about 240 ml)`? No. It stays as written, and is listed under "check these".
 - **Are `a` and `half` numbers?** No, or `cut in half` would be pointed out. So twice `2 eggs plus a yolk` is `4 eggs plus a yolk`, with no warning.
 - **Should an amount with a second meaning be refused?** Only in the cases under "Other rules". `4-6 oz fillets` is a range and not four fillets, `1.000 g` is 1 g, `11/2 cups` is 5 1/2 cups, and `1 pound cake` is a pound of cake. None gets a warning. A unit with nothing after it, as in `4 cloves` or `200 g`, is taken for the name.
 - **What's a unit of time in an action's words?** Those that its parentheses take, less a bare `s`, `m` or `d`, and also `week`, `month` (28 days) and `year` (365 days). So `ferment for 2 weeks` needs `(wait 14 days)`.
@@ -36,7 +35,7 @@ SPEC.md is a short brief. These are the answers that the program takes.
 - An amount that could be misread is refused, such as `1,5 l`, `1-1/2 cups`, `1 500 g`, `1 ¹⁄₂ cups`, or a dashed range before a container, as in `2-15 oz cans`. So is one that's followed straight away by an `and`, `&`, `plus` or `+` that brings neither its fraction nor a further amount.
 - The words in an amount may be in capitals. Only an ingredient's number may be written as `1 and 1/2`: the times in parentheses, an option or the `Serves` line may not.
 - Unused ingredients and steps are listed at the top of the page, and the exit code is still 0.
-- A further amount is refused where a first one would be: if it's 0, if its range doesn't rise, or if no name follows. It isn't part of the name, and `+`, `and` or `&` before it is printed as `plus`. An `of` ends the amounts.
+- A further amount is refused where a first one would be: if it's 0, if its range doesn't rise, or if no name follows. It isn't part of the name, and `+`, `and` or `&` before it is printed as `plus`. An `of` ends the amounts. What can't be read as one starts the name, so twice `113g/4oz/1 stick butter` is `226 g or 8 oz /1 stick butter`, under "check these".
 - Only the amounts before an ingredient's name are scaled. When scaling, the page lists each used ingredient that has no amount, or has a number in its name or note. Eggs aren't rounded either.
 - Units are never converted. The shopping list adds up lines with the same name and unit, unless the name or the note has a number in it or the line has further amounts. Lines with one name stand together. Capitals don't matter in a name, except that `T` and `t` are different spoons.
 - A counted name changes between singular and plural only if all its words are known to src/noun.stet. Otherwise it stays as written.

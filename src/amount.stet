@@ -43,8 +43,9 @@ pub table Unit | is_measure: Bool | one: Str  | many: Str | others: Str = "" {
 // `low` and `high` are equal unless it's a range, as in 2-3 cloves. Eggs and the like have no unit.
 pub data Amount { low: Fraction, high: Fraction, unit: Unit? }
 
-// How a further amount is written: "1 lb 4 oz", "1 cup plus 2 tbsp" or "1 cup (240 ml)".
-pub type Link = direct | plus | parentheses
+// How a further amount is written: "1 lb 4 oz", "1 cup plus 2 tbsp", "1 cup or 240 ml",
+// "1 cup (240 ml)" or "1 cup (about 240 ml)".
+pub type Link = direct | plus | alternative | parentheses | about
 
 // An amount that follows an ingredient's first one. Both are in measures.
 pub data Further { link: Link, amount: Amount }
@@ -79,15 +80,18 @@ fn read_count(text: Str) -> (Count, Str)? {
   (Count { low, top: none }, after)
 }
 
-fn can_follow_unit(c: Char) -> Bool { c is ' ' | '(' | ')' | '+' | '&' or number.is_numeral(c) }
+fn can_follow_unit(rest: Str) -> Bool {
+  if rest.strip_prefix("/") is some(other) { return number.begins(other) }
+  (next, _) = rest.bytes.decode_char(0) else return true
+  next is ' ' | '(' | ')' | '+' | '&' or number.is_numeral(next)
+}
 
 fn read_unit(text: Str) -> (Unit, Str)? {
   for unit in Unit.all {
     for spelling in "{unit.one},{unit.many},{unit.others}".split(',') {
       if spelling.is_empty() or not text.bytes.starts_with_no_case_ascii(spelling) { continue }
       rest = text[spelling.size..].trim_prefix(".")
-      if rest.bytes.decode_char(0) is some((next, _)) and not can_follow_unit(next) { continue }
-      return (unit, rest)
+      if can_follow_unit(rest) { return (unit, rest) }
     }
   }
 
@@ -96,16 +100,34 @@ fn read_unit(text: Str) -> (Unit, Str)? {
 
 fn read_link(text: Str) -> (Link, Str) {
   if joint.skip(text, plus_joints) is some(rest) { return (:plus, rest) }
-  if joint.skip(text, ["("]) is some(rest) { return (:parentheses, rest) }
+  if (joint.skip(text, ["or"]) else text.strip_prefix("/")) is some(rest) {
+    return (:alternative, rest)
+  }
+
+  if joint.skip(text, ["("]) is some(inside) {
+    if joint.skip(inside, ["about"]) is some(rest) { return (:about, rest) }
+    return (:parentheses, inside)
+  }
+
   (:direct, text.trim_start())
+}
+
+fn read_measured(text: Str) -> (Count, Unit, Str)? {
+  (count, after) = try read_count(text)
+  (unit, rest) = try read_unit(after.trim_start())
+  if unit.is_measure { (count, unit, rest) } else { none }
 }
 
 fn read_further(text: Str) -> (Further, Str)? {
   (link, start) = read_link(text)
-  (count, after) = try read_count(start)
-  (unit, tail) = try read_unit(after.trim_start())
-  if not unit.is_measure { return none }
-  rest = if link is :parentheses { try joint.skip(tail, [")"]) } else { tail }
+  (count, unit, tail) = try read_measured(start)
+
+  // In "1 cup plus 4 oz/1 stick butter", the slash brings no measure, so "4 oz/1" is left whole.
+  if link is :direct | :plus and tail.strip_prefix("/") is some(other) {
+    _ = try read_measured(other)
+  }
+
+  rest = if link is :parentheses | :about { try tail.trim_start().strip_prefix(")") } else { tail }
   (Further { link, amount: count.amount(unit) }, rest)
 }
 
@@ -180,6 +202,8 @@ pub fn Further.text(self) -> Text {
   match @link {
     :direct => @amount.text()
     :plus => "plus {@amount.text()}"
+    :alternative => "or {@amount.text()}"
     :parentheses => "({@amount.text()})"
+    :about => "(about {@amount.text()})"
   }
 }

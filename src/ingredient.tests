@@ -59,7 +59,15 @@ test "a number that isn't a further amount stays in the name" {
     "3-2 mix",
     "4-oz fillets",
     "2 large eggs",
-    "(about 240 ml) milk",
+    "(about 2 sticks) butter",
+    "(roughly 240 ml) milk",
+    "(or 240 ml) milk",
+    "(240 ml/8 oz) milk",
+    "or about 240 ml milk",
+    "or 2 sticks butter",
+    "orange juice",
+    "/240 ml milk",
+    "4 oz/1 stick butter",
     "(240 ml, cold) milk",
     "(1 lb 4 oz) flour",
     "(0 g sugar) syrup",
@@ -71,7 +79,19 @@ test "a number that isn't a further amount stays in the name" {
   expect parse("2 cup(s) milk").name == "cup(s) milk"
 }
 
+test "a slash brings a further amount only if a measure follows it straight away" {
+  name = each("cup/2 sticks butter", "cup/ 240 ml milk", "cup/mug milk", "can/400 g beans")
+  expect parse("1 {name}").name == name
+  expect parse(each("200g/2 sticks butter", "200g/ 7oz flour")) fails Problem.bad_amount
+  expect reread("113g/4oz/1 stick butter") == "113 g or 4 oz /1 stick butter"
+  expect parse("2 cans or 800 g beans").name == "or 800 g beans"
+}
+
 test "a further amount is checked as the first is" {
+  expect parse(each("1 cup or 0 ml milk", "1 cup/0 ml milk")) fails Problem.zero_amount
+  expect parse("1 cup (about 480-240 ml) milk") fails Problem.bad_range
+  expect parse(each("200g/7oz", "1 cup (about 240 ml)")) fails Problem.no_name
+  expect parse("2 lb or 2-15 oz cans beans") fails Problem.two_numbers
   expect parse(each("1 lb 0 oz apples", "1 cup (0 ml) milk")) fails Problem.zero_amount
   expect parse(each("1 cup (480-240 ml) milk", "1 cup + 1-1/2 tsp milk")) fails Problem.bad_range
   expect parse(each("1 lb 4 oz", "1 cup (240 ml), cold")) fails Problem.no_name

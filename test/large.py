@@ -275,9 +275,14 @@ def check(seed, height):
 
 def check_long_amount(pairs):
     """Any number of further amounts may follow the first."""
-    page = run("1 cup" + " + 1 and 1/2 tsp (7 or 8 ml)" * pairs + " milk ] warm (1 min)", "--scale", "2")
-    milk = "2 cups" + " plus 3 tsp (14 to 16 ml)" * pairs + " milk"
-    assert f"\n- {milk}\n" in page and f"] Warm {milk}. " in page
+    for written, doubled in [
+        (" + 1 and 1/2 tsp (7 or 8 ml)", " plus 3 tsp (14 to 16 ml)"),
+        ("/1lb 2oz", " or 2 lb 4 oz"),
+        (" or 8 oz (about 240 ml)", " or 16 oz (about 480 ml)"),
+    ]:
+        page = run("1 cup" + written * pairs + " milk ] warm (1 min)", "--scale", "2")
+        milk = "2 cups" + doubled * pairs + " milk"
+        assert f"\n- {milk}\n" in page and f"] Warm {milk}. " in page
 
 
 drawn = Counter()
