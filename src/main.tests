@@ -459,3 +459,17 @@ test "an amount after or, a slash or about is scaled with the first" with scenar
     }
   })
 }
+
+test "an amount that has a likelier meaning is refused, with how to write it" with scenarios {
+  with_tool(() => {
+    for (input, advice) in [
+      ("11/2 cups sugar ] melt (3 min)", "write 11/2 as 1 1/2, or as 5 1/2"),
+      ("1 kg (1.000 g) flour ] sift (3 min)", "write 1.000 g as 1000 g, or as 1 g"),
+    ] {
+      expect run_command("", input: input) == CommandResult {
+        exit_code: 1,
+        stderr: "-:1:1: this amount could be misread: {advice}\n{input}\n^\n",
+      }
+    }
+  })
+}
