@@ -230,3 +230,61 @@ test "a whole number is never scaled without a fraction that can't be read" (cou
   row = "{count}{each("", " ")}{each("¹\u{2044}₂", "³/₄", "１/２", "⅐", "⅒", "⅟16")} cups flour"
   expect doubled(row) fails Mistake { problem: :bad_amount, .. }
 }
+
+// Returns a row for each place where a number, N, can stand in an amount. Its range's other end is
+// `low` or `high`.
+fn places(unit: Str, low: Str, high: Str) -> List<Text> {
+  ["N{unit}", "{low}-N{unit}", "N to {high}{unit}"].flat_map(amount => {
+    ["{amount} oil"] + Link.all.map(link => "1 kg{link.before}{amount}{link.after} oil")
+  })
+}
+
+type Digits = Int where 1 <= it <= 120
+
+test "a fraction is read wherever it stands, unless it may have lost the space of 1 1/2" (
+  top: Digits,
+  bottom: Digits,
+  unit: DrawnUnit,
+  is_pasted: Bool,
+) {
+  written = "{top}{if is_pasted { "\u{2044}" } else { "/" }}{bottom}"
+  mixed = "{top / bottom} {top % bottom}/{bottom}"
+  for row in places(unit.written, "0.001", "999") + ["N eggs", "N cans beans", "N-999 eggs"] {
+    if top >= 10 and top > bottom {
+      expect doubled(row.replace("N", written)) fails Mistake { .. }
+    } else {
+      expect doubled(row.replace("N", written)) == doubled(row.replace("N", mixed))
+    }
+  }
+}
+
+table Weight | written: Str   | is_small: Bool {
+  milligram  | " mg"          | true
+  gram       | "g"            | true
+  grams      | " Grams"       | true
+  milliliter | " millilitres" | true
+  kilogram   | " kg"          | false
+  liter      | "l"            | false
+  ounce      | " oz"          | false
+}
+
+type Units = Int where 0 <= it <= 12
+type Places = Int where 1 <= it <= 4
+
+test "a decimal is read wherever it stands, unless its point may be a thousands mark" (
+  units: Units,
+  digits: u16,
+  count: Places,
+  weight: Weight,
+) {
+  bottom = 10.pow(count)
+  top = if units == 0 { 1 + Int(digits) % (bottom - 1) } else { Int(digits) % bottom }
+  (written, mixed) = ("{units}.{top.zero_pad(count)}", "{units} {top}/{bottom}")
+  for row in places(weight.written, "0.00001", "999") {
+    if weight.is_small and units > 0 and count == 3 {
+      expect doubled(row.replace("N", written)) fails Mistake { .. }
+    } else {
+      expect doubled(row.replace("N", written)) == doubled(row.replace("N", mixed))
+    }
+  }
+}
