@@ -7,7 +7,6 @@ SPEC.md is a short brief. These are the answers that the program takes.
 - **May a mixture wait for longer than its time?** Yes. A wait is the least time before the next step, and the cook may be busy when it ends. The instructions say when each wait is over, so that the cook can set a timer.
 - **Do times scale?** No. Twice the batter doesn't bake for twice as long.
 - **Are `a` and `half` numbers?** No, or `cut in half` would be pointed out. So twice `2 eggs plus a yolk` is `4 eggs plus a yolk`, with no warning.
-- **Should an amount with a second meaning be refused?** Only in the cases under "Other rules". `4-6 oz fillets` is a range and not four fillets, `1.000 g` is 1 g, `11/2 cups` is 5 1/2 cups, and `1 pound cake` is a pound of cake. None gets a warning. A unit with nothing after it, as in `4 cloves` or `200 g`, is taken for the name.
 - **What's a unit of time in an action's words?** Those that its parentheses take, less a bare `s`, `m` or `d`, and also `week`, `month` (28 days) and `year` (365 days). So `ferment for 2 weeks` needs `(wait 14 days)`.
 - **Are `1 h and 30 min`, `1 hr. 30 min.` and `1h30m` one time in an action's words?** No, each counts as 1 h, and `a 20-minute rest` isn't noticed. Only the forms in README.md are.
 - **Should an action that names its own food need a `_`?** It doesn't. An object is only noticed after a word such as `the`, so `add salt` comes out as "Add salt 2 eggs".
@@ -33,6 +32,7 @@ SPEC.md is a short brief. These are the answers that the program takes.
 - A mixture can't be split between two brackets, and two brackets can't tie for the finished dish. Both are refused.
 - Tabs and control characters are refused. Columns are counted as a terminal shows them.
 - An amount that could be misread is refused, such as `1,5 l`, `1-1/2 cups`, `1 500 g`, `1 ¹⁄₂ cups`, or a dashed range before a container, as in `2-15 oz cans`. So is one that's followed straight away by an `and`, `&`, `plus` or `+` that brings neither its fraction nor a further amount.
+- A unit with nothing after it, as in `4 cloves` or `200 g`, is taken for the name.
 - The words in an amount may be in capitals. Only an ingredient's number may be written as `1 and 1/2`: the times in parentheses, an option or the `Serves` line may not.
 - Unused ingredients and steps are listed at the top of the page, and the exit code is still 0.
 - A further amount is refused where a first one would be: if it's 0, if its range doesn't rise, or if no name follows. It isn't part of the name, and `+`, `and` or `&` before it is printed as `plus`. An `of` ends the amounts. What can't be read as one starts the name, so twice `113g/4oz/1 stick butter` is `226 g or 8 oz /1 stick butter`, under "check these".

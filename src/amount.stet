@@ -1,4 +1,5 @@
 // How much of an ingredient there is: a number or a range, and a unit.
+import unicode
 import ./fraction { Fraction }
 import ./joint
 import ./mistake { Problem }
@@ -58,22 +59,48 @@ const containers: List<Str> = [
   "packets", "pkg", "pkgs", "tin", "tins", "tub", "tubs",
 ]
 
+data Figure { value: Fraction, written: Str }
+
+// "11/2" is how 1½ often pastes, and "1.000 g" is how many countries write a kilogram.
+fn Figure.checked(self, unit: Unit?) -> Fraction {
+  (digits, rest) = unicode.split_prefix_where(@written, c => c.is_digit())
+  has_slash = rest.starts_with("/") or rest.starts_with("\u{2044}")
+  if has_slash and digits.size >= 2 and @value.is_above(fraction.whole(1)) {
+    fail Problem.lost_space
+  }
+
+  if unit is some(:milligram | :gram | :milliliter)
+      and rest.strip_prefix(".")?.size == 3
+      and not fraction.whole(1).is_above(@value) {
+    fail Problem.thousands_point
+  }
+
+  @value
+}
+
 // A number or a range as it's written. It isn't checked until it's known to be an amount, since
 // "1 cup 00 flour" has a 0 in its name.
-data Count { low: Fraction, top: Fraction? }
+data Count { low: Figure, top: Figure? }
 
 fn Count.amount(self, unit: Unit?) -> Amount {
-  if @low.is_zero() { fail Problem.zero_amount }
-  if @top is some(top) and not top.is_above(@low) { fail Problem.bad_range }
-  Amount { low: @low, high: @top else @low, unit }
+  low = @low.checked(unit)
+  if low.is_zero() { fail Problem.zero_amount }
+  top = @top else return Amount { low, high: low, unit }
+  high = top.checked(unit)
+  if not high.is_above(low) { fail Problem.bad_range }
+  Amount { low, high, unit }
 }
 
 // Each of these readers returns a value from the start of the text, and the text that follows it.
 
+fn read_figure(text: Str) -> (Figure, Str)? {
+  (value, rest) = try number.read_in_amount(text)
+  (Figure { value, written: text[..text.size - rest.size] }, rest)
+}
+
 fn read_count(text: Str) -> (Count, Str)? {
-  (low, after) = try number.read_in_amount(text)
-  if joint.skip(after, joint.range) is some(end)
-      and number.read_in_amount(end) is some((top, rest)) {
+  (low, after) = try read_figure(text)
+  if joint.skip(after, joint.range) is some(end) and read_figure(end) is some((top, rest)) {
     return (Count { low, top }, rest)
   }
 
@@ -151,8 +178,9 @@ pub fn read(text: Str) -> (Amount?, List<Further>, Str) {
     return (none, [], text)
   }
 
-  counted = count.amount(none)
-  if read_unit(after.trim_start()) is some((unit, after_unit)) {
+  with_unit = read_unit(after.trim_start())
+  first = count.amount(with_unit?.0)
+  if with_unit is some((unit, after_unit)) {
     var further = List<Further>(), name = after_unit
     while unit.is_measure and read_further(name) is some((next, after_next)) {
       further.push(next)
@@ -166,7 +194,7 @@ pub fn read(text: Str) -> (Amount?, List<Further>, Str) {
 
     // In "4 cloves" or "2 cup(s) milk", what looks like a unit is part of the name.
     if not further.is_empty() or name.starts_with(" ") {
-      return (Amount { ..counted, unit }, further, name.trim_start().trim_prefix("of "))
+      return (first, further, name.trim_start().trim_prefix("of "))
     }
   }
 
@@ -181,7 +209,7 @@ pub fn read(text: Str) -> (Amount?, List<Further>, Str) {
     if not tail.starts_with("-") { fail Problem.two_numbers }
   }
 
-  (counted, [], rest)
+  (Amount { ..first, unit: none }, [], rest)
 }
 
 pub fn Amount.plus(self, other: Amount) -> Amount {

@@ -123,6 +123,14 @@ test "an amount that could be misread is refused" {
   expect parse(each("2", "2, large", ", chopped")) fails Problem.no_name
 }
 
+test "a number with a second meaning is refused before its range is, and only in an amount" {
+  expect parse(each("11/2-2 cups sugar", "6-11/2 cups sugar")) fails Problem.lost_space
+  expect parse(each("500-1.000 g flour", "1.000 g, flour")) fails Problem.thousands_point
+  expect reread("1.000 eggs") == "1 egg" and reread("10/10 cups milk") == "1 cup milk"
+  row = each("1 cup or 11/2 sticks butter", "2 bags (1.000 g) flour", "2 11/2-inch pieces ginger")
+  expect reread(row) == row
+}
+
 test "a count of cans and their size aren't taken for a range" {
   expect parse(each("1 - 14 oz can tomatoes", "2-15 oz cans beans")) fails Problem.two_numbers
 }

@@ -155,6 +155,13 @@ test "only an ingredient's number may be written as 1 and 1/2" with scenarios {
   })
 }
 
+test "only an ingredient's number is refused for a fraction such as 11/2" with scenarios {
+  with_tool(() => {
+    printed = run_command("--scale 12/11", input: "Serves 11/2\n1 egg ] fry 11/2 min (11/2 min)")
+    expect printed.stdout.starts_with("# Recipe\n\nServes 6. Takes 5 min 30 s,")
+  })
+}
+
 test "further amounts are scaled with the first" with scenarios {
   with_tool(() => {
     input = [

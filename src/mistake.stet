@@ -2,6 +2,8 @@
 
 pub table Problem   | message: Str {
   bad_amount        | "can't read this amount: write it as 2, 0.5, 1 1/2 or 2-3, followed by a space"
+  lost_space        | "this amount could be misread: write 11/2 as 1 1/2, or as 5 1/2"
+  thousands_point   | "this amount could be misread: write 1.000 g as 1000 g, or as 1 g"
   zero_amount       | "an amount has to be more than 0"
   bad_range         | "a range goes from less to more, as in 2-3; one and a half is 1 1/2"
   two_numbers       | "there are two numbers in a row: write a size as in 2 cans (400 g) tomatoes"

@@ -251,7 +251,7 @@ test "a fraction is read wherever it stands, unless it may have lost the space o
   mixed = "{top / bottom} {top % bottom}/{bottom}"
   for row in places(unit.written, "0.001", "999") + ["N eggs", "N cans beans", "N-999 eggs"] {
     if top >= 10 and top > bottom {
-      expect doubled(row.replace("N", written)) fails Mistake { .. }
+      expect doubled(row.replace("N", written)) fails Mistake { problem: :lost_space, .. }
     } else {
       expect doubled(row.replace("N", written)) == doubled(row.replace("N", mixed))
     }
@@ -282,7 +282,7 @@ test "a decimal is read wherever it stands, unless its point may be a thousands 
   (written, mixed) = ("{units}.{top.zero_pad(count)}", "{units} {top}/{bottom}")
   for row in places(weight.written, "0.00001", "999") {
     if weight.is_small and units > 0 and count == 3 {
-      expect doubled(row.replace("N", written)) fails Mistake { .. }
+      expect doubled(row.replace("N", written)) fails Mistake { problem: :thousands_point, .. }
     } else {
       expect doubled(row.replace("N", written)) == doubled(row.replace("N", mixed))
     }

@@ -47,9 +47,12 @@ type Spoon = tsp | tbsp
 type Twelfths = Int where 1 <= it <= 100
 data Use { twelfths: Twelfths, spoon: Spoon, food: Food }
 
+fn mixed(twelfths: Twelfths) -> Text { "{twelfths / 12} {twelfths % 12}/12" }
+
 test "the list has exactly what's used" (uses: List<Use>) {
-  lines =
-    list(uses.map(use => ingredient.parse("{use.twelfths}/12 {use.spoon.name} {use.food.name}")))
+  lines = list(
+    uses.map(use => ingredient.parse("{mixed(use.twelfths)} {use.spoon.name} {use.food.name}"))
+  )
   for food in Food.all {
     for spoon in Spoon.all {
       needed = uses.filter(use => use.food == food and use.spoon == spoon).sum(use => use.twelfths)
@@ -78,10 +81,10 @@ test "the list has exactly what's used, even in further amounts" (
 ) {
   var rows = List<Ingredient>(), parts = List<Use>()
   for (use, further) in uses {
-    var written = "{use.twelfths}/12 {use.spoon.name}"
+    var written = "{mixed(use.twelfths)} {use.spoon.name}"
     parts.push(use)
     if further is some((twelfths, spoon)) {
-      written.add(" plus {twelfths}/12 {spoon.name}")
+      written.add(" plus {mixed(twelfths)} {spoon.name}")
       parts.push(Use { twelfths, spoon, food: use.food })
     }
 
