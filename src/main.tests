@@ -480,3 +480,48 @@ test "an amount that has a likelier meaning is refused, with how to write it" wi
     }
   })
 }
+
+test "a yolk that's added to the eggs is pointed out, and isn't lost in a total" with scenarios {
+  with_tool(() => {
+    input = [
+      `2 eggs plus a yolk           \ mix (3 min)`,
+      `2 eggs plus a yolk           |`,
+      `3/2 cups half and half       |`,
+      `1.250 kg apples, cut in half |`,
+      `11/16 oz salt                |`,
+      `0.125 g saffron              /`,
+    ].join("\n")
+
+    expect run_command("--scale 2", input: input) == CommandResult {
+      stdout: """
+        # Recipe
+
+        Takes 3 min, with 3 min hands-on.
+
+        ## Scaling
+
+        Amounts are multiplied by 2. Times, and numbers in the actions, are as written.
+        Only an amount at the start of an ingredient is scaled, so check these:
+
+        - 4 eggs plus a yolk, on line 1
+        - 4 eggs plus a yolk, on line 2
+
+        ## Shopping list
+
+        - 4 eggs plus a yolk
+        - 4 eggs plus a yolk
+        - 3 cups half and half
+        - 2 1/2 kg apples (cut in half)
+        - 1 3/8 oz salt
+        - 1/4 g saffron
+
+        ## Instructions
+
+        1. [0:00] Mix 4 eggs plus a yolk, 4 eggs plus a yolk, 3 cups half and half, 2 1/2 kg apples (cut in half), 1 3/8 oz salt and 1/4 g saffron. Work for 3 min.
+
+        Ready at 0:03.
+
+        """,
+    }
+  })
+}
