@@ -57,7 +57,7 @@ Ready at 0:09.
 - **Further amounts** may follow an amount in a measure, which is mg, g, kg, ml, l, tsp, tbsp, fl oz, oz, lb, cup, pint, quart or gallon. Each is in a measure too, and may be a range. It comes directly (`1 lb 4 oz apples`), after `plus`, `+`, `and` or `&` (`1 cup plus 2 tbsp sugar`), after `or` or a `/` with no spaces around it (`200g/7oz flour`, which is printed with `or`), or alone in parentheses, where it may begin with `about` (`1 cup (about 240 ml) milk`). All are scaled, but nothing is converted or carried, so twice `1 lb 12 oz` is `2 lb 24 oz`. Such an ingredient keeps its own line on the shopping list.
 - **Any other `and`, `&`, `plus` or `+`** straight after an amount is refused, as in `1 and a half cups oats`.
 - **Two forms of number** are refused in any amount, as they're easily misread. One is a fraction whose top has two or more digits and is larger than its bottom, as in `11/2 cups`, which is how 1½ often pastes. The other is a number of 1 or more with exactly three digits after its point, in mg, g or ml, as in `1.000 g`. Others are taken literally: `4-6 oz fillets` is a range, and `1 pound cake` is a pound of cake.
-- **Any other number isn't scaled.** It stays as written, and when scaling, the page lists its ingredient under "check these". Twice `2 cans (400 g) tomatoes` is `4 cans (400 g) tomatoes`, and twice `1 cup or 2 sticks butter` is `2 cups or 2 sticks butter`. English words from `one` to `hundred` count as such numbers, but `a` and `half` aren't noticed, so write `2 eggs plus 1 yolk` and not `2 eggs plus a yolk`.
+- **Any other number isn't scaled.** It stays as written, and when scaling, the page lists its ingredient under "check these". Twice `2 cans (400 g) tomatoes` is `4 cans (400 g) tomatoes`, and twice `1 cup or 2 sticks butter` is `2 cups or 2 sticks butter`. English words from `one` to `hundred` count as such numbers, and so does `a` or `an` straight after `plus`, `+`, `and` or `&`, as in `2 eggs plus a yolk`. No other `a` is noticed, nor is `half`, so twice `2 eggs with a yolk` keeps one yolk, with no warning.
 - **A bracket** is `\` at the top, `|` down the side and `/` at the bottom, all in one column, with spaces around them. `]` is a bracket for one line. You can also draw with `┐ │ ├ ┘`, and lead up to a bracket with `-` or `─`, after a space.
 - **It gathers** the ingredients on its lines, and each earlier mixture whose action is written on one of them. So `] peel (1 min)` after an action carries on with that whole mixture.
 - **Its action** goes to its right, on any of its lines, and ends with its times: `(2 min)` of work, `(wait 1 h 30 min)`, or `(30 s, wait 5 min)` for work and then a wait. Times in any earlier parentheses are refused, so give a second action its own bracket, and write a mere remark as `(about 5 min)`. Add `= batter` to name the mixture. Write `_` as a word by itself to say where the inputs go in the sentence, as in `pour _ into a tin`. A second one, or one with no food to stand for, becomes "it".

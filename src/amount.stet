@@ -51,8 +51,6 @@ pub type Link = direct | plus | alternative | parentheses | about
 // An amount that follows an ingredient's first one. Both are in measures.
 pub data Further { link: Link, amount: Amount }
 
-const plus_joints: List<Str> = ["plus", "+", "and", "&"]
-
 const containers: List<Str> = [
   "bag", "bags", "bottle", "bottles", "box", "boxes", "can", "cans", "carton", "cartons",
   "container", "containers", "jar", "jars", "pack", "packs", "package", "packages", "packet",
@@ -126,7 +124,7 @@ fn read_unit(text: Str) -> (Unit, Str)? {
 }
 
 fn read_link(text: Str) -> (Link, Str) {
-  if joint.skip(text, plus_joints) is some(rest) { return (:plus, rest) }
+  if joint.skip(text, joint.plus) is some(rest) { return (:plus, rest) }
   if (joint.skip(text, ["or"]) else text.strip_prefix("/")) is some(rest) {
     return (:alternative, rest)
   }
@@ -161,7 +159,7 @@ fn read_further(text: Str) -> (Further, Str)? {
 // Checks what follows an amount. In "1 and a half cups", the rest of the amount would pass for the
 // name, and wouldn't be scaled.
 fn check_nothing_added(rest: Str) {
-  if joint.skip(rest, plus_joints) is not none { fail Problem.bad_amount }
+  if joint.skip(rest, joint.plus) is not none { fail Problem.bad_amount }
 }
 
 // "2-15 oz cans beans" means two cans, and would pass for a range. One in parentheses is a range.

@@ -2,6 +2,7 @@
 import unicode
 
 pub const range: List<Str> = ["-", "–", "to", "or"]
+pub const plus: List<Str> = ["plus", "+", "and", "&"]
 
 fn starts_with_letter(text: Str) -> Bool {
   text.bytes.decode_char(0) is some((first, _)) and unicode.is_letter(first)

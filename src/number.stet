@@ -41,8 +41,25 @@ const in_words: List<Text> = [
   "thirty", "forty", "fifty", "sixty", "seventy", "eighty", "ninety", "hundred",
 ]
 
+// Says whether an "a" or an "an" is added to something, as in "eggs plus a yolk". There it's a
+// count.
+fn adds_one(text: Str) -> Bool {
+  var rest = text
+  while rest.bytes.decode_char(0) is some((_, size)) {
+    if joint.skip(rest, joint.plus) is some(added) and joint.skip(added, ["a", "an"]) is not none {
+      return true
+    }
+
+    (word, after) = unicode.split_prefix_where(rest, unicode.is_letter)
+    rest = if word.is_empty() { rest[size..] } else { after }
+  }
+
+  false
+}
+
 pub fn appears_in(text: Str) -> Bool {
   text.char_list().any(is_numeral)
+    or adds_one(text)
     or unicode
       .split_where(text, c => not unicode.is_letter(c))
       .any(word => in_words.has(word.lower_ascii()))
