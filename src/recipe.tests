@@ -137,3 +137,39 @@ test "a second count or time is refused in each form that a number can have" {
   expect dish_of(["1 {second} cups milk ] warm (1 min)"]) == "1:1 two_numbers"
   expect dish_of(["milk ] warm ({second} min) (wait 1 h)"]) == "1:8 two_times"
 }
+
+table Count | written: Str | is_valid: Bool {
+  whole     | "4"          | true
+  mixed     | "1 1/2"      | true
+  decimal   | "2.5"        | true
+  glyph     | "½"          | true
+  zero      | "0"          | false
+  range     | "4-6"        | false
+  worded    | "4 as a dip" | false
+  missing   | ""           | false
+}
+
+// Each has the words of the row at N, and how many lines come before that row.
+table Spot   | drawn: Str                                       | above: Int {
+  second     | "Serves 8\nN\negg ] fry (1 s)"                   | 1
+  after_food | "salt\nN\negg ] fry (1 s)"                       | 1
+  at_the_end | "egg ] fry (1 s)\n\n# Soup\nN"                   | 3
+  two_dishes | "Serves 8\negg ] fry (1 s)\nN\noil ] warm (1 s)" | 2
+  after_job  | "] preheat (1 s)\nN\negg ] fry (1 s)"            | 1
+  gathered   | "N ] fry (1 s)"                                  | 0
+}
+
+type Indent = Int where 0 <= it <= 3
+
+test "a row that gives a count at the top is refused anywhere else, and no other row is" (
+  count: Count,
+  spot: Spot,
+  indent: Indent,
+) {
+  word = "{each("Serves", "SERVES")}{each("", " ", ": ", ":", "\u{a0}  ")}"
+  row = "{" ".repeat(indent)}{word}{count.written}"
+  expect (dish_of([row, "egg ] fry (1 s)"]) == "fry(egg)") == count.is_valid
+
+  found = dish_of([spot.drawn.replace("N", row)])
+  expect found.starts_with("{spot.above + 1}:{indent + 1} ") == count.is_valid
+}
