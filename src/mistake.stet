@@ -25,6 +25,7 @@ pub table Problem   | message: Str {
   no_dish           | "there's no dish: no bracket gathers an ingredient"
   two_dishes        | "two brackets are furthest right: add one that gathers both into the finished dish"
   bad_serves        | "write how many it serves as one number, as in: Serves 4"
+  late_serves       | "a file holds one recipe, with Serves at its top"
 }
 
 // Both count from 1. A column is one on the screen, so a wide character takes two.

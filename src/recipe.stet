@@ -58,6 +58,10 @@ type Flow { rows: List<Row>, steps: List<Step> = [], strands: List<Strand> }
 fn Flow.new(margin: [Phrase]) -> Flow {
   var flow = Flow { rows: [], strands: [] }
   for at, phrase in margin {
+    if read_serves(phrase.text) is not none {
+      fail Mistake { place: phrase.place, problem: :late_serves }
+    }
+
     parsed = ingredient.parse(phrase.text) catch problem {
       fail Mistake { place: phrase.place, problem }
     }
@@ -143,18 +147,22 @@ fn read_title(text: Str) -> Text? {
   if title.is_empty() { none } else { title }
 }
 
-// Takes a line such as "Serves 4" off the top of the drawing.
+// Reads the count in a line such as "Serves 4".
+fn read_serves(text: Str) -> Fraction? {
+  lower = text.lower_ascii()
+  count = try lower.strip_prefix("serves")
+  serves = try number.parse(count.trim_prefix(":").trim())
+  if serves.is_zero() { none } else { serves }
+}
+
+// Takes the Serves line off the top of the drawing.
 fn take_serves(edit sketch: Drawing) -> Fraction? {
   phrase = try sketch.margin.first()
   if sketch.brackets.first() is some(first) and first.top.line <= phrase.place.line { return none }
-  lower = phrase.text.lower_ascii()
-  count = try lower.strip_prefix("serves")
-  if number.parse(count.trim_prefix(":").trim()) is some(serves) and not serves.is_zero() {
-    _ = sketch.margin.remove(0)
-    return serves
-  }
-
-  fail Mistake { place: phrase.place, problem: :bad_serves }
+  if not phrase.text.bytes.starts_with_no_case_ascii("serves") { return none }
+  serves = read_serves(phrase.text) else fail Mistake { place: phrase.place, problem: :bad_serves }
+  _ = sketch.margin.remove(0)
+  serves
 }
 
 pub fn parse(text: Str) -> Recipe {
