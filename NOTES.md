@@ -4,13 +4,10 @@
 SPEC.md is a short brief. These are the answers that the program takes.
 - **How is a bracket typed?** With `\` at its top, `|` down its side and `/` at its bottom, or `]` for one row. The action and its times stand to its right.
 - **Which mixture is the finished dish,** if the brackets don't all join up? The one that's furthest right. The rest is reported as unused, and is neither bought nor cooked.
-- **May a mixture wait for longer than its time?** Yes. A wait is the least time before the next step, and the cook may be busy when it ends. The instructions say when each wait is over, so that the cook can set a timer.
 - **Do times scale?** No. Twice the batter doesn't bake for twice as long.
 - **What's a unit of time in an action's words?** Those that its parentheses take, less a bare `s`, `m` or `d`, and also `week`, `month` (28 days) and `year` (365 days). So `ferment for 2 weeks` needs `(wait 14 days)`.
 - **Are `1 h and 30 min`, `1 hr. 30 min.` and `1h30m` one time in an action's words?** No, each counts as 1 h, and `a 20-minute rest` isn't noticed. Only the forms in README.md are.
-- **Should an action that names its own food need a `_`?** It doesn't. An object is only noticed after a word such as `the`, so `add salt` comes out as "Add salt 2 eggs".
 - **Are two recipes in one file always refused?** Only by a `Serves` line that isn't at the top. If the second has none, the page has the first one's title and `Serves`, and the dish that's furthest right. The other dish is listed as unused.
-- **Is equipment limited?** No. The cook is the only thing that steps compete for.
 
 ## Rules that must always hold
 1. Every ingredient reaches the finished dish, or I'm told that it's unused.

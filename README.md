@@ -60,10 +60,14 @@ Ready at 0:09.
 - **Any other number isn't scaled.** It stays as written, and when scaling, the page lists its ingredient under "check these". Twice `2 cans (400 g) tomatoes` is `4 cans (400 g) tomatoes`, and twice `1 cup or 2 sticks butter` is `2 cups or 2 sticks butter`. English words from `one` to `hundred` count as such numbers, and so does `a` or `an` straight after `plus`, `+`, `and` or `&`, as in `2 eggs plus a yolk`. No other `a` is noticed, nor is `half`, so twice `2 eggs with a yolk` keeps one yolk, with no warning.
 - **A bracket** is `\` at the top, `|` down the side and `/` at the bottom, all in one column, with spaces around them. `]` is a bracket for one line. You can also draw with `┐ │ ├ ┘`, and lead up to a bracket with `-` or `─`, after a space.
 - **It gathers** the ingredients on its lines, and each earlier mixture whose action is written on one of them. So `] peel (1 min)` after an action carries on with that whole mixture.
-- **Its action** goes to its right, on any of its lines, and ends with its times: `(2 min)` of work, `(wait 1 h 30 min)`, or `(30 s, wait 5 min)` for work and then a wait. Times in any earlier parentheses are refused, so give a second action its own bracket, and write a mere remark as `(about 5 min)`. Add `= batter` to name the mixture. Write `_` as a word by itself to say where the inputs go in the sentence, as in `pour _ into a tin`. A second one, or one with no food to stand for, becomes "it".
+- **Its action** goes to its right, on any of its lines, and ends with its times: `(2 min)` of work, `(wait 1 h 30 min)`, or `(30 s, wait 5 min)` for work and then a wait. Times in any earlier parentheses are refused, so give a second action its own bracket, and write a mere remark as `(about 5 min)`. Add `= batter` to name the mixture. Write `_` as a word by itself to say where the inputs go in the sentence, as in `pour _ into a tin`. A second one, or one with no food to stand for, becomes "it". An action that names its own food needs a `_` to read well: write `add salt to _`, since `add salt` comes out as "Add salt 2 eggs".
 - **A time in an action's words** can't be longer than its work and wait together, so `simmer for 20 min (1 min)` is refused. Write `simmer for 20 min (1 min, wait 20 min)`. Such a time is a number and then a unit of time as a whole word, with or without a space. `1 h 30 min` is one time, a range counts as its lower end, and separate times aren't added. A bare `s`, `m` or `d` isn't noticed, since `1M` is a piping tip. Nor is a time without numerals, such as `overnight`, or a remark in parentheses, such as `(up to 2 h)`.
 - **A bracket that gathers nothing** is a job such as heating the oven. The bracket that gathers it waits for it.
 - **The finished dish** is the rightmost bracket with food in it. Whatever doesn't reach it is listed as unused.
+
+## Limits of the plan
+- **Equipment is unlimited.** The cook is the only thing that steps compete for, so two of them may want the oven at once.
+- **A wait may end while the cook is busy.** It's the least time before the next step. The instructions say when each wait is over, so that the cook can set a timer.
 
 ## What's proved, and what's tested
 These are proved, for any recipe once it has been read:
@@ -76,7 +80,7 @@ These are proved, for any recipe once it has been read:
 
 The proofs stop at these places:
 - They cover runs that finish. That the program never stops without a page is only tested. Indexes and sums of times are checked at run time.
-- They start from the recipe as it was read. It's proved that its steps flow rightward and that no step takes the dish, but not that it's what was drawn. An action's times are only those in its last parentheses.
+- They start from the recipe as it was read. It's proved that its steps flow rightward and that no step takes the dish, but not that it's what was drawn. The times that they speak of are those in an action's last parentheses.
 - They cover each part of the page, and not how the parts are put together.
 
 These are only tested:
