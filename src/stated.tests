@@ -29,3 +29,7 @@ test "other numbers aren't times" {
   expect minutes_in(each("", "stir.", "⅐ h", ".⅐", "1/0", "a 20-minute rest", "2 (big) days"))
     == "0"
 }
+
+test "a piping tip isn't a range's lower end" {
+  expect minutes_in(each("pipe with a 1M - 5 min", "pipe with a 2S or 5 min by hand")) == "5"
+}
