@@ -19,7 +19,8 @@ const between_joints: List<Str> = joint.range + ["and"]
 data Part { low: Fraction, is_range: Bool, size: u64 }
 
 // Each of these readers returns a value from the start of the text, and the text that follows it.
-// `joints` are what may join the ends of a range. A bare s, m or d is a unit only if `allows_bare`.
+// `joints` are what may join the ends of a range. A bare s, m or d is a unit only if `allows_bare`,
+// and never as a capital, since 1M is a piping tip.
 
 fn read_part(text: Str, joints: [Str], allows_bare: Bool) -> (Part, Str)? {
   (low, after) = try number.read_in_words(text.trim_start())
@@ -33,7 +34,7 @@ fn read_part(text: Str, joints: [Str], allows_bare: Bool) -> (Part, Str)? {
 
   (word, rest) = unicode.split_prefix_where(tail.trim_start(), unicode.is_letter)
   unit = word.lower_ascii()
-  if not allows_bare and unit is "s" | "m" | "d" { return none }
+  if unit is "s" | "m" | "d" and not (allows_bare and word == unit) { return none }
   (Part { low, is_range, size: try (seconds.unit_size(unit) else long_unit_size(unit)) }, rest)
 }
 
