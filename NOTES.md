@@ -5,9 +5,8 @@ SPEC.md is a short brief. These are the answers that the program takes.
 - **How is a bracket typed?** With `\` at its top, `|` down its side and `/` at its bottom, or `]` for one row. The action and its times stand to its right.
 - **Which mixture is the finished dish,** if the brackets don't all join up? The one that's furthest right. The rest is reported as unused, and is neither bought nor cooked.
 - **Do times scale?** No. Twice the batter doesn't bake for twice as long.
-- **What's a unit of time in an action's words?** Those that its parentheses take, less a bare `s`, `m` or `d`, and also `week`, `month` (28 days) and `year` (365 days). So `ferment for 2 weeks` needs `(wait 14 days)`.
-- **Are `1 h and 30 min`, `1 hr. 30 min.` and `1h30m` one time in an action's words?** No, each counts as 1 h, and `a 20-minute rest` isn't noticed. Only the forms in README.md are.
-- **Are two recipes in one file always refused?** Only by a `Serves` line that isn't at the top. If the second has none, the page has the first one's title and `Serves`, and the dish that's furthest right. The other dish is listed as unused.
+- **Is `wait up to 0 min` a limit?** No. It means `wait 0-0 min`, which doesn't rise, so it's refused like `wait 6-6 min`. Write `wait exactly 0 min`.
+- **Which step is blamed if limits clash in several places?** The first, from the left, whose inputs' limits can't be kept together, though each input's own could be.
 
 ## Rules that must always hold
 1. Every ingredient reaches the finished dish, or I'm told that it's unused.
@@ -17,15 +16,21 @@ SPEC.md is a short brief. These are the answers that the program takes.
 5. The shopping list has exactly what the instructions use.
 6. A drawing that can't be read is refused, with the place of the mistake. It's never guessed at.
 7. No step is given less time than its own words state, in the forms that README.md gives.
+8. No page has a step start after the limit of one of its inputs, however large the recipe.
+9. A recipe with no limits gets the same page as it did before waits could have them, and as quickly.
 
 ## Other rules
-- Among the orders that the search tries, the one that has the dish ready soonest wins. Each step is then put off as long as the dish can afford, so that food doesn't stand and the oven isn't heated hours early.
-- If a wait ends before the next step takes the mixture, the instruction says to set a timer.
+- Among the orders that the search tries, the one that has the dish ready soonest wins. Each step is then put off as long as the dish and the limits allow, so that food doesn't stand and the oven isn't heated hours early.
+- If the plan that ignores the limits happens to keep them, it's the one that's printed.
+- If a plain wait ends before the next step takes the mixture, the instruction says to set a timer. A step with a limit always ends with `Don't leave it past` and the time of its upper end instead, even if it's the dish.
 - The cook has to be free to start any step, even one that's only a wait.
-- Elapsed times are hours:minutes, with seconds only if some step needs them.
-- Every action needs its times. A time is one length and not a range, in whole seconds, and at most 100 years. Its parts go from larger to smaller, so `45 min 1 h` and `1 h 90 min` are refused.
+- Elapsed times are hours:minutes, with seconds only if some used step's work, wait or limit needs them.
+- Every action needs its times. Work is one length, and a wait is one length or has two ends. Each is in whole seconds, and at most 100 years. Its parts go from larger to smaller, so `45 min 1 h` and `1 h 90 min` are refused.
+- A dash that stands by itself at either end of a line is a leader, so a wait's range can't break there.
+- A unit of time in an action's words is one that its parentheses take, less a bare `s`, `m` or `d`, or else `week`, `month` (28 days) or `year` (365 days). So `ferment for 2 weeks` needs `(wait 14 days)`. `1 h and 30 min`, `1 hr. 30 min.` and `1h30m` each count as 1 h there, and `a 20-minute rest` isn't noticed.
 - In an action's words, `between 20 and 25 min` is a range, and `1 and 1/2 h` and `1-1/2 h` are 90 min. Two times that fall, as in `1 h or 20 min`, are separate. A bare unit counts only in lower case and at a range's lower end, as in `30 s to 1 min`. A comma or a colon ends a number, so `1,5 h` asks for 5 h.
 - A mixture can't be split between two brackets, and two brackets can't tie for the finished dish. Both are refused.
+- A second recipe in a file is refused only by its `Serves` line. If it has none, the page has the first one's title and `Serves`, and the dish that's furthest right. The other dish is listed as unused.
 - Tabs and control characters are refused. Columns are counted as a terminal shows them.
 - An amount that could be misread is refused, such as `1,5 l`, `1-1/2 cups`, `1 500 g`, `1 ¹⁄₂ cups`, or a dashed range before a container, as in `2-15 oz cans`. So is one that's followed straight away by an `and`, `&`, `plus` or `+` that brings neither its fraction nor a further amount.
 - A unit with nothing after it, as in `4 cloves` or `200 g`, is taken for the name.
