@@ -10,17 +10,35 @@ pub data Action {
   words: Text,
   work: Seconds,
   wait: Seconds,
-  makes: Text? = none,  // This is the mixture's name.
+  limit: Seconds? = none,  // This is the longest that it may wait, from the end of the work.
+  makes: Text? = none,     // This is the mixture's name.
+} where limit is not some(longest) or wait <= longest
+
+// Reads "6 min", "6-8 min", "exactly 6 min" or "up to 2 min". Returns the wait and its limit.
+fn parse_wait(text: Str) -> (Seconds, Seconds?) {
+  if joint.skip(text, ["exactly"]) is some(rest) {
+    length = seconds.parse(rest)
+    return (length, length)
+  }
+
+  (wait, limit): (Seconds, Seconds?) = if joint.skip(text, ["up to"]) is some(rest) {
+    (0, seconds.parse(rest))
+  } else {
+    seconds.parse_ends(text)
+  }
+
+  if limit is some(longest) and longest <= wait { fail Problem.bad_limit }
+  (wait, limit)
 }
 
 // Reads "2 min", "wait 1 h" or "2 min, wait 1 h". The working time may also say "work".
-fn parse_times(text: Str) -> (Seconds, Seconds) {
+fn parse_times(text: Str) -> (Seconds, (Seconds, Seconds?)) {
   lower = text.trim().lower_ascii()
-  if lower.strip_prefix("wait") is some(wait) { return (0, seconds.parse(wait)) }
+  if lower.strip_prefix("wait") is some(wait) { return (0, parse_wait(wait)) }
   (first, second) = lower.cut(',')
   work = seconds.parse(first.trim_prefix("work"))
-  rest = second else return (work, 0)
-  (work, seconds.parse(rest.trim().strip_prefix("wait") else fail Problem.bad_time))
+  rest = second else return (work, (0, none))
+  (work, parse_wait(rest.trim().strip_prefix("wait") else fail Problem.bad_time))
 }
 
 // Says whether what's in some parentheses is meant as times, even if they can't be read.
@@ -37,14 +55,14 @@ pub fn parse(text: Str) -> Action {
   (times, some(label)) = tail.cut(')') else fail Problem.no_times
   words = before.trim().trim_suffix(".").trim()
   if words.is_empty() { fail Problem.no_action }
-  (work, wait) = parse_times(times)
+  (work, (wait, limit)) = parse_times(times)
 
   // In "knead (10 min) (wait 1 h)", the plan would leave no time for the kneading.
   if words.split('(').list()[1..].any(opened => looks_like_times(opened.cut(')').0)) {
     fail Problem.two_times
   }
 
-  var action = Action { words, work, wait }
+  var action = Action { words, work, wait, limit }
   if not label.is_blank() {
     name = label.trim().strip_prefix("=") else fail Problem.bad_label
     if name.is_blank() { fail Problem.bad_label }

@@ -20,6 +20,78 @@ test "an action without its words or its times is refused" {
   expect parse(each("whisk (2 min) hard", "whisk (2 min) =")) fails Problem.bad_label
 }
 
+fn ends_of(wait: Str) -> Text {
+  found = parse("boil (1 min, wait {wait})")
+  if found.limit is some(limit) { "{found.wait} to {limit}" } else { "{found.wait}" }
+}
+
+test ends_of {
+  "6 min"             => "360"
+  "6-8 min"           => "360 to 480"
+  "3 or 4 min"        => "180 to 240"
+  "45 s to 1 min"     => "45 to 60"
+  "1 h to 1 h 15 min" => "3600 to 4500"
+  "1 1/2 – 2h"        => "5400 to 7200"
+  "0-2 min"           => "0 to 120"
+  "exactly 6 min"     => "360 to 360"
+  "Exactly 0 min"     => "0 to 0"
+  "up to 2 min"       => "0 to 120"
+  "UP TO 1 h 30 min"  => "0 to 5400"
+}
+
+test "a wait's range has to rise" {
+  expect ends_of(
+    each("7-6 min", "6-6 min", "60 s to 1 min", "45 to 1 min", "1-1/2 h", "up to 0 min")
+  ) fails Problem.bad_limit
+}
+
+test "each end of a limit follows the rules for a time" {
+  expect ends_of(
+    each(
+      "1-1 h 30 min",
+      "1 h 15-20 min",
+      "6 min to 8",
+      "6-8",
+      "6 min to",
+      "-8 min",
+      "1-2-3 min",
+      "1 min to 2 min or 3 min",
+      "6 and 8 min",
+      "1-2 weeks",
+      "1 h to 1 h 90 min",
+      "exactly",
+      "exactly 6-8 min",
+      "up to 1-2 min",
+      "up to exactly 2 min",
+    )
+  ) fails Problem.bad_time
+  expect ends_of(
+    each("0.5-2 s", "1-2.5 s", "exactly 0.5 s", "up to 0.5 s")
+  ) fails Problem.part_of_second
+  expect ends_of(each("1-36501 days", "up to 36501 days")) fails Problem.time_too_long
+}
+
+test "work is one length" {
+  work = each("6-8 min", "6 min to 8 min", "exactly 6 min", "up to 2 min")
+  expect parse(each("boil ({work})", "boil ({work}, wait 1 min)")) fails Problem.bad_time
+}
+
+test "a time in the words is checked against the work and the lower end" {
+  expect parse("roast for 25 min (wait 20-25 min)") fails Problem.too_little_time
+  expect parse("roast for 25 min (5 min, wait 20-25 min)").limit == 1_500
+  expect parse("roast for 20-25 min (wait 20-25 min)").wait == 1_200
+}
+
+test "any two times are a limit just if they rise" (low: Seconds, high: Seconds) {
+  between = each("-", " - ", "–", " to ", " OR ")
+  wait = each("{seconds.text(low)}{between}{seconds.text(high)}", "{low}{between}{high} s")
+  if low < high {
+    expect ends_of(wait) == "{low} to {high}"
+  } else {
+    expect ends_of(wait) fails Problem.bad_limit
+  }
+}
+
 table Form | written: Str             | has_work: Bool | has_wait: Bool {
   work     | "(# min)"                | true           | false
   worded   | "(Work #m)"              | true           | false

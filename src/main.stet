@@ -61,6 +61,11 @@ fn explain(name: Str, text: Str, found: Mistake) -> Text {
   "{name}:{line}:{column}: {found.problem.message}\n{source}\n{" ".repeat(column - 1)}^"
 }
 
+fn refuse(options: Options, text: Str, found: Mistake) -> u8 {
+  io.print_error(explain(options.file?.text() else "-", text, found))
+  bad_recipe
+}
+
 fn main() -> u8 {
   options = cli.read<Options>("brackets") catch e { return cli.report(e) }
   input = io.reader_or_stdin(options.file?.path()).read_all() catch e {
@@ -69,17 +74,15 @@ fn main() -> u8 {
 
   decoded = input.utf8() else return io.report(bad_recipe, "brackets: the recipe isn't UTF-8 text")
   text = decoded.trim_prefix("\u{feff}")
-  parsed = recipe.parse(text) catch found {
-    io.print_error(explain(options.file?.text() else "-", text, found))
-    return bad_recipe
-  }
+  parsed = recipe.parse(text) catch found { return refuse(options, text, found) }
 
   factor = options.factor(parsed) else return io.report(
     bad_recipe,
     "brackets: --serves needs a line such as Serves 4 above the drawing",
   )
 
-  io.with_stdout(add => add(page.write(parsed, factor))) catch e {
+  written = page.write(parsed, factor) catch found { return refuse(options, text, found) }
+  io.with_stdout(add => add(written)) catch e {
     return io.report(output_lost, "brackets: the output is incomplete: {e}")
   }
 

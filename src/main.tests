@@ -545,3 +545,15 @@ test "a second recipe is refused at its Serves line" with scenarios {
     }
   })
 }
+
+test "a limit that falls, or is too short for the action's words, is refused" with scenarios {
+  with_tool(() => {
+    falling = run_command("", input: "1 egg ] boil (1 min, wait 7-6 min) ] peel (1 min)\n")
+    expect falling.exit_code == 1 and falling.stdout == ""
+    expect falling.stderr.starts_with("-:1:9: a wait's range goes from less to more")
+
+    input = "1 kg potatoes ] roast for 25 min (wait 20-25 min) ] serve (1 min)\n"
+    short = run_command("", input: input)
+    expect short.exit_code == 1 and short.stdout == "" and short.stderr.contains("longer time")
+  })
+}

@@ -13,6 +13,7 @@ pub table Problem   | message: Str {
   two_times         | "an action has one set of times, as in (2 min, wait 1 h): start a new bracket, or write a remark as (about 5 min)"
   too_little_time   | "this action's words give a longer time than its work and wait: put the time in the last parentheses, as in (1 min, wait 20 min)"
   bad_time          | "can't read these times: write them as in (2 min), (wait 1 h 30 min) or (30 s, wait 5 min)"
+  bad_limit         | "a wait's range goes from less to more, as in (wait 6-8 min); one length is (wait exactly 6 min)"
   part_of_second    | "a time has to be a whole number of seconds"
   time_too_long     | "a time can't be over 100 years"
   bad_label         | "only a name for the mixture can follow the times, as in (2 min) = batter"
@@ -24,6 +25,7 @@ pub table Problem   | message: Str {
   cuts_mixture      | "this bracket covers part of an earlier one: to take that mixture, it has to cover its action"
   no_dish           | "there's no dish: no bracket gathers an ingredient"
   two_dishes        | "two brackets are furthest right: add one that gathers both into the finished dish"
+  gave_up           | "the search gave up before it found a plan for the limits that meet here: try wider ranges, or fewer limits"
   bad_serves        | "write how many it serves as one number, as in: Serves 4"
   late_serves       | "a file holds one recipe, with Serves at its top"
 }

@@ -1,5 +1,7 @@
-// Decides what's cooked and when. Rules 1 to 3 of NOTES.md are claimed here, of the whole plan.
+// Decides what's cooked and when. Rules 1 to 3 and 8 of NOTES.md are claimed here, of the whole
+// plan.
 import ./freshness
+import ./mistake { Mistake }
 import ./ordering
 import ./recipe { Recipe, Step }
 import ./timetable { Slot, is_ready_by, one_job_at_a_time }
@@ -9,42 +11,60 @@ pub data Plan { usage: Usage, slots: List<Slot> }
 
 pub fn make(recipe: Recipe) -> Plan {
   // An ingredient is bought if it reaches the dish, and is otherwise reported.
-  claim result.usage.used == recipe.rows.filter(row => reaches_dish(recipe, row))
-  claim result.usage.unused == recipe.rows.filter(row => not reaches_dish(recipe, row))
+  claim if succeeds {
+    result.usage.used == recipe.rows.filter(row => reaches_dish(recipe, row))
+  }
+
+  claim if succeeds {
+    result.usage.unused == recipe.rows.filter(row => not reaches_dish(recipe, row))
+  }
 
   // The cook does each step that leads to the dish once, after those that feed it, and no others.
-  claim result.usage.is_needed.size == recipe.steps.size
-  claim every at in 0..recipe.steps.size { result.usage.is_needed[at] == leads_to_dish(recipe, at) }
-  claim timetable.covers(result.slots, result.usage.is_needed)
-  claim timetable.inputs_come_first(recipe.steps, result.slots)
+  claim if succeeds { result.usage.is_needed.size == recipe.steps.size }
+  claim if succeeds {
+    every at in 0..recipe.steps.size { result.usage.is_needed[at] == leads_to_dish(recipe, at) }
+  }
 
-  claim one_job_at_a_time(recipe.steps, result.slots)
-  claim timetable.waits_for_inputs(recipe.steps, result.slots)
+  claim if succeeds { timetable.covers(result.slots, result.usage.is_needed) }
+  claim if succeeds { timetable.inputs_come_first(recipe.steps, result.slots) }
+
+  claim if succeeds { one_job_at_a_time(recipe.steps, result.slots) }
+  claim if succeeds { timetable.waits_for_inputs(recipe.steps, result.slots) }
+  claim if succeeds { timetable.keeps_limits(recipe.steps, result.slots) }
 
   // The clock starts with the first step, and nothing is ready later than the dish.
-  claim result.slots.size > 0 and result.slots[0].start == 0
-  claim every slot in result.slots { slot.start >= 0 }
-  claim every dish in result.slots {
-    every slot in result.slots {
-      if dish.step == recipe.dish { is_ready_by(recipe.steps, slot, dish) }
+  claim if succeeds { result.slots.size > 0 and result.slots[0].start == 0 }
+  claim if succeeds {
+    every slot in result.slots { slot.start >= 0 }
+  }
+
+  claim if succeeds {
+    every dish in result.slots {
+      every slot in result.slots {
+        if dish.step == recipe.dish { is_ready_by(recipe.steps, slot, dish) }
+      }
     }
   }
 
   // A page that leaves out the seconds rounds nothing.
-  claim if timetable.take_whole_minutes(recipe.steps, result.slots) {
+  claim if succeeds and timetable.take_whole_minutes(recipe.steps, result.slots) {
     timetable.start_on_the_minute(result.slots)
   }
 
   // Nothing is bought and then left on the counter.
-  claim every row in result.usage.used {
-    any slot in result.slots { row.enters == some(slot.step) }
+  claim if succeeds {
+    every row in result.usage.used {
+      any slot in result.slots { row.enters == some(slot.step) }
+    }
   }
 
   // The cook is never asked for a mixture that wasn't made.
-  claim every taker in result.slots {
-    every at in 0..recipe.steps.size {
-      if recipe.steps[at].enters == some(taker.step) {
-        any slot in result.slots { slot.step == at }
+  claim if succeeds {
+    every taker in result.slots {
+      every at in 0..recipe.steps.size {
+        if recipe.steps[at].enters == some(taker.step) {
+          any slot in result.slots { slot.step == at }
+        }
       }
     }
   }
@@ -65,6 +85,10 @@ pub fn make(recipe: Recipe) -> Plan {
     })
       and timetable.start_on_the_minute(early)
       and timetable.start_on_the_minute(proposed)
+  }
+
+  if timetable.find_late(recipe.steps, slots) is some(late) {
+    fail Mistake { place: recipe.steps[late].place, problem: :gave_up }
   }
 
   proof dish_is_last(recipe, found.is_needed, slots, 0)

@@ -1,6 +1,7 @@
 // Lengths of time, as they're written in a recipe and in its instructions.
 import unicode
 import ./fraction
+import ./joint
 import ./mistake { Problem }
 import ./number
 
@@ -21,8 +22,8 @@ pub fn looks_like_time(text: Str) -> Bool {
   number.begins(count) and unit_size(unit.lower_ascii()) is not none
 }
 
-// Reads a text such as "90 s", "1 1/2 hours" or "1h 30m".
-pub fn parse(text: Str) -> Seconds {
+// Reads one time, up to the end of the text or the joint of a range. Returns what's past the joint.
+fn read(text: Str) -> (Seconds, Str?) {
   var total = fraction.whole(0), rest = text.trim(), last_size = u64.max_value()
   loop {
     (count, after) = number.read(rest) else fail Problem.bad_time
@@ -36,11 +37,33 @@ pub fn parse(text: Str) -> Seconds {
     total = total.plus(part)
     last_size = size
     rest = tail[end..].trim_start()
-    if rest.is_empty() { break }
+    if rest.is_empty() or joint.skip(rest, joint.range) is not none { break }
   }
 
   if not total.is_whole() { fail Problem.part_of_second }
-  Seconds.of(total.to_u64() else fail Problem.time_too_long) else fail Problem.time_too_long
+  length =
+    Seconds.of(total.to_u64() else fail Problem.time_too_long) else fail Problem.time_too_long
+  (length, joint.skip(rest, joint.range))
+}
+
+// Reads a text such as "90 s", "1 1/2 hours" or "1h 30m".
+pub fn parse(text: Str) -> Seconds {
+  (length, none) = read(text) else fail Problem.bad_time
+  length
+}
+
+// Reads one time, or the two ends of a range such as "45 s to 1 min" or "6-8 min".
+pub fn parse_ends(written: Str) -> (Seconds, Seconds?) {
+  text = written.trim()
+  if number.read(text) is some((_, after)) and joint.skip(after, joint.range) is some(top) {
+    // The first end borrows the second's unit, if that has only one.
+    (_, unit) = number.read(top) else fail Problem.bad_time
+    if unit_size(unit.trim().lower_ascii()) is none { fail Problem.bad_time }
+    return (parse("{text[..text.size - after.size]}{unit}"), parse(top))
+  }
+
+  (low, rest) = read(text)
+  (low, if rest is some(top) { parse(top) } else { none })
 }
 
 // Reads words such as "1", "h", "5", "min" as a cook would, and returns the seconds in them.

@@ -46,6 +46,19 @@ pub spec fn waits_for_inputs(steps: [Step], slots: [Slot]) -> Bool {
   }
 }
 
+// Says that no step starts after the limit of one of its inputs.
+pub spec fn keeps_limits(steps: [Step], slots: [Slot]) -> Bool {
+  every input in slots {
+    every taker in slots {
+      if steps.get(input.step) is some(step)
+          and step.enters == some(taker.step)
+          and step.action.limit is some(limit) {
+        taker.start <= input.start + step.action.work + limit
+      }
+    }
+  }
+}
+
 // Says that the first slot's work and wait are over by the time that the second's are.
 pub spec fn is_ready_by(steps: [Step], slot: Slot, other: Slot) -> Bool {
   steps.get(slot.step) is some(step)
@@ -121,6 +134,23 @@ pub fn settle(steps: [Step], is_needed: [Bool], proposed: [Slot]) -> List<Slot> 
   }
 
   slots
+}
+
+// Returns a step that starts after the limit of one of its inputs, if there is one.
+pub fn find_late(steps: [Step], slots: [Slot]) -> Size? {
+  proved require inputs_come_first(steps, slots)
+  claim (result is none) == keeps_limits(steps, slots)
+
+  var due = List.filled(steps.size, Int.max_value())
+  for slot in slots {
+    if slot.start > due[slot.step] { return slot.step }
+    step = steps[slot.step]
+    if step.enters is some(next) and step.action.limit is some(limit) {
+      due[next] = min(due[next], slot.start + step.action.work + limit)
+    }
+  }
+
+  none
 }
 
 // Returns the time when the step's work and its wait are both over.
