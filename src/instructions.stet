@@ -51,6 +51,8 @@ fn opening(tray: Tray, is_during_wait: Bool) -> Text {
 fn timing(doing: Action, start: Int, taken: Int?, shows_seconds: Bool) -> Text {
   proved require can_show(start + doing.work + doing.wait, shows_seconds)
   proved require taken is not some(time) or can_show(time, shows_seconds)
+  proved require doing.limit is not some(limit)
+    or can_show(start + doing.work + limit, shows_seconds)
   claim if doing.work > 0 { result.starts_with(" Work for {seconds.text(doing.work)}") }
   claim if doing.wait > 0 {
     result.contains(
@@ -58,8 +60,15 @@ fn timing(doing: Action, start: Int, taken: Int?, shows_seconds: Bool) -> Text {
     )
   }
 
-  claim if doing.wait > 0 and taken is some(time) and time > start + doing.work + doing.wait {
+  claim if doing.limit is none
+      and doing.wait > 0
+      and taken is some(time)
+      and time > start + doing.work + doing.wait {
     result.ends_with(" isn't until {clock(time, shows_seconds)}.")
+  }
+
+  claim if doing.limit is some(limit) {
+    result.ends_with(" Don't leave it past {clock(start + doing.work + limit, shows_seconds)}.")
   }
 
   ready = start + doing.work + doing.wait
@@ -72,7 +81,9 @@ fn timing(doing: Action, start: Int, taken: Int?, shows_seconds: Bool) -> Text {
     (false, false) => ""
   }
 
-  if doing.wait > 0 and taken is some(time) and time > ready {
+  if doing.limit is some(limit) {
+    said.add(" Don't leave it past {clock(start + doing.work + limit, shows_seconds)}.")
+  } else if doing.wait > 0 and taken is some(time) and time > ready {
     said.add(" Set a timer, as the step that takes it isn't until {clock(time, shows_seconds)}.")
   }
 
@@ -106,7 +117,8 @@ fn pass_on(edit trays: [Tray], recipe: Recipe, slot: Slot, number: Int) {
 
 fn needs_seconds(steps: [Step], slots: [Slot]) -> Bool {
   slots.any(slot => {
-    steps[slot.step].action.work % 60 != 0 or steps[slot.step].action.wait % 60 != 0
+    doing = steps[slot.step].action
+    doing.work % 60 != 0 or doing.wait % 60 != 0 or (doing.limit is some(limit) and limit % 60 != 0)
   })
 }
 

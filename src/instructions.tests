@@ -50,3 +50,29 @@ test "the cook is warned of a wait that ends during other work" {
     == "1. [0:00] Bake pie. Work for 1 min, then leave for 20 min, until 0:21. "
       + "Set a timer, as the step that takes it isn't until 0:31."
 }
+
+test "a limit takes the place of a timer, and the dish has one too" {
+  expect written([
+    `pie   ] bake (1 min, wait 20-30 min) \ serve (1 min, wait up to 5 min)`,
+    `apple ] carve (30 min)               /`,
+  ])
+    == [
+      "1. [0:00] Bake pie. Work for 1 min, then leave for 20 min, until 0:21. Don't leave it past 0:31.",
+      "2. [0:01] Meanwhile, carve apple. Work for 30 min.",
+      "3. [0:31] Serve the pie from step 1 and the apple from step 2. Work for 1 min. Don't leave it past 0:37.",
+      "",
+      "Ready at 0:32.",
+    ]
+}
+
+test "a step that takes no time still gives its limit" {
+  expect written([`egg ] crack (wait exactly 0 min) ] fry (2 min)`])[0]
+    == "1. [0:00] Crack egg. Don't leave it past 0:00."
+}
+
+test "seconds are shown for the limit of a step that's used, and of no other" {
+  expect written([`egg ] boil (wait 6 min to 6 min 30 s)`])[0]
+    == "1. [0:00:00] Boil egg. Leave for 6 min, until 0:06:00. Don't leave it past 0:06:30."
+  expect written([`egg ] crack (1 min) ] fry (2 min)`, `tea ] brew (wait up to 30 s)`]).last()
+    == "Ready at 0:03."
+}

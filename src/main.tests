@@ -557,3 +557,80 @@ test "a limit that falls, or is too short for the action's words, is refused" wi
     expect short.exit_code == 1 and short.stdout == "" and short.stderr.contains("longer time")
   })
 }
+
+test "other work goes into a wait whose limit allows it, and limits aren't scaled" with scenarios {
+  with_tool(() => {
+    input = [
+      `1 egg       ] boil (1 min, wait 6-10 min) ] chill (1 min, wait 5 min) \ serve (1 min)`,
+      `200 g pork  ] fry (10 min)                                            /`,
+    ].join("\n")
+
+    expect run_command("--scale 2", input: input) == CommandResult {
+      stdout: """
+        # Recipe
+
+        Takes 18 min, with 13 min hands-on.
+
+        ## Scaling
+
+        Amounts are multiplied by 2. Times, and numbers in the actions, are as written.
+
+        ## Shopping list
+
+        - 2 eggs
+        - 400 g pork
+
+        ## Instructions
+
+        1. [0:00] Boil 2 eggs. Work for 1 min, then leave for 6 min, until 0:07. Don't leave it past 0:11.
+        2. [0:01] Meanwhile, fry 400 g pork. Work for 10 min.
+        3. [0:11] Chill the eggs from step 1. Work for 1 min, then leave for 5 min, until 0:17.
+        4. [0:17] Serve the eggs from step 3 and the pork from step 2. Work for 1 min.
+
+        Ready at 0:18.
+
+        """,
+    }
+  })
+}
+
+test "limits on unused steps are ignored" with scenarios {
+  with_tool(() => {
+    input = [
+      `1 l stock      ] heat (1 min, wait 2 min)                        \ simmer (1 min, wait 1 h to 1 h 15 min)`,
+      `2 apples       ] chop (5 min, wait exactly 0 min)                /`,
+      `2 eggs         ] poach (2 min, wait exactly 3 min)       \ plate (1 min)`,
+      `2 slices bread ] toast (2 min, wait 4 min to 4 min 30 s) /`,
+    ].join("\n")
+
+    expect run_command("", input: input) == CommandResult {
+      stdout: """
+        # Recipe
+
+        Takes 1 h 7 min, with 7 min hands-on.
+
+        ## Unused: these never reach the finished dish
+
+        - 2 eggs, on line 3
+        - 2 slices bread, on line 4
+        - the step "poach", on line 3
+        - the step "toast", on line 4
+        - the step "plate", on line 3
+
+        ## Shopping list
+
+        - 1 l stock
+        - 2 apples
+
+        ## Instructions
+
+        1. [0:00] Heat 1 l stock. Work for 1 min, then leave for 2 min, until 0:03. Set a timer, as the step that takes it isn't until 0:06.
+        2. [0:01] Meanwhile, chop 2 apples. Work for 5 min. Don't leave it past 0:06.
+        3. [0:06] Simmer the stock from step 1 and the apples from step 2. Work for 1 min, then leave for 1 h, until 1:07. Don't leave it past 1:22.
+
+        Ready at 1:07.
+
+        """,
+    }
+  })
+}

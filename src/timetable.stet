@@ -67,10 +67,13 @@ pub spec fn is_ready_by(steps: [Step], slot: Slot, other: Slot) -> Bool {
       <= other.start + later.action.work + later.action.wait
 }
 
-// Says that the steps in these slots all take whole minutes, and wait for whole minutes.
+// Says that the steps in these slots all have whole minutes for their work, waits and limits.
 pub spec fn take_whole_minutes(steps: [Step], slots: [Slot]) -> Bool {
   every slot in slots {
-    steps.get(slot.step) is some(step) and step.action.work % 60 == 0 and step.action.wait % 60 == 0
+    steps.get(slot.step) is some(step)
+      and step.action.work % 60 == 0
+      and step.action.wait % 60 == 0
+      and (step.action.limit is not some(limit) or limit % 60 == 0)
   }
 }
 
