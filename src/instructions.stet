@@ -4,7 +4,7 @@ import ./plan { Plan }
 import ./recipe { Recipe, Step }
 import ./seconds
 import ./sentence
-import ./timetable { Slot }
+import ./timetable { Slot, needs_seconds }
 
 data Input {
   line: Int,
@@ -113,13 +113,6 @@ fn pass_on(edit trays: [Tray], recipe: Recipe, slot: Slot, number: Int) {
     else if trays[slot.step].inputs is [only] { only.name } else { "mixture" }
   mention = "{sentence.definite(name)} from step {number}"
   trays[next].inputs.push(Input { line: step.place.line, name, mention })
-}
-
-fn needs_seconds(steps: [Step], slots: [Slot]) -> Bool {
-  slots.any(slot => {
-    doing = steps[slot.step].action
-    doing.work % 60 != 0 or doing.wait % 60 != 0 or (doing.limit is some(limit) and limit % 60 != 0)
-  })
 }
 
 pub fn lines(recipe: Recipe, made: Plan) -> List<Text> {

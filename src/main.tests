@@ -634,3 +634,97 @@ test "limits on unused steps are ignored" with scenarios {
     }
   })
 }
+
+test "the cook stands idle so that the egg isn't overcooked" with scenarios {
+  with_tool(() => {
+    input = [
+      `1 egg       ] boil (1 min, wait exactly 6 min) ] chill (1 min, wait 5 min) \ serve (1 min)`,
+      `200 g pork  ] fry (10 min)                                                 /`,
+    ].join("\n")
+
+    expect run_command("", input: input) == CommandResult {
+      stdout: """
+        # Recipe
+
+        Takes 19 min, with 13 min hands-on.
+
+        ## Shopping list
+
+        - 1 egg
+        - 200 g pork
+
+        ## Instructions
+
+        1. [0:00] Boil 1 egg. Work for 1 min, then leave for 6 min, until 0:07. Don't leave it past 0:07.
+        2. [0:07] Chill the egg from step 1. Work for 1 min, then leave for 5 min, until 0:13. Set a timer, as the step that takes it isn't until 0:18.
+        3. [0:08] Meanwhile, fry 200 g pork. Work for 10 min.
+        4. [0:18] Serve the egg from step 2 and the pork from step 3. Work for 1 min.
+
+        Ready at 0:19.
+
+        """,
+    }
+  })
+}
+
+test "two mixtures with limits go into one step" with scenarios {
+  with_tool(() => {
+    input = [
+      `100 g noodles  ] boil (1 min, wait 3 or 4 min) ] drain (1 min, wait up to 2 min) \ toss (1 min)`,
+      `200 g prawns   ] fry (2 min, wait exactly 0 min)                                 /`,
+    ].join("\n")
+
+    expect run_command("", input: input) == CommandResult {
+      stdout: """
+        # Recipe
+
+        Takes 8 min, with 5 min hands-on.
+
+        ## Shopping list
+
+        - 100 g noodles
+        - 200 g prawns
+
+        ## Instructions
+
+        1. [0:00] Boil 100 g noodles. Work for 1 min, then leave for 3 min, until 0:04. Don't leave it past 0:05.
+        2. [0:04] Drain the noodles from step 1. Work for 1 min. Don't leave it past 0:07.
+        3. [0:05] Fry 200 g prawns. Work for 2 min. Don't leave it past 0:07.
+        4. [0:07] Toss the noodles from step 2 and the prawns from step 3. Work for 1 min.
+
+        Ready at 0:08.
+
+        """,
+    }
+  })
+}
+
+test "a job without food keeps its limit, which may need seconds" with scenarios {
+  with_tool(() => {
+    input = [
+      `        ] heat the pan (1 min, wait 2 min to 2 min 30 s) \ fry (1 min, wait 3-4 min)`,
+      `2 eggs  ] beat (3 min)                                   /`,
+    ].join("\n")
+
+    expect run_command("", input: input) == CommandResult {
+      stdout: """
+        # Recipe
+
+        Takes 10 min, with 5 min hands-on.
+
+        ## Shopping list
+
+        - 2 eggs
+
+        ## Instructions
+
+        1. [0:00:00] Beat 2 eggs. Work for 3 min.
+        2. [0:03:00] Heat the pan. Work for 1 min, then leave for 2 min, until 0:06:00. Don't leave it past 0:06:30.
+        3. [0:06:00] Once step 2 is ready, fry the eggs from step 1. Work for 1 min, then leave for 3 min, until 0:10:00. Don't leave it past 0:11:00.
+
+        Ready at 0:10:00.
+
+        """,
+    }
+  })
+}

@@ -1,6 +1,7 @@
 // Decides what's cooked and when. Rules 1 to 3 and 8 of NOTES.md are claimed here, of the whole
 // plan.
 import ./freshness
+import ./limits
 import ./mistake { Mistake }
 import ./ordering
 import ./recipe { Recipe, Step }
@@ -8,6 +9,27 @@ import ./timetable { Slot, is_ready_by, one_job_at_a_time }
 import ./usage { Usage, leads_to_dish, reaches_dish }
 
 pub data Plan { usage: Usage, slots: List<Slot> }
+
+// Returns the timetable that there would be if no wait had a limit.
+fn without_limits(steps: [Step], is_needed: [Bool]) -> List<Slot> {
+  order = ordering.quickest_order(steps, is_needed)
+  early = timetable.settle(steps, is_needed, order.map(step => Slot { step, start: 0 }))
+  proposed = freshness.just_in_time(steps, early)
+  slots = timetable.settle(steps, is_needed, proposed)
+
+  // All three timetables have the same steps, so whole minutes carry through them.
+  prove if timetable.take_whole_minutes(steps, slots) {
+    (every at in 0..steps.size {
+      if is_needed[at] {
+        steps[at].action.work % 60 == 0 and steps[at].action.wait % 60 == 0
+      }
+    })
+      and timetable.start_on_the_minute(early)
+      and timetable.start_on_the_minute(proposed)
+  }
+
+  slots
+}
 
 pub fn make(recipe: Recipe) -> Plan {
   // An ingredient is bought if it reaches the dish, and is otherwise reported.
@@ -70,21 +92,9 @@ pub fn make(recipe: Recipe) -> Plan {
   }
 
   found = usage.trace_usage(recipe)
-  order = ordering.quickest_order(recipe.steps, found.is_needed)
-  early =
-    timetable.settle(recipe.steps, found.is_needed, order.map(step => Slot { step, start: 0 }))
-  proposed = freshness.just_in_time(recipe.steps, early)
-  slots = timetable.settle(recipe.steps, found.is_needed, proposed)
-
-  // All three timetables have the same steps, so whole minutes carry through them.
-  prove if timetable.take_whole_minutes(recipe.steps, slots) {
-    (every at in 0..recipe.steps.size {
-      if found.is_needed[at] {
-        recipe.steps[at].action.work % 60 == 0 and recipe.steps[at].action.wait % 60 == 0
-      }
-    })
-      and timetable.start_on_the_minute(early)
-      and timetable.start_on_the_minute(proposed)
+  var slots = without_limits(recipe.steps, found.is_needed)
+  if timetable.find_late(recipe.steps, slots) is not none {
+    slots = timetable.settle(recipe.steps, found.is_needed, limits.replan(recipe.steps, slots))
   }
 
   if timetable.find_late(recipe.steps, slots) is some(late) {

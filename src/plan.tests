@@ -1,6 +1,8 @@
+import random
 import ./action { Action }
 import ./mistake { Place }
 import ./recipe { Step }
+import ./seconds { Seconds }
 
 // Lists each action with the minute at which it starts.
 fn timeline(rows: [Str]) -> Text {
@@ -89,4 +91,108 @@ test "putting steps off never delays the dish, and needs no mending" (
   late = freshness.just_in_time(steps, early)
   expect timetable.settle(steps, is_needed, late) == late
   expect late[0].start == 0 and late[late.size - 1].start <= early[early.size - 1].start
+}
+
+test "the cook stands idle if other work would overrun a limit" {
+  expect timeline([
+    `egg  ] boil (1 min, wait exactly 6 min) ] chill (1 min, wait 5 min) \ serve (1 min)`,
+    `pork ] fry (10 min)                                                 /`,
+  ]) == "0 boil, 7 chill, 8 fry, 18 serve"
+}
+
+test "a step is taken early if that's the only way to keep two limits" {
+  expect timeline([
+    `egg   ] boil (1 min, wait exactly 2 min) ] peel (1 min, wait up to 9 min) \ serve (1 min)`,
+    `steak ] sear (5 min, wait exactly 0 min)                                  /`,
+  ]) == "0 boil, 3 peel, 4 sear, 9 serve"
+}
+
+type Short = Int where 0 <= it <= 3
+data Limited { work: Short, wait: Short, slack: Short?, reach: u8 }
+
+fn with_limits(drawn: [Limited]) -> Recipe {
+  plain = recipe_of(drawn.map(one => Drawn { work: one.work, wait: one.wait, reach: one.reach }))
+  var steps = copy plain.steps
+  for at, one in drawn {
+    limit = one.slack.map(slack => Seconds((one.wait + slack) * 60))
+    steps[at].action = Action { ..steps[at].action, limit }
+  }
+
+  Recipe { ..plain, steps }
+}
+
+// Says whether the step may start then, given the others that have starts so far. Its taker has.
+fn may_start(steps: [Step], starts: Map<Int, Int>, at: Int, start: Int) -> Bool {
+  doing = steps[at].action
+  end = start + doing.work
+  taken = starts[steps[at].enters else panic("only the dish enters nothing")]
+  end + doing.wait <= taken
+    and (doing.limit is not some(limit) or taken <= end + limit)
+    and starts.all((other, time) => end <= time or time + steps[other].action.work <= start)
+}
+
+// Tries every minute from `earliest[at]` on for each step, from the right. The dish starts at 0.
+fn any_timetable(
+  steps: [Step],
+  starts: Map<Int, Int>,
+  earliest: [Int],
+  accepts: fn(Map<Int, Int>) -> Bool,
+) -> Bool {
+  at = steps.size - 1 - starts.size
+  if at < 0 { return accepts(starts) }
+  for start in earliest[at]..=0 by 60 {
+    if not may_start(steps, starts, at, start) { continue }
+    var more = starts
+    more[at] = start
+    if any_timetable(steps, more, earliest, accepts) { return true }
+  }
+
+  false
+}
+
+// Checks the plan against every timetable in whole minutes.
+fn expect_best(drawn: Recipe, made: Plan) {
+  steps = drawn.steps
+  dish = Map.of_pairs([(steps.size - 1, 0)])
+  length = made.slots[made.slots.size - 1].start
+  starts = made.slots.sorted_by(slot => slot.step).map(slot => slot.start - length)
+  expect any_timetable(steps, dish, starts, other => other.all((at, start) => start == starts[at]))
+
+  // None is quicker, and none puts a step off without bringing another forward.
+  expect length == 0 or not any_timetable(steps, dish, starts.map(_ => 60 - length), _ => true)
+  expect not any_timetable(
+    steps,
+    dish,
+    starts,
+    other => other.any((at, start) => start > starts[at]),
+  )
+}
+
+test "a small recipe gets the quickest plan that keeps its limits, if there is one" (seed: u64) {
+  var rng = random.new(seed)
+  for _ in 0..10 {
+    drawn = with_limits(draw_limited(edit rng, rng.between(3, 6)))
+    made = make(drawn) catch _ {
+      // A timetable with a pause that no wait covers could be closed up.
+      longest = drawn.steps.sum(step => step.action.work + step.action.wait)
+      expect not any_timetable(
+        drawn.steps,
+        Map.of_pairs([(drawn.steps.size - 1, 0)]),
+        drawn.steps.map(_ => -longest),
+        _ => true,
+      )
+      continue
+    }
+
+    expect_best(drawn, made)
+  }
+}
+
+fn draw_limited(edit rng: random.Rng, count: Int) -> List<Limited> {
+  List.filled_by(count, _ => Limited {
+    work: Short(rng.below(4)),
+    wait: Short(rng.below(4)),
+    slack: if rng.chance(0.6) { Short(rng.below(4)) } else { none },
+    reach: u8(rng.below(256)),
+  })
 }

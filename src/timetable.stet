@@ -81,6 +81,13 @@ pub spec fn start_on_the_minute(slots: [Slot]) -> Bool {
   every slot in slots { slot.start % 60 == 0 }
 }
 
+pub fn needs_seconds(steps: [Step], slots: [Slot]) -> Bool {
+  slots.any(slot => {
+    doing = steps[slot.step].action
+    doing.work % 60 != 0 or doing.wait % 60 != 0 or (doing.limit is some(limit) and limit % 60 != 0)
+  })
+}
+
 // Keeps the proposed order, and starts each step at its proposed time or as soon after as it can.
 pub fn settle(steps: [Step], is_needed: [Bool], proposed: [Slot]) -> List<Slot> {
   require is_needed.size == steps.size

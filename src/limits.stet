@@ -1,0 +1,29 @@
+// Plans a recipe again, when the timetable that ignores its limits doesn't keep them.
+import ./insertion
+import ./lineup
+import ./recipe { Step }
+import ./timetable { Slot, covers, inputs_come_first, start_on_the_minute, take_whole_minutes }
+
+// With up to this many steps, every order is considered.
+const few_steps = 10
+
+// Returns the same steps with these starts, in order, and with the clock starting at the first.
+fn restarted(steps: [Step], plain: [Slot], starts: [Int]) -> List<Slot> {
+  var slots = plain.map(slot => Slot { ..slot, start: starts[slot.step] })
+
+  // A step that takes no work goes before another that starts with it.
+  slots.sort_by(slot => (slot.start, steps[slot.step].action.work))
+  slots.map(slot => Slot { ..slot, start: slot.start - slots[0].start })
+}
+
+// `plain` ignores the limits. Of two equally quick plans, its later steps are put off first.
+pub fn replan(steps: [Step], plain: [Slot]) -> List<Slot> {
+  if plain.size > few_steps { return plain }
+  tick = if timetable.needs_seconds(steps, plain) { 1 } else { 60 }
+  jobs = lineup.jobs_for(steps, plain.reversed().map(slot => slot.step), tick)
+  found = insertion.best(jobs) else return plain
+
+  var starts = List.filled(steps.size, 0)
+  for at, job in jobs { starts[job.step] = -(found.leads[at] + job.work) * tick }
+  restarted(steps, plain, starts)
+}

@@ -1,0 +1,100 @@
+// Times an order of jobs so that it keeps their limits, and puts each job off as long as it can.
+//
+// Everything here runs backward from the last job. Its times are only a proposal, which plan.make
+// settles and checks.
+import ./recipe { Step }
+
+// In a list of jobs, the first is the last to be done, and each other one follows its taker.
+pub data Job {
+  step: Size,
+  work: Int,
+  wait: Int,
+  limit: Int?,
+  taker: Size?,  // This is a position among the jobs.
+}
+
+// Makes a job of each of these steps. Its times are in ticks, of this many seconds.
+pub fn jobs_for(steps: [Step], chosen: [Size], tick: Int = 1) -> List<Job> {
+  var jobs = List<Job>(), positions = Map<Size, Size>()
+  for at, step in chosen {
+    doing = steps[step].action
+    positions[step] = at
+    jobs.push(Job {
+      step,
+      work: doing.work / tick,
+      wait: doing.wait / tick,
+      limit: doing.limit.map(limit => limit / tick),
+      taker: if steps[step].enters is some(next) { positions.get(next) } else { none },
+    })
+  }
+
+  jobs
+}
+
+// A job's lead is how long its work ends before the last job's does. Each lead is the least that
+// the waits, the limits and the order allow. A job that isn't in the order yet may overlap others.
+pub data Lineup {
+  order: List<Size>,  // The latest is first.
+  leads: List<Int>,   // This has an item for each job.
+  span: Int = 0,      // This is the time from the first start until the last job's work ends.
+}
+
+// Some times have to fit the order. `looks` counts the work that this takes.
+pub fn Lineup.of(jobs: [Job], take order: List<Size>, edit looks: Int) -> Lineup {
+  var made = Lineup { order, leads: List.filled(jobs.size, 0) }
+  while made.spread(jobs, edit looks) {}
+  made
+}
+
+// Moves jobs earlier where they're too late for another. Returns true if it has to be run again.
+fn Lineup.spread(edit self, jobs: [Job], edit looks: Int) -> Bool {
+  looks += jobs.size
+  for at, job in jobs {
+    taker = job.taker else continue
+    @leads[at] = max(@leads[at], @leads[taker] + jobs[taker].work + job.wait)
+  }
+
+  var has_moved = false, busy_from = 0
+  for at in @order {
+    has_moved = has_moved or @leads[at] < busy_from
+    @leads[at] = max(@leads[at], busy_from)
+    busy_from = @leads[at] + jobs[at].work
+  }
+
+  // A mixture that would wait past its limit pulls its taker earlier.
+  for at, job in reverse jobs {
+    @span = max(@span, @leads[at] + job.work)
+    if job.taker is some(taker)
+        and job.limit is some(limit)
+        and @leads[at] - limit > @leads[taker] + jobs[taker].work {
+      @leads[taker] = @leads[at] - limit - jobs[taker].work
+      has_moved = true
+    }
+  }
+
+  has_moved
+}
+
+// Adds a job to the order, just before the one at `position - 1` is done. Returns none if no times
+// fit that order.
+pub fn Lineup.with_job(self, jobs: [Job], added: Size, position: Size, edit looks: Int) -> Lineup? {
+  next = @order[position - 1]
+  lead = max(@leads[added], @leads[next] + jobs[next].work)
+  var made = copy self
+  made.order.insert(position, added)
+  made.leads[added] = lead
+
+  // All else fitted, so only the new job pushes others. If that comes round to push it in turn, it
+  // would go on for ever.
+  loop {
+    has_moved = made.spread(jobs, edit looks)
+    if made.leads[added] > lead { return none }
+    if not has_moved { return made }
+  }
+}
+
+// The quicker of two is better, and then the one that puts off the first job where they differ.
+// Adding a job never makes a lineup better.
+pub fn Lineup.is_better(self, other: Lineup) -> Bool {
+  if @span == other.span { @leads < other.leads } else { @span < other.span }
+}
