@@ -1,4 +1,5 @@
 // Plans a recipe again, when the timetable that ignores its limits doesn't keep them.
+import ./groups
 import ./insertion
 import ./lineup
 import ./recipe { Step }
@@ -17,11 +18,16 @@ fn restarted(steps: [Step], plain: [Slot], starts: [Int]) -> List<Slot> {
 }
 
 // `plain` ignores the limits. Of two equally quick plans, its later steps are put off first.
-pub fn replan(steps: [Step], plain: [Slot]) -> List<Slot> {
+pub fn replan(steps: [Step], is_needed: [Bool], plain: [Slot]) -> List<Slot> {
+  _ = groups.find(
+    steps,
+    is_needed,
+    if plain.size <= few_steps { Int.max_value() } else { groups.budget },
+  )
   if plain.size > few_steps { return plain }
   tick = if timetable.needs_seconds(steps, plain) { 1 } else { 60 }
   jobs = lineup.jobs_for(steps, plain.reversed().map(slot => slot.step), tick)
-  found = insertion.best(jobs) else return plain
+  found = insertion.best(jobs)
 
   var starts = List.filled(steps.size, 0)
   for at, job in jobs { starts[job.step] = -(found.leads[at] + job.work) * tick }

@@ -39,16 +39,16 @@ pub data Lineup {
   span: Int = 0,      // This is the time from the first start until the last job's work ends.
 }
 
-// Some times have to fit the order. `looks` counts the work that this takes.
-pub fn Lineup.of(jobs: [Job], take order: List<Size>, edit looks: Int) -> Lineup {
+// Some times have to fit the order. The work that this takes is counted off `looks_left`.
+pub fn Lineup.of(jobs: [Job], take order: List<Size>, edit looks_left: Int) -> Lineup {
   var made = Lineup { order, leads: List.filled(jobs.size, 0) }
-  while made.spread(jobs, edit looks) {}
+  while made.spread(jobs, edit looks_left) {}
   made
 }
 
 // Moves jobs earlier where they're too late for another. Returns true if it has to be run again.
-fn Lineup.spread(edit self, jobs: [Job], edit looks: Int) -> Bool {
-  looks += jobs.size
+fn Lineup.spread(edit self, jobs: [Job], edit looks_left: Int) -> Bool {
+  looks_left -= jobs.size
   for at, job in jobs {
     taker = job.taker else continue
     @leads[at] = max(@leads[at], @leads[taker] + jobs[taker].work + job.wait)
@@ -77,7 +77,13 @@ fn Lineup.spread(edit self, jobs: [Job], edit looks: Int) -> Bool {
 
 // Adds a job to the order, just before the one at `position - 1` is done. Returns none if no times
 // fit that order.
-pub fn Lineup.with_job(self, jobs: [Job], added: Size, position: Size, edit looks: Int) -> Lineup? {
+pub fn Lineup.with_job(
+  self,
+  jobs: [Job],
+  added: Size,
+  position: Size,
+  edit looks_left: Int,
+) -> Lineup? {
   next = @order[position - 1]
   lead = max(@leads[added], @leads[next] + jobs[next].work)
   var made = copy self
@@ -87,7 +93,7 @@ pub fn Lineup.with_job(self, jobs: [Job], added: Size, position: Size, edit look
   // All else fitted, so only the new job pushes others. If that comes round to push it in turn, it
   // would go on for ever.
   loop {
-    has_moved = made.spread(jobs, edit looks)
+    has_moved = made.spread(jobs, edit looks_left)
     if made.leads[added] > lead { return none }
     if not has_moved { return made }
   }
@@ -97,4 +103,10 @@ pub fn Lineup.with_job(self, jobs: [Job], added: Size, position: Size, edit look
 // Adding a job never makes a lineup better.
 pub fn Lineup.is_better(self, other: Lineup) -> Bool {
   if @span == other.span { @leads < other.leads } else { @span < other.span }
+}
+
+// Returns the jobs' steps from first to last. One that takes no work goes before another that
+// starts with it, and an input goes before its taker.
+pub fn Lineup.in_cooking_order(self, jobs: [Job]) -> List<Size> {
+  @order.sorted_by(at => (-@leads[at] - jobs[at].work, jobs[at].work, -at)).map(at => jobs[at].step)
 }

@@ -728,3 +728,18 @@ test "a job without food keeps its limit, which may need seconds" with scenarios
     }
   })
 }
+
+test "limits that clash are refused where their mixtures meet" with scenarios {
+  with_tool(() => {
+    rows = [
+      `2 eggs         ] poach (2 min, wait exactly 3 min) \ serve (1 min)`,
+      `2 slices bread ] toast (2 min, wait exactly 4 min) /`,
+    ]
+
+    expect run_command("", input: rows.join("\n")) == CommandResult {
+      exit_code: 1,
+      stderr: "-:1:54: one cook can't keep the limits of the mixtures that meet here: "
+        + "try wider ranges, or fewer limits\n{rows[0]}\n{" ".repeat(53)}^\n",
+    }
+  })
+}

@@ -25,6 +25,7 @@ pub table Problem   | message: Str {
   cuts_mixture      | "this bracket covers part of an earlier one: to take that mixture, it has to cover its action"
   no_dish           | "there's no dish: no bracket gathers an ingredient"
   two_dishes        | "two brackets are furthest right: add one that gathers both into the finished dish"
+  limits_clash      | "one cook can't keep the limits of the mixtures that meet here: try wider ranges, or fewer limits"
   gave_up           | "the search gave up before it found a plan for the limits that meet here: try wider ranges, or fewer limits"
   bad_serves        | "write how many it serves as one number, as in: Serves 4"
   late_serves       | "a file holds one recipe, with Serves at its top"

@@ -94,7 +94,8 @@ pub fn make(recipe: Recipe) -> Plan {
   found = usage.trace_usage(recipe)
   var slots = without_limits(recipe.steps, found.is_needed)
   if timetable.find_late(recipe.steps, slots) is not none {
-    slots = timetable.settle(recipe.steps, found.is_needed, limits.replan(recipe.steps, slots))
+    proposed = limits.replan(recipe.steps, found.is_needed, slots)
+    slots = timetable.settle(recipe.steps, found.is_needed, proposed)
   }
 
   if timetable.find_late(recipe.steps, slots) is some(late) {

@@ -150,6 +150,23 @@ fn any_timetable(
   false
 }
 
+// Says whether any timetable has this step and all that leads to it.
+fn can_be_made(steps: [Step], last: Int) -> Bool {
+  // If there's a timetable, there's one that's no longer than all the work and waits together.
+  longest = steps.sum(step => step.action.work + step.action.wait)
+  var kept = copy steps[..last + 1], earliest = List.filled(last + 1, -longest)
+  var is_used = List.filled_by(steps.size, at => at == last)
+  for at in reverse 0..last {
+    is_used[at] = steps[at].enters is some(next) and is_used[next]
+    if is_used[at] { continue }
+    kept[at].action = Action { words: "skip", work: 0, wait: 0 }
+    kept[at].enters = Size(last)
+    earliest[at] = 0
+  }
+
+  any_timetable(kept, Map.of_pairs([(last, 0)]), earliest, _ => true)
+}
+
 // Checks the plan against every timetable in whole minutes.
 fn expect_best(drawn: Recipe, made: Plan) {
   steps = drawn.steps
@@ -172,15 +189,14 @@ test "a small recipe gets the quickest plan that keeps its limits, if there is o
   var rng = random.new(seed)
   for _ in 0..10 {
     drawn = with_limits(draw_limited(edit rng, rng.between(3, 6)))
-    made = make(drawn) catch _ {
-      // A timetable with a pause that no wait covers could be closed up.
-      longest = drawn.steps.sum(step => step.action.work + step.action.wait)
-      expect not any_timetable(
-        drawn.steps,
-        Map.of_pairs([(drawn.steps.size - 1, 0)]),
-        drawn.steps.map(_ => -longest),
-        _ => true,
-      )
+    made = make(drawn) catch mistake {
+      // The blamed step can't be reached, though each of its inputs can.
+      blamed = mistake.place.line - 1
+      expect mistake.problem == :limits_clash and not can_be_made(drawn.steps, blamed)
+      for at, step in drawn.steps {
+        expect step.enters != Size(blamed) or can_be_made(drawn.steps, at)
+      }
+
       continue
     }
 
