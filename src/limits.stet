@@ -1,7 +1,8 @@
 // Plans a recipe again, when the timetable that ignores its limits doesn't keep them.
+import ./gaps
 import ./groups
 import ./insertion
-import ./lineup
+import ./lineup { Job }
 import ./recipe { Step }
 import ./timetable { Slot, covers, inputs_come_first, start_on_the_minute, take_whole_minutes }
 
@@ -17,17 +18,22 @@ fn restarted(steps: [Step], plain: [Slot], starts: [Int]) -> List<Slot> {
   slots.map(slot => Slot { ..slot, start: slot.start - slots[0].start })
 }
 
+// Turns groups of steps into groups of jobs. Both the groups and their jobs start from the latest.
+fn as_jobs(by_end: [List<Size>], jobs: [Job]) -> List<List<Size>> {
+  var positions = Map<Size, Size>()
+  for at, job in jobs { positions[job.step] = at }
+  jobs
+    .map(job => by_end[job.step].reversed().map(step => positions[step]))
+    .filter(group => not group.is_empty())
+}
+
 // `plain` ignores the limits. Of two equally quick plans, its later steps are put off first.
 pub fn replan(steps: [Step], is_needed: [Bool], plain: [Slot]) -> List<Slot> {
-  _ = groups.find(
-    steps,
-    is_needed,
-    if plain.size <= few_steps { Int.max_value() } else { groups.budget },
-  )
-  if plain.size > few_steps { return plain }
+  is_small = plain.size <= few_steps
+  by_end = groups.find(steps, is_needed, if is_small { Int.max_value() } else { groups.budget })
   tick = if timetable.needs_seconds(steps, plain) { 1 } else { 60 }
   jobs = lineup.jobs_for(steps, plain.reversed().map(slot => slot.step), tick)
-  found = insertion.best(jobs)
+  found = if is_small { insertion.best(jobs) } else { gaps.fill(jobs, as_jobs(by_end, jobs)) }
 
   var starts = List.filled(steps.size, 0)
   for at, job in jobs { starts[job.step] = -(found.leads[at] + job.work) * tick }

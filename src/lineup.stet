@@ -61,18 +61,21 @@ fn Lineup.spread(edit self, jobs: [Job], edit looks_left: Int) -> Bool {
     busy_from = @leads[at] + jobs[at].work
   }
 
-  // A mixture that would wait past its limit pulls its taker earlier.
   for at, job in reverse jobs {
     @span = max(@span, @leads[at] + job.work)
-    if job.taker is some(taker)
-        and job.limit is some(limit)
-        and @leads[at] - limit > @leads[taker] + jobs[taker].work {
-      @leads[taker] = @leads[at] - limit - jobs[taker].work
-      has_moved = true
-    }
+    if pull_taker(edit @leads, jobs, at) { has_moved = true }
   }
 
   has_moved
+}
+
+// Moves a job's taker earlier if the job would wait past its limit, and says whether it did.
+pub fn pull_taker(edit leads: [Int], jobs: [Job], at: Size) -> Bool {
+  (some(taker), some(limit)) = (jobs[at].taker, jobs[at].limit) else return false
+  least = leads[at] - limit - jobs[taker].work
+  if leads[taker] >= least { return false }
+  leads[taker] = least
+  true
 }
 
 // Adds a job to the order, just before the one at `position - 1` is done. Returns none if no times

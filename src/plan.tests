@@ -212,3 +212,37 @@ fn draw_limited(edit rng: random.Rng, count: Int) -> List<Limited> {
     reach: u8(rng.below(256)),
   })
 }
+
+// Checks the limits apart from the plan's own check.
+fn expect_limits_kept(drawn: Recipe, made: Plan) {
+  starts = Map.of(made.slots, slot => (Int(slot.step), slot.start))
+  expect starts.size == drawn.steps.size
+  for at, start in starts {
+    var others = copy starts
+    _ = others.swap_remove(at)
+    expect at == drawn.dish or may_start(drawn.steps, others, at, start)
+  }
+}
+
+test "a recipe of any size has a plan if no step takes two inputs with limits" (seed: u64) {
+  var rng = random.new(seed)
+  var drawn = with_limits(draw_limited(edit rng, rng.between(11, 60))), has_one = Set<Size?>()
+  for edit step in drawn.steps {
+    if step.action.limit is none { continue }
+    if has_one.has(step.enters) { step.action.limit = none }
+    has_one.add(step.enters)
+  }
+
+  expect_limits_kept(drawn, make(drawn))
+}
+
+test "work is fitted into the waits of a large recipe" {
+  var rows = List<Text>()
+  for at in 0..12 {
+    mark = if at == 0 { `\ serve (1 min)` } else if at == 11 { "/" } else { "|" }
+    rows.push("egg ] boil (1 min, wait exactly 3 min) ] chill (1 min) {mark}")
+  }
+
+  parsed = recipe.parse(rows.join("\n"))
+  expect make(parsed).total_time(parsed) == 25 * 60
+}
