@@ -1,18 +1,26 @@
 // Searches for an order that keeps the limits, by trying each job at each place among the others.
 //
 // With limits it can pay to stand idle, so the shortcuts in ordering.stet don't hold here.
+import random
 import ./lineup { Job, Lineup }
+
+// These limit the search for a quicker order. They're counts and not times, and the seed is fixed,
+// so that one recipe always gives the same instructions.
+const budget = 30_000_000
+const max_idle_rounds = 3_000
+const max_taken_out = 8
 
 type Search {
   looks_left: Int,          // This is how many more times it may look at a job.
   takes_any: Bool = false,  // If so, it stops at the first order that fits.
+  max_span: Int = Int.max_value(),
   best: Lineup? = none,
 }
 
 fn Search.is_over(self) -> Bool { @looks_left <= 0 or (@takes_any and @best is not none) }
 
 fn Search.can_gain(self, partial: Lineup) -> Bool {
-  @best is not some(best) or partial.is_better(best)
+  if @best is some(best) { partial.is_better(best) } else { partial.span <= @max_span }
 }
 
 // Tries each way to add the missing jobs, with the most promising first.
@@ -38,22 +46,59 @@ fn Search.complete(edit self, jobs: [Job], partial: Lineup, missing: [Size]) {
   }
 }
 
-fn Search.from_scratch(edit self, jobs: [Job]) {
-  start = Lineup.of(jobs, [0], edit @looks_left)
-  @complete(jobs, start, List.filled_by(jobs.size - 1, at => Size(at + 1)))
+// Returns the first whole lineup that's found, and counts the work off `looks_left`.
+fn first_within(
+  jobs: [Job],
+  partial: Lineup,
+  missing: [Size],
+  max_span: Int,
+  edit looks_left: Int,
+) -> Lineup? {
+  var search = Search { looks_left, takes_any: true, max_span }
+  search.complete(jobs, partial, missing)
+  looks_left = search.looks_left
+  search.best
 }
+
+fn after_first(jobs: [Job]) -> List<Size> { List.filled_by(jobs.size - 1, at => Size(at + 1)) }
 
 // Returns none if no order fits, or else if `looks_left` has run out.
 pub fn first_fit(jobs: [Job], edit looks_left: Int) -> Lineup? {
-  var search = Search { looks_left, takes_any: true }
-  search.from_scratch(jobs)
-  looks_left = search.looks_left
-  search.best
+  start = Lineup.of(jobs, [0], edit looks_left)
+  first_within(jobs, start, after_first(jobs), Int.max_value(), edit looks_left)
 }
 
 // Tries every order that could be better, so it's only for a few jobs. One of them has to fit.
 pub fn best(jobs: [Job]) -> Lineup {
   var search = Search { looks_left: Int.max_value() }
-  search.from_scratch(jobs)
+  start = Lineup.of(jobs, [0], edit search.looks_left)
+  search.complete(jobs, start, after_first(jobs))
   search.best else panic("the limits can be kept")
+}
+
+// Takes a few jobs out at random, and puts each back at its best place, over and over. It goes on
+// from any order that's no slower, since a gain often takes several moves.
+pub fn improve(jobs: [Job], first: Lineup) -> Lineup {
+  var quickest = copy first, current = copy first
+  var looks_left = budget, idle_rounds = 0, rng = random.new(1)
+  while looks_left > 0 and idle_rounds < max_idle_rounds {
+    count = rng.between(1, min(max_taken_out, jobs.size - 1))
+    missing = rng.sample(current.order[1..], Size(count))
+    partial = Lineup.of(jobs, current.order.filter(at => not missing.has(at)), edit looks_left)
+
+    // A round may try each of its jobs at each place a few times, but not every combination.
+    var share = min(looks_left, 10 * count * jobs.size * jobs.size)
+    looks_left -= share
+    found = first_within(jobs, partial, missing, current.span, edit share)
+    looks_left += share
+
+    idle_rounds += 1
+    current = found else continue
+    if current.is_better(quickest) {
+      quickest = current
+      idle_rounds = 0
+    }
+  }
+
+  quickest
 }

@@ -33,7 +33,11 @@ pub fn replan(steps: [Step], is_needed: [Bool], plain: [Slot]) -> List<Slot> {
   by_end = groups.find(steps, is_needed, if is_small { Int.max_value() } else { groups.budget })
   tick = if timetable.needs_seconds(steps, plain) { 1 } else { 60 }
   jobs = lineup.jobs_for(steps, plain.reversed().map(slot => slot.step), tick)
-  found = if is_small { insertion.best(jobs) } else { gaps.fill(jobs, as_jobs(by_end, jobs)) }
+  found = if is_small {
+    insertion.best(jobs)
+  } else {
+    insertion.improve(jobs, gaps.fill(jobs, as_jobs(by_end, jobs)))
+  }
 
   var starts = List.filled(steps.size, 0)
   for at, job in jobs { starts[job.step] = -(found.leads[at] + job.work) * tick }

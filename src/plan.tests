@@ -246,3 +246,21 @@ test "work is fitted into the waits of a large recipe" {
   parsed = recipe.parse(rows.join("\n"))
   expect make(parsed).total_time(parsed) == 25 * 60
 }
+
+test "a dinner of 20 steps keeps its limits, and the cook is never idle" {
+  dinner = recipe.parse(
+    [
+      `bones   ] brown (6 min)                       ] simmer (2 min, wait 25-30 min)    ] strain (3 min)                     \ fill (2 min, wait up to 2 min) \ serve (1 min)`,
+      `noodles ] untangle (2 min)                    ] boil (1 min, wait exactly 3 min)  ] drain (1 min, wait up to 1 min)    /                                |`,
+      `eggs    ] prick (1 min)                       ] lower (1 min, wait exactly 6 min) ] chill (1 min, wait 5 min)          ] peel (3 min)                   |`,
+      `pork    ] rub (3 min, wait 10 min)            ] sear (10 min, wait 5-10 min)      ] slice (4 min)                                                       |`,
+      `greens  ] wash (4 min)                        ] blanch (1 min, wait 1-2 min)      ] squeeze (2 min)                                                     |`,
+      `leeks   ] shred (5 min)                       ] crisp (3 min)                                                                                           /`,
+    ].join("\n")
+  )
+
+  made = make(dinner)
+  expect made.slots.size == 20
+  expect_limits_kept(dinner, made)
+  expect made.total_time(dinner) == made.working_time(dinner)
+}
