@@ -11,6 +11,23 @@ type Board {
   busy: List<Stretch> = [],  // These are in order, and don't overlap.
 }
 
+fn Board.stretch(self, jobs: [Job], at: Size) -> Stretch {
+  Stretch { from: @leads[at], to: @leads[at] + jobs[at].work, job: at }
+}
+
+// Returns the position in `busy` that's past this stretch and any with the same times.
+fn Board.past(self, stretch: Stretch) -> Size {
+  @busy.partition_point(other => (other.from, other.to) <= (stretch.from, stretch.to))
+}
+
+// Takes a job off the board. It will be placed again at this lead or a longer one.
+fn Board.lift(edit self, jobs: [Job], at: Size, least: Int) {
+  position = @busy[..@past(@stretch(jobs, at))].find_last_where(other => other.job == at)
+    else panic("the job is on the board")
+  _ = @busy.remove(position)
+  @leads[at] = least
+}
+
 // Returns the least lead, from this one on, at which the cook is free for this much work.
 fn Board.first_gap(self, from: Int, work: Int) -> Int {
   var lead = from
@@ -43,8 +60,8 @@ fn Board.place(edit self, jobs: [Job], group: [Size]) {
   }
 
   for at in group {
-    new = Stretch { from: @leads[at], to: @leads[at] + jobs[at].work, job: at }
-    @busy.insert(@busy.partition_point(other => (other.from, other.to) <= (new.from, new.to)), new)
+    stretch = @stretch(jobs, at)
+    @busy.insert(@past(stretch), stretch)
   }
 }
 
@@ -56,5 +73,42 @@ pub fn fill(jobs: [Job], groups: [List<Size>]) -> Lineup {
     order: board.busy.map(stretch => stretch.job),
     leads: board.leads,
     span: board.busy[board.busy.size - 1].to,
+  }
+}
+
+// Moves each group, and each job by itself, to the latest gaps that hold it, until none can move.
+// Its own place is always still free, so nothing gets earlier.
+pub fn put_off(jobs: [Job], groups: [List<Size>], first: Lineup) -> Lineup {
+  var current = copy first
+  loop {
+    var board = Board { leads: current.leads }
+    board.busy = current.order.map(at => board.stretch(jobs, at))
+    for group in groups {
+      in_order = group.sorted_by(at => (board.leads[at], jobs[at].work, at))
+      for at in in_order { board.lift(jobs, at, 0) }
+      board.place(jobs, in_order)
+    }
+
+    // A job that moves by itself has to stay within the limits of its inputs.
+    var least = List.filled(jobs.size, 0)
+    for at, job in jobs {
+      if job.taker is some(taker) and job.limit is some(limit) {
+        least[taker] = max(least[taker], board.leads[at] - limit - jobs[taker].work)
+      }
+    }
+
+    for group in groups {
+      if group.size == 1 { continue }
+      for at in group {
+        board.lift(jobs, at, least[at])
+        board.place(jobs, [at])
+      }
+    }
+
+    if board.leads == current.leads { return current }
+
+    // Groups that hold each other up can still slide together.
+    var looks_left = Int.max_value()
+    current = Lineup.of(jobs, board.busy.map(stretch => stretch.job), edit looks_left)
   }
 }

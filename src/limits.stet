@@ -36,7 +36,8 @@ pub fn replan(steps: [Step], is_needed: [Bool], plain: [Slot]) -> List<Slot> {
   found = if is_small {
     insertion.best(jobs)
   } else {
-    insertion.improve(jobs, gaps.fill(jobs, as_jobs(by_end, jobs)))
+    tied = as_jobs(by_end, jobs)
+    gaps.put_off(jobs, tied, insertion.improve(jobs, gaps.fill(jobs, tied)))
   }
 
   var starts = List.filled(steps.size, 0)

@@ -264,3 +264,33 @@ test "a dinner of 20 steps keeps its limits, and the cook is never idle" {
   expect_limits_kept(dinner, made)
   expect made.total_time(dinner) == made.working_time(dinner)
 }
+
+test "no step of a large recipe could be put off by itself" (seed: u64) {
+  var rng = random.new(seed)
+  var drawn = draw_limited(edit rng, rng.between(11, 30))
+  for edit one in drawn {
+    if rng.chance(0.4) { one.slack = none }
+  }
+
+  large = with_limits(drawn)
+  made = make(large) catch mistake {
+    blamed = Size(mistake.place.line - 1)
+    expect large.steps.count(step => step.enters == blamed and step.action.limit is not none) >= 2
+    return
+  }
+
+  expect_limits_kept(large, made)
+  starts = Map.of(made.slots, slot => (Int(slot.step), slot.start))
+  for at in 0..large.dish {
+    var others = copy starts
+    _ = others.swap_remove(at)
+    for later in starts[at] + 60..=starts[large.dish] by 60 {
+      expect not may_start(large.steps, others, at, later) or others.any((input, start) => {
+        step = large.steps[input]
+        step.enters == Size(at)
+          and step.action.limit is some(limit)
+          and later > start + step.action.work + limit
+      })
+    }
+  }
+}
