@@ -1,5 +1,5 @@
 #!/usr/bin/env python3
-# Runs the built program on random recipes, one of them huge, and checks the rules on what it prints.
+# Runs the built program on random recipes, some of them huge, and checks the rules on what it prints.
 #
 # Only the order of the steps and their starts are read from the page. They're checked against the
 # rules, and all the rest of the page is worked out here and compared.
@@ -27,12 +27,14 @@ class Step:
     wait: int
     inputs: list  # These are Rows and Steps, from the top down.
     has_food: bool
+    limit: int = None
 
 
 @dataclass
 class Recipe:
     has_seconds: bool
     serves: int
+    max_limited: int  # No step takes more inputs with limits than this.
     lines: list = field(default_factory=list)
     rows: list = field(default_factory=list)
     steps: list = field(default_factory=list)
@@ -92,6 +94,18 @@ def draw_margin(rng, recipe, height, has_food):
     return pieces
 
 
+def draw_wait(rng, recipe, step, may_have_limit):
+    """Returns the step's wait as it's written, and perhaps gives it a limit."""
+    if not may_have_limit or rng.random() < 0.4:
+        return duration(step.wait)
+    step.limit = step.wait + draw_time(rng, recipe, 15)
+    if step.limit == step.wait:
+        return f"exactly {duration(step.wait)}"
+    if step.wait == 0:
+        return f"up to {duration(step.limit)}"
+    return rng.choice([f"{step.wait}-{step.limit} s", f"{duration(step.wait)} to {duration(step.limit)}"])
+
+
 def draw_brackets(rng, recipe, pieces, level):
     """Adds a column of brackets around runs of the pieces, and returns the new pieces."""
     gathered, at = [], 0
@@ -104,18 +118,20 @@ def draw_brackets(rng, recipe, pieces, level):
         work, wait = draw_time(rng, recipe, 10), draw_time(rng, recipe, 90)
         step = Step(len(recipe.steps), top, work, wait, inputs, has_food)
         recipe.steps.append(step)
-        label = f"stir-{step.id} ({work} s, wait {duration(wait)})"
+        # A bracket takes at most four steps, and they're next to each other.
+        may_have_limit = step.id % 4 < recipe.max_limited
+        label = f"stir-{step.id} ({work} s, wait {draw_wait(rng, recipe, step, may_have_limit)})"
         for line in range(top, bottom + 1):
             mark = "]" if top == bottom else {top: "\\", bottom: "/"}.get(line, "|")
-            before = recipe.lines[line - 1].ljust(100 + 50 * level)
+            before = recipe.lines[line - 1].ljust(100 + 75 * level)
             recipe.lines[line - 1] = f"{before}{mark} {label if line == top else ''}"
         gathered.append((top, bottom, step))
     return gathered
 
 
-def draw(rng, height):
+def draw(rng, height, max_limited):
     """Draws a dish of this height, between two parts that don't reach it."""
-    recipe = Recipe(has_seconds=rng.random() < 0.5, serves=rng.randint(1, 9))
+    recipe = Recipe(has_seconds=rng.random() < 0.5, serves=rng.randint(1, 9), max_limited=max_limited)
     recipe.lines.append(f"Serves {recipe.serves}")
     above = draw_margin(rng, recipe, rng.randint(0, 4), has_food=False)
     pieces = draw_margin(rng, recipe, height, has_food=True)
@@ -148,7 +164,8 @@ def read_timetable(recipe, needed, page):
         assert step.id not in starts and start >= hands_free, step.id
         for source in step.inputs:
             if isinstance(source, Step):
-                assert start >= starts[source.id] + source.work + source.wait, step.id
+                waited = start - starts[source.id] - source.work
+                assert waited >= source.wait and (source.limit is None or waited <= source.limit), step.id
         starts[step.id], hands_free = start, start + step.work
     assert set(starts) == {step.id for step in needed} and min(starts.values()) == 0
     return starts
@@ -172,9 +189,13 @@ def listed(things):
     return " and ".join([", ".join(things[:-1]), things[-1]]) if things[1:] else "".join(things)
 
 
+def needs_seconds(step):
+    return any(time % 60 for time in [step.work, step.wait, step.limit or 0])
+
+
 def instructions(recipe, starts, factor):
     steps = [recipe.steps[id] for id in starts]
-    shows_seconds = any(step.work % 60 or step.wait % 60 for step in steps)
+    shows_seconds = any(needs_seconds(step) for step in steps)
     takers = {each.id: step for step in steps for each in step.inputs if isinstance(each, Step)}
 
     def clock(time):
@@ -206,8 +227,10 @@ def instructions(recipe, starts, factor):
             line += f" Work for {duration(step.work)}" + (", then leave" if step.wait else ".")
         if step.wait:
             line += f"{'' if step.work else ' Leave'} for {duration(step.wait)}, until {clock(ready)}."
-            if step.id in takers and (taken := starts[takers[step.id].id]) > ready:
+            if step.limit is None and step.id in takers and (taken := starts[takers[step.id].id]) > ready:
                 line += f" Set a timer, as the step that takes it isn't until {clock(taken)}."
+        if step.limit is not None:
+            line += f" Don't leave it past {clock(start + step.work + step.limit)}."
         yield line
     yield from ["", f"Ready at {clock(ready)}."]
 
@@ -238,20 +261,38 @@ def expected_page(recipe, used, starts, factor):
 
 def run(text, *options):
     command = [os.environ["PROGRAM"], *options]
-    return subprocess.run(command, input=text, text=True, stdout=subprocess.PIPE, check=True).stdout
+    return subprocess.run(command, input=text, text=True, capture_output=True, check=True).stdout
 
 
-def check(seed, height):
+def check_refusal(recipe, needed, message):
+    """It has to point at a step where two limits meet, and only a large recipe may be given up on."""
+    blamed = recipe.steps[int(re.search(r"^stir-(\d+)", pointed_at(message))[1])]
+    assert blamed.id in {step.id for step in needed}, message
+    assert sum(isinstance(each, Step) and each.limit is not None for each in blamed.inputs) >= 2, message
+    assert "one cook can't" in message or ("gave up" in message and len(needed) > 10), message
+
+
+def pointed_at(message):
+    _, line, arrow = message.splitlines()
+    return line[arrow.index("^") :]
+
+
+def check(seed, height, max_limited=0):
     """Returns the kinds of thing that the recipe had."""
     rng = random.Random(seed)
-    recipe = draw(rng, height)
+    recipe = draw(rng, height, max_limited)
     guests = rng.randint(1, 12)
     options, factor = rng.choice(
         [(["--scale", "5/7"], Fraction(5, 7)), (["--serves", str(guests)], Fraction(guests, recipe.serves))]
     )
-    page = run("\n".join(recipe.lines), *options)
-
     needed = [source for source in feeding(recipe.dish) if isinstance(source, Step)]
+    try:
+        page = run("\n".join(recipe.lines), *options)
+    except subprocess.CalledProcessError as refusal:
+        assert refusal.returncode == 1 and refusal.stdout == "" and max_limited > 1, (seed, refusal.stderr)
+        check_refusal(recipe, needed, refusal.stderr)
+        return {"a refusal": True}
+
     used = [source for source in feeding(recipe.dish) if isinstance(source, Row)]
     starts = read_timetable(recipe, needed, page)
     expected = expected_page(recipe, used, starts, factor)
@@ -259,7 +300,7 @@ def check(seed, height):
         assert printed == line, (seed, printed, line)
     assert len(page.splitlines()) == len(expected), seed
 
-    odd_steps = {step.id for step in recipe.steps if step.work % 60 or step.wait % 60}
+    odd_steps = {step.id for step in recipe.steps if needs_seconds(step)}
     return {
         "an unused row": len(used) < len(recipe.rows),
         "an unused step": len(needed) < len(recipe.steps),
@@ -268,6 +309,8 @@ def check(seed, height):
         "a step that takes no time": any(step.work + step.wait == 0 for step in needed),
         "a time in seconds": bool(odd_steps & set(starts)),
         "seconds in unused steps alone": bool(odd_steps) and not odd_steps & set(starts),
+        "a limit": "Don't leave it past" in page,
+        "a refusal": False,
         "a timer": "Set a timer" in page,
         "lines that are added up": len(list(shopping_list(used, factor))) < len(used),
     }
@@ -288,6 +331,9 @@ def check_long_amount(pairs):
 drawn = Counter()
 for seed in range(400):
     drawn.update(check(seed, height=1 + seed % 41 if seed < 200 else 1 + seed % 8))
+for seed in range(400, 520):
+    drawn.update(check(seed, height=1 + seed % 41, max_limited=[1, 2, 4][seed % 3]))
 assert all(drawn.values()), f"some kind of recipe was never drawn: {drawn}"
 check(0, height=12_600)  # A fifth of the lines are blank, which leaves over 10,000 ingredients.
+check(0, height=12_600, max_limited=1)
 check_long_amount(pairs=50_000)
