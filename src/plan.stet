@@ -1,34 +1,73 @@
 // Decides what's cooked and when. Rules 1 to 3 and 8 of NOTES.md are claimed here, of the whole
 // plan.
 import ./freshness
+import ./groups
 import ./limits
 import ./mistake { Mistake }
 import ./ordering
-import ./recipe { Recipe, Step }
+import ./recipe { Recipe, Step, flows_forward }
 import ./timetable { Slot, is_ready_by, one_job_at_a_time }
 import ./usage { Usage, leads_to_dish, reaches_dish }
 
 pub data Plan { usage: Usage, slots: List<Slot> }
 
+// Says that these are the needed steps, in a timetable that one cook can follow, limits aside.
+spec fn is_sound(steps: [Step], is_needed: [Bool], slots: [Slot]) -> Bool {
+  timetable.covers(slots, is_needed)
+    and timetable.inputs_come_first(steps, slots)
+    and one_job_at_a_time(steps, slots)
+    and timetable.waits_for_inputs(steps, slots)
+    and slots.size > 0
+    and slots[0].start == 0
+    and (every slot in slots { slot.start >= 0 })
+    and (not timetable.take_whole_minutes(steps, slots) or timetable.start_on_the_minute(slots))
+}
+
 // Returns the timetable that there would be if no wait had a limit.
-fn without_limits(steps: [Step], is_needed: [Bool]) -> List<Slot> {
+fn without_limits(recipe: Recipe, is_needed: [Bool]) -> List<Slot> {
+  proved require is_needed.size == recipe.steps.size
+  proved require every at in 0..recipe.steps.size { is_needed[at] == leads_to_dish(recipe, at) }
+  claim is_sound(recipe.steps, is_needed, result)
+
+  steps = recipe.steps
   order = ordering.quickest_order(steps, is_needed)
   early = timetable.settle(steps, is_needed, order.map(step => Slot { step, start: 0 }))
   proposed = freshness.just_in_time(steps, early)
   slots = timetable.settle(steps, is_needed, proposed)
 
   // All three timetables have the same steps, so whole minutes carry through them.
-  prove if timetable.take_whole_minutes(steps, slots) {
-    (every at in 0..steps.size {
-      if is_needed[at] {
-        steps[at].action.work % 60 == 0 and steps[at].action.wait % 60 == 0
-      }
-    })
-      and timetable.start_on_the_minute(early)
-      and timetable.start_on_the_minute(proposed)
+  proof same_minutes(steps, is_needed, slots, order.map(step => Slot { step, start: 0 }))
+  proof same_minutes(steps, is_needed, slots, early)
+  proof same_minutes(steps, is_needed, slots, proposed)
+  slots
+}
+
+// Returns `plain` if it happens to keep the limits, and otherwise plans again.
+fn within_limits(steps: [Step], is_needed: [Bool], plain: [Slot]) -> List<Slot> {
+  proved require flows_forward(steps),
+    is_needed.size == steps.size,
+    is_sound(steps, is_needed, plain)
+  claim if succeeds {
+    is_sound(steps, is_needed, result) and timetable.keeps_limits(steps, result)
   }
 
+  claim if timetable.keeps_limits(steps, plain) { succeeds and result == plain }
+  claim if fails Mistake(found) { groups.is_meeting_place(steps, is_needed, found.place) }
+
+  if timetable.is_in_time(steps, plain) { return plain }
+  proposed = limits.replan(steps, is_needed, plain)
+  slots = timetable.settle(steps, is_needed, proposed)
+  if not timetable.is_in_time(steps, slots) { panic("the new plan keeps the limits") }
+  proof same_minutes(steps, is_needed, slots, plain)
+  proof same_minutes(steps, is_needed, slots, proposed)
   slots
+}
+
+proof fn same_minutes(steps: [Step], is_needed: [Bool], slots: [Slot], others: [Slot]) {
+  require timetable.covers(slots, is_needed), timetable.covers(others, is_needed)
+  claim if timetable.take_whole_minutes(steps, slots) {
+    timetable.take_whole_minutes(steps, others)
+  }
 }
 
 pub fn make(recipe: Recipe) -> Plan {
@@ -91,17 +130,20 @@ pub fn make(recipe: Recipe) -> Plan {
     }
   }
 
+  // A recipe is only ever refused at a used step that takes two or more inputs with limits.
+  claim if fails Mistake(refusal) {
+    groups.is_meeting_place(recipe.steps, usage.trace_usage(recipe).is_needed, refusal.place)
+  }
+
+  // Nothing changes for a recipe whose used steps have no limits.
+  claim if (every at in 0..recipe.steps.size {
+    not leads_to_dish(recipe, at) or recipe.steps[at].action.limit is none
+  }) {
+    succeeds and result.slots == without_limits(recipe, result.usage.is_needed)
+  }
+
   found = usage.trace_usage(recipe)
-  var slots = without_limits(recipe.steps, found.is_needed)
-  if timetable.find_late(recipe.steps, slots) is not none {
-    proposed = limits.replan(recipe.steps, found.is_needed, slots)
-    slots = timetable.settle(recipe.steps, found.is_needed, proposed)
-  }
-
-  if timetable.find_late(recipe.steps, slots) is some(late) {
-    fail Mistake { place: recipe.steps[late].place, problem: :gave_up }
-  }
-
+  slots = within_limits(recipe.steps, found.is_needed, without_limits(recipe, found.is_needed))
   proof dish_is_last(recipe, found.is_needed, slots, 0)
   Plan { usage: found, slots }
 }

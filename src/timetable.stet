@@ -146,21 +146,36 @@ pub fn settle(steps: [Step], is_needed: [Bool], proposed: [Slot]) -> List<Slot> 
   slots
 }
 
-// Returns a step that starts after the limit of one of its inputs, if there is one.
-pub fn find_late(steps: [Step], slots: [Slot]) -> Size? {
+pub fn is_in_time(steps: [Step], slots: [Slot]) -> Bool {
   proved require inputs_come_first(steps, slots)
-  claim (result is none) == keeps_limits(steps, slots)
+  claim result == keeps_limits(steps, slots)
 
   var due = List.filled(steps.size, Int.max_value())
-  for slot in slots {
-    if slot.start > due[slot.step] { return slot.step }
+  for at, slot in slots {
+    invariant due.size == steps.size and keeps_limits(steps, slots[..at])
+    invariant every input in slots[..at] {
+      if steps[input.step].enters is some(next) and steps[input.step].action.limit is some(limit) {
+        next < steps.size and due[next] <= input.start + steps[input.step].action.work + limit
+      }
+    }
+
+    invariant every next, time in due {
+      time == Int.max_value() or any input in slots {
+        steps[input.step].enters is some(taker)
+          and taker == next
+          and steps[input.step].action.limit is some(limit)
+          and time == input.start + steps[input.step].action.work + limit
+      }
+    }
+
+    if slot.start > due[slot.step] { return false }
     step = steps[slot.step]
     if step.enters is some(next) and step.action.limit is some(limit) {
       due[next] = min(due[next], slot.start + step.action.work + limit)
     }
   }
 
-  none
+  true
 }
 
 // Returns the time when the step's work and its wait are both over.

@@ -28,6 +28,6 @@ test "an order that repeats a step, leaves one out or puts one before its input 
 test "a step may start on the last second of an input's limit, and no later" {
   steps = recipe.parse(breakfast.replace("wait 7 min", "wait 7-8 m")).steps
   before = [Slot { step: 0, start: 0 }, Slot { step: 1, start: 60 }]
-  expect find_late(steps, before + [Slot { step: 2, start: 540 }]) is none
-  expect find_late(steps, before + [Slot { step: 2, start: 541 }]) == 2
+  expect is_in_time(steps, before + [Slot { step: 2, start: 540 }])
+  expect not is_in_time(steps, before + [Slot { step: 2, start: 541 }])
 }
