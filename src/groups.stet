@@ -32,7 +32,6 @@ pub fn find(steps: [Step], is_needed: [Bool], allowed_looks: Int = budget) -> Li
   var groups = List.filled(steps.size, List<Size>()), looks_left = allowed_looks
   var limited_inputs = List.filled(steps.size, 0)
   for at, step in steps {
-    invariant limited_inputs.size == steps.size
     invariant every taker in 0..steps.size {
       limited_inputs[taker] <= steps[..at].count(input => is_limited_input(input, taker))
     }

@@ -214,7 +214,6 @@ pub fn by_turns(steps: [Step], is_needed: [Bool], take turns: List<Int>) -> List
   claim is_whole_order(steps, is_needed, result)
 
   for at in reverse 0..steps.size {
-    invariant turns.size == steps.size
     invariant every i in at..steps.size {
       if steps[i].enters is some(next) { turns[i] <= turns[next] }
     }

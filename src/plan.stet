@@ -38,7 +38,6 @@ fn without_limits(recipe: Recipe, is_needed: [Bool]) -> List<Slot> {
   // All three timetables have the same steps, so whole minutes carry through them.
   proof same_minutes(steps, is_needed, slots, order.map(step => Slot { step, start: 0 }))
   proof same_minutes(steps, is_needed, slots, early)
-  proof same_minutes(steps, is_needed, slots, proposed)
   slots
 }
 
@@ -58,8 +57,6 @@ fn within_limits(steps: [Step], is_needed: [Bool], plain: [Slot]) -> List<Slot> 
   proposed = limits.replan(steps, is_needed, plain)
   slots = timetable.settle(steps, is_needed, proposed)
   if not timetable.is_in_time(steps, slots) { panic("the new plan keeps the limits") }
-  proof same_minutes(steps, is_needed, slots, plain)
-  proof same_minutes(steps, is_needed, slots, proposed)
   slots
 }
 

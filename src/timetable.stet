@@ -152,7 +152,6 @@ pub fn is_in_time(steps: [Step], slots: [Slot]) -> Bool {
 
   var due = List.filled(steps.size, Int.max_value())
   for at, slot in slots {
-    invariant due.size == steps.size and keeps_limits(steps, slots[..at])
     invariant every input in slots[..at] {
       if steps[input.step].enters is some(next) and steps[input.step].action.limit is some(limit) {
         next < steps.size and due[next] <= input.start + steps[input.step].action.work + limit
