@@ -53,3 +53,9 @@ test "the blame goes where the clashing mixtures meet, and not before or after" 
     `bread ] toast (2 min, wait exactly 3 min) ] cool (wait exactly 2 min) /`,
   ]) == "limits_clash at serve"
 }
+
+test "a clash is found quickly among many wide limits" {
+  wide = List.filled(17, `herbs ] chop (1 min, wait up to 2 h)      |`)
+  expect grouped(breakfast[..1] + wide + breakfast[1..], allowed_looks: 10_000)
+    == "limits_clash at serve"
+}

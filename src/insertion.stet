@@ -64,8 +64,22 @@ fn after_first(jobs: [Job]) -> List<Size> { List.filled_by(jobs.size - 1, at => 
 
 // Returns none if no order fits, or else if `looks_left` has run out.
 pub fn first_fit(jobs: [Job], edit looks_left: Int) -> Lineup? {
+  // The jobs with the least freedom go in first, so that a dead end shows early.
+  var freedom = List.filled(jobs.size, 0)
+  for at, job in jobs {
+    if job.taker is some(taker) and job.limit is some(limit) {
+      freedom[at] = freedom[taker] + limit - job.wait
+    }
+  }
+
   start = Lineup.of(jobs, [0], edit looks_left)
-  first_within(jobs, start, after_first(jobs), Int.max_value(), edit looks_left)
+  first_within(
+    jobs,
+    start,
+    after_first(jobs).sorted_by(at => freedom[at]),
+    Int.max_value(),
+    edit looks_left,
+  )
 }
 
 // Tries every order that could be better, so it's only for a few jobs. One of them has to fit.

@@ -328,6 +328,15 @@ def check_long_amount(pairs):
         assert f"\n- {milk}\n" in page and f"] Warm {milk}. " in page
 
 
+def check_crowd(count, verdict):
+    """The first mixture would wait a minute too long, and only trying every order shows that."""
+    marks = ["\\ serve (1 min)"] + ["|"] * (count - 2) + ["/"]
+    text = "\n".join(f"egg ] fry (1 min, wait up to {count - 2} min) {mark}" for mark in marks)
+    ran = subprocess.run([os.environ["PROGRAM"]], input=text, text=True, capture_output=True)
+    assert (ran.returncode, ran.stdout, pointed_at(ran.stderr)) == (1, "", "serve (1 min)"), ran
+    assert [words for words in ["one cook", "gave up"] if words in ran.stderr] == [verdict], ran
+
+
 drawn = Counter()
 for seed in range(400):
     drawn.update(check(seed, height=1 + seed % 41 if seed < 200 else 1 + seed % 8))
@@ -337,3 +346,5 @@ assert all(drawn.values()), f"some kind of recipe was never drawn: {drawn}"
 check(0, height=12_600)  # A fifth of the lines are blank, which leaves over 10,000 ingredients.
 check(0, height=12_600, max_limited=1)
 check_long_amount(pairs=50_000)
+check_crowd(9, "one cook")
+check_crowd(19, "gave up")
