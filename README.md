@@ -8,7 +8,7 @@ Reads a recipe that's drawn as brackets, and writes a shopping list and numbered
     tmp/main examples/banana-bread.txt --serves 12
     tmp/main --scale 2/3 < examples/spaghetti.txt
 
-It exits with 1 for a mistake in the recipe, 2 for a wrong option or a file that can't be read, and 3 if output was lost.
+It exits with 1 for a mistake in the recipe or limits that it finds no plan for, 2 for a wrong option or a file that can't be read, and 3 if output was lost.
 
 ## An example
 ```text
@@ -61,21 +61,44 @@ Ready at 0:09.
 - **A bracket** is `\` at the top, `|` down the side and `/` at the bottom, all in one column, with spaces around them. `]` is a bracket for one line. You can also draw with `┐ │ ├ ┘`, and lead up to a bracket with `-` or `─`, after a space.
 - **It gathers** the ingredients on its lines, and each earlier mixture whose action is written on one of them. So `] peel (1 min)` after an action carries on with that whole mixture.
 - **Its action** goes to its right, on any of its lines, and ends with its times: `(2 min)` of work, `(wait 1 h 30 min)`, or `(30 s, wait 5 min)` for work and then a wait. Times in any earlier parentheses are refused, so give a second action its own bracket, and write a mere remark as `(about 5 min)`. Add `= batter` to name the mixture. Write `_` as a word by itself to say where the inputs go in the sentence, as in `pour _ into a tin`. A second one, or one with no food to stand for, becomes "it". An action that names its own food needs a `_` to read well: write `add salt to _`, since `add salt` comes out as "Add salt 2 eggs".
-- **A time in an action's words** can't be longer than its work and wait together, so `simmer for 20 min (1 min)` is refused. Write `simmer for 20 min (1 min, wait 20 min)`. Such a time is a number and then a unit of time as a whole word, with or without a space. `1 h 30 min` is one time, a range counts as its lower end, and separate times aren't added. A bare `s`, `m` or `d` isn't noticed, since `1M` is a piping tip. Nor is a time without numerals, such as `overnight`, or a remark in parentheses, such as `(up to 2 h)`.
+- **A wait may have a limit,** so that nothing overcooks. Write a rising range, joined by a dash, `to` or `or`, as in `(1 min, wait 45 s to 1 min)` or `(wait 6-8 min)`. The first time may leave out its unit if the second has only one. `wait exactly 6 min` has both ends the same, `wait exactly 0 min` means "use it at once", and `wait up to 2 min` is `wait 0-2 min`. A plain wait has no limit, and work is always one length.
+- **A time in an action's words** can't be longer than its work and wait together, where a wait with a limit counts as its lower end, so `simmer for 20 min (1 min)` is refused. Write `simmer for 20 min (1 min, wait 20 min)`. Such a time is a number and then a unit of time as a whole word, with or without a space. `1 h 30 min` is one time, a range counts as its lower end, and separate times aren't added. A bare `s`, `m` or `d` isn't noticed, since `1M` is a piping tip. Nor is a time without numerals, such as `overnight`, or a remark in parentheses, such as `(up to 2 h)`.
 - **A bracket that gathers nothing** is a job such as heating the oven. The bracket that gathers it waits for it.
 - **The finished dish** is the rightmost bracket with food in it. Whatever doesn't reach it is listed as unused.
 
+## Waits with limits
+```text
+1 egg       ] boil (1 min, wait exactly 6 min) ] chill (1 min, wait 5 min) \ serve (1 min)
+200 g pork  ] fry (10 min)                                                 /
+```
+The pork would hold up the egg, so it's fried afterward:
+```text
+1. [0:00] Boil 1 egg. Work for 1 min, then leave for 6 min, until 0:07. Don't leave it past 0:07.
+2. [0:07] Chill the egg from step 1. Work for 1 min, then leave for 5 min, until 0:13. Set a timer, as the step that takes it isn't until 0:18.
+3. [0:08] Meanwhile, fry 200 g pork. Work for 10 min.
+4. [0:18] Serve the egg from step 2 and the pork from step 3. Work for 1 min.
+```
+- **The step that takes the mixture** starts between the wait's two ends, counted from the end of the work. That holds for a job without food too. The dish is ready at its wait's lower end. Limits aren't scaled, and those on unused steps are ignored.
+- **Limits come before speed,** so the cook may stand idle and the dish may be later.
+- **Limits can clash,** if two mixtures for one step need the cook at the same moment. The recipe is then refused with "one cook can't keep the limits", at the step where they meet.
+
+No page breaks a limit, however large the recipe. What else is promised depends on its size:
+- **With up to 10 used steps,** the plan is the quickest that keeps the limits, and the recipe is refused only if there's none.
+- **At any size,** a recipe gets its page if no step takes two or more inputs that have limits. Work is fitted into its waits, but the plan may not be the very quickest.
+- **Any other recipe** may be refused because the search `gave up`, which doesn't mean that there's no plan. That's rare unless many limits are tied to one step. A dinner of 20 steps with several limits usually gets its page in under half a second.
+
 ## Limits of the plan
 - **Equipment is unlimited.** The cook is the only thing that steps compete for, so two of them may want the oven at once.
-- **A wait may end while the cook is busy.** It's the least time before the next step. The instructions say when each wait is over, so that the cook can set a timer.
+- **A plain wait may end while the cook is busy.** It's the least time before the next step. The instructions say when each wait is over, so that the cook can set a timer.
 
 ## What's proved, and what's tested
 These are proved, for any recipe once it has been read:
 - **Ingredients.** Each one either flows into the finished dish or is on the plan's unused list, and never both.
 - **The plan** has each step of the dish once, after the steps that feed it, and no others. No step starts before its inputs' work and waits are over, and no two hands-on jobs overlap. None of this relies on a check at run time.
+- **Limits.** No step of a plan starts after the limit of one of its inputs. This is checked on every call: the check is proved right, and a plan that failed it would stop the program with no page. Planning only ever refuses a recipe at a used step that takes two or more inputs with limits. If no used step has a limit, the plan is the one from the search that ignores limits.
 - **Scaling** multiplies each ingredient's amount, each of its further amounts and the `Serves` count by exactly the same factor, at both ends of a range, and changes no step. The factor is the number given to `--scale`, or the one that brings `Serves` to exactly the number given to `--serves`, or else 1.
 - **The shopping list** counts each ingredient that it's given toward just one line, and has no other lines. A line is either one ingredient unchanged, with all its further amounts, or the exact total of ingredients that are one food and have one amount each, in one unit. Nothing is added up if a number was found in its name or note.
-- **Times.** Each instruction begins with its step's start. It gives the step's work, its wait and when that ends, and when the mixture is taken if that's later. `Takes` and `Ready at` are the time from the first start until the dish is ready, and `hands-on` is all the work in the dish's steps. Each time reads back exactly, so a page without seconds has rounded nothing.
+- **Times.** Each instruction begins with its step's start. It gives the step's work, its wait and when that ends, and then the time of its limit, or for a plain wait, when the mixture is taken if that's later. `Takes` and `Ready at` are the time from the first start until the dish is ready, and `hands-on` is all the work in the dish's steps. Each time reads back exactly, so a page without seconds has rounded nothing.
 - **Fractions** are added, multiplied and divided exactly at any size, and each is written as a number that has exactly its value.
 
 The proofs stop at these places:
@@ -86,8 +109,9 @@ The proofs stop at these places:
 These are only tested:
 - Reading the drawing, its numbers, its times and the options, and refusing what can't be read.
 - Which names count as one food, finding the numbers in a name or a note, that lines which can be added up are, and the notes on a total.
-- Putting the page together: that it's made with the options' factor, that the list is given the used ingredients, that the unused ones are printed, that each instruction names its inputs, and all the wording. A script checks the rules on the printed page and compares every line with a model, for random recipes of up to 10,000 ingredients. Those have unused steps, jobs without food, times in seconds and ingredients that share a name.
+- Putting the page together: that it's made with the options' factor, that the list is given the used ingredients, that the unused ones are printed, that each instruction names its inputs, and all the wording. A script checks the rules on the printed page and compares every line with a model, for random recipes of up to 10,000 ingredients. Those have limits, unused steps, jobs without food, times in seconds and ingredients that share a name.
 - That every part of an amount is read, and printed scaled in each place. That's tested on random amounts in all the forms above.
 - That no step is given less time than its words state. That's checked for each action as it's read, and finding the times is tested on random wordings.
 - That fractions are in lowest terms.
-- That the plan is quick. It's compared with every possible order for random recipes of up to seven steps. The search has a fixed budget, so a recipe of some 30 steps or more may not get the very quickest plan.
+- That a plan without limits is quick. It's compared with every possible order for random recipes of up to seven steps. The search has a fixed budget, so a recipe of some 30 steps or more may not get the very quickest plan.
+- That the search with limits finds a plan, and is right when it says that they clash. For random recipes of up to six steps, it's compared with every timetable in whole minutes: none is quicker, none puts a step off without bringing another forward, and a refusal is at a step that can't be reached though each of its inputs can. For larger ones, it's tested that there's a page if no step takes two inputs with limits, and that no step could be put off by itself.
