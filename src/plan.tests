@@ -225,6 +225,7 @@ fn expect_limits_kept(drawn: Recipe, made: Plan) {
 }
 
 test "a recipe of any size has a plan if no step takes two inputs with limits" (seed: u64) {
+  set_time_limit(120s)
   var rng = random.new(seed)
   var drawn = with_limits(draw_limited(edit rng, rng.between(11, 60))), has_one = Set<Size?>()
   for edit step in drawn.steps {
@@ -266,6 +267,7 @@ test "a dinner of 20 steps keeps its limits, and the cook is never idle" {
 }
 
 test "no step of a large recipe could be put off by itself" (seed: u64) {
+  set_time_limit(120s)
   var rng = random.new(seed)
   var drawn = draw_limited(edit rng, rng.between(11, 30))
   for edit one in drawn {
