@@ -4,25 +4,30 @@
 SPEC.md is a short brief. These are the answers that the program takes.
 - **How is a bracket typed?** With `\` at its top, `|` down its side and `/` at its bottom, or `]` for one row. The action and its times stand to its right.
 - **Which mixture is the finished dish,** if the brackets don't all join up? The one that's furthest right. The rest is reported as unused, and is neither bought nor cooked.
-- **Do times scale?** No. Twice the batter doesn't bake for twice as long.
-- **Is `wait up to 0 min` a limit?** No. It means `wait 0-0 min`, which doesn't rise, so it's refused like `wait 6-6 min`. Write `wait exactly 0 min`.
-- **Which step is blamed if limits clash in several places?** The first, from the left, whose inputs' limits can't be kept together, though each input's own could be.
+- **What if `--work` would leave a step less time than its own words state?** Half of `knead for 10 min (10 min)` would read "Knead for 10 min. Work for 5 min." The ticket doesn't name rule 7, so the rule wins, and the recipe is refused at that step, as it is if those times are typed. The other choice is to shorten such a step only as far as its words allow, and to say so on the page.
 
 ## Rules that must always hold
 1. Every ingredient reaches the finished dish, or I'm told that it's unused.
 2. No step starts before its inputs are ready.
 3. I never have two hands-on jobs at once.
-4. Scaled quantities are exact fractions. Nothing is rounded. Every part of an amount is scaled by the same factor, wherever the page prints it.
+4. Scaled quantities are exact fractions. No amount is rounded. Every part of an amount is scaled by the same factor, wherever the page prints it.
 5. The shopping list has exactly what the instructions use.
 6. A drawing that can't be read is refused, with the place of the mistake. It's never guessed at.
-7. No step is given less time than its own words state, in the forms that README.md gives.
+7. No step is given less time than its own words state, in the forms that README.md gives, with or without `--work`.
 8. No page has a step start after the limit of one of its inputs, however large the recipe.
 9. A recipe with no limits gets the same page as it did before waits could have them, and as quickly.
+10. `--work` never changes an amount, a wait or a limit.
+11. Without `--work`, every page is as it was before that option, and comes as quickly.
 
 ## Other rules
 - Among the orders that the search tries, the one that has the dish ready soonest wins. Each step is then put off as long as the dish and the limits allow, so that food doesn't stand and the oven isn't heated hours early.
 - If the plan that ignores the limits happens to keep them, it's the one that's printed.
 - If a plain wait ends before the next step takes the mixture, the instruction says to set a timer. A step with a limit always ends with `Don't leave it past` and the time of its upper end instead, even if it's the dish.
+- If limits clash in several places, the step that's blamed is the first, from the left, whose inputs' limits can't be kept together, though each input's own could be.
+- `wait up to 0 min` means `wait 0-0 min`, which doesn't rise, so it's refused like `wait 6-6 min`. Write `wait exactly 0 min`.
+- Only `--work N` changes a time. It multiplies each used step's work by N. Work that was whole minutes, however it's written, is rounded up to whole minutes, and other work to whole seconds. So half of `180 s` is 2 min.
+- A recipe has to be right as it's written, whatever `--work` would make of it. Then the first used step, from the left, whose new work is over 100 years or too short for its words is refused, before any limits are looked at. An unused step is never refused for its new work.
+- The "check these" list is only printed if amounts are scaled, and not for `--work` alone.
 - The cook has to be free to start any step, even one that's only a wait.
 - Elapsed times are hours:minutes, with seconds only if some used step's work, wait or limit needs them.
 - Every action needs its times. Work is one length, and a wait is one length or has two ends. Each is in whole seconds, and at most 100 years. Its parts go from larger to smaller, so `45 min 1 h` and `1 h 90 min` are refused.
