@@ -122,6 +122,14 @@ pub fn Fraction.to_u64(self) -> u64? {
   if @is_whole() { @numerator.to_u64() } else { none }
 }
 
+// Multiplies a count by this, and rounds it up. Returns none if that doesn't fit.
+pub fn Fraction.of_rounded_up(self, count: u64) -> u64? {
+  top = @numerator.mul(Nat.from_u64(count))
+  division = top.div_rem(@denominator) else panic("a denominator is never 0")
+  down = try division.quotient.to_u64()
+  if division.remainder.is_zero() { down } else { down.checked_add(1) }
+}
+
 // Reads 3, 3/4 or 1 1/2 as a cook would, and returns it as a top and a bottom.
 spec fn value_of(text: [u8]) -> (Int, Int)? {
   opaque

@@ -35,3 +35,13 @@ test "numbers beyond 64 bits stay exact" {
   expect large.times(large).over(whole(3)).text() == "{"3".repeat(38)} 1/3"
   expect large.times(large).to_u64() is none and of(1, 2).to_u64() is none
 }
+
+test "a fraction of a count is rounded up, if it fits" {
+  expect of(1, 2).of_rounded_up(4) == 2 and of(1, 2).of_rounded_up(5) == 3
+  expect of(7, 3).of_rounded_up(0) == 0
+  expect whole(1).of_rounded_up(u64.max_value()) == u64.max_value()
+  expect whole(2).of_rounded_up(u64.max_value()) is none
+
+  // This is half more than the largest u64, so only the rounding doesn't fit.
+  expect whole(u64.max_value()).plus(of(1, 2)).of_rounded_up(1) is none
+}

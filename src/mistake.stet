@@ -16,6 +16,7 @@ pub table Problem   | message: Str {
   bad_limit         | "a wait's range goes from less to more, as in (wait 6-8 min); one length is (wait exactly 6 min)"
   part_of_second    | "a time has to be a whole number of seconds"
   time_too_long     | "a time can't be over 100 years"
+  work_too_long     | "a time can't be over 100 years, and this step's work would be: use a smaller --work"
   bad_label         | "only a name for the mixture can follow the times, as in (2 min) = batter"
   tab               | "use spaces here: a tab's width depends on the editor, so brackets wouldn't line up"
   control_character | "this is a control character"

@@ -1,0 +1,62 @@
+import ./mistake { Place }
+import ./number
+
+fn at_pace(drawn: Str, factor: Str) -> Recipe {
+  paced(recipe.parse(drawn), number.parse(factor) else panic("bad factor"))
+}
+
+fn new_work(times: Str, factor: Str) -> Text {
+  seconds.text(at_pace("1 egg ] beat ({times})", factor).steps[0].action.work)
+}
+
+test "work in whole minutes is rounded up to minutes, however it's written" {
+  expect new_work("5 min", "1/2") == "3 min"
+  expect new_work("4 min", "1/2") == "2 min"
+  expect new_work("180 s", "1/2") == "2 min"
+  expect new_work("1 1/2 h", "1.01") == "1 h 31 min"
+}
+
+test "other work is rounded up to seconds" {
+  expect new_work("45 s", "1/2") == "23 s"
+  expect new_work("1.5 min", "1/2") == "45 s"
+  expect new_work("30 s", "2") == "1 min"
+}
+
+test "no work stays no work, and any other never vanishes" {
+  zeros = "0".repeat(40)
+  expect new_work(each("0 min", "wait 5 min"), each("1/2", "3", "1{zeros}")) == "0 min"
+  expect new_work("1 h", "1/1{zeros}") == "1 min"
+  expect new_work("59 s", "1/1{zeros}") == "1 s"
+  expect new_work("1 min", "1.{zeros}1") == "2 min"
+}
+
+test "work may come to 100 years, and no more" {
+  expect new_work("365 days", "100") == "876000 h"
+  expect new_work("1 s", "3153600000") == "876000 h"
+  expect new_work("365 days", "100.0000001") fails Mistake { problem: :work_too_long, .. }
+  expect new_work("1 s", "3153600000.1") fails Mistake { problem: :work_too_long, .. }
+  expect new_work(each("1 s", "1 min"), "1" + "0".repeat(each(10, 18, 19, 40))) fails Mistake {
+    problem: :work_too_long,
+    ..,
+  }
+}
+
+test "the first used step whose work is too long is blamed, and never an unused one" {
+  drawn = [
+    `1 leek ] wash (300 days)`,
+    `1 egg  ] beat (1 min) ] fry (200 days) ] serve (200 days)`,
+  ].join("\n")
+
+  expect at_pace(drawn, "150").steps.map(step => step.action.work)
+    == [300 * 86_400, 150 * 60, 30_000 * 86_400, 30_000 * 86_400]
+  expect at_pace(drawn, "200") fails Mistake {
+    place: Place { line: 2, column: 25 },
+    problem: :work_too_long,
+  }
+}
+
+test "amounts, waits and limits stay as written" {
+  drawn = "Serves 2\n1 1/2 cups rice ] boil (WORK, wait 12-14 min) = base ] rest (wait 90 s)"
+  expect at_pace(drawn.replace("WORK", "3 min"), "1.5")
+    == recipe.parse(drawn.replace("WORK", "5 min"))
+}
