@@ -14,6 +14,11 @@ pub data Action {
   makes: Text? = none,     // This is the mixture's name.
 } where limit is not some(longest) or wait <= longest
 
+// In "simmer for 20 min (1 min)", the next step would start after a minute.
+pub fn Action.has_too_little_time(self) -> Bool {
+  stated.longest(@words).is_above(fraction.whole(u64(@work + @wait)))
+}
+
 // Reads "6 min", "6-8 min", "exactly 6 min" or "up to 2 min". Returns the wait and its limit.
 fn parse_wait(text: Str) -> (Seconds, Seconds?) {
   if joint.skip(text, ["exactly"]) is some(rest) {
@@ -69,10 +74,6 @@ pub fn parse(text: Str) -> Action {
     action.makes = name.trim()
   }
 
-  // In "simmer for 20 min (1 min)", the next step would start after a minute.
-  if stated.longest(words).is_above(fraction.whole(u64(work + wait))) {
-    fail Problem.too_little_time
-  }
-
+  if action.has_too_little_time() { fail Problem.too_little_time }
   action
 }

@@ -17,6 +17,7 @@ pub table Problem   | message: Str {
   part_of_second    | "a time has to be a whole number of seconds"
   time_too_long     | "a time can't be over 100 years"
   work_too_long     | "a time can't be over 100 years, and this step's work would be: use a smaller --work"
+  work_too_short    | "this action's words give a longer time than its work and wait would be: use a larger --work, or write the time as a remark, as in (about 10 min)"
   bad_label         | "only a name for the mixture can follow the times, as in (2 min) = batter"
   tab               | "use spaces here: a tab's width depends on the editor, so brackets wouldn't line up"
   control_character | "this is a control character"

@@ -22,6 +22,11 @@ pub fn paced(take written: Recipe, factor: Fraction) -> Recipe {
     edit step = steps[at]
     step.action.work = multiplied(step.action.work, factor)
       else fail Mistake { place: step.place, problem: :work_too_long }
+
+    // However quick the cook, "knead for 10 min" can't be done in 5.
+    if step.action.has_too_little_time() {
+      fail Mistake { place: step.place, problem: :work_too_short }
+    }
   }
 
   Recipe { ..written, steps }

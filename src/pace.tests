@@ -60,3 +60,48 @@ test "amounts, waits and limits stay as written" {
   expect at_pace(drawn.replace("WORK", "3 min"), "1.5")
     == recipe.parse(drawn.replace("WORK", "5 min"))
 }
+
+test "a used step isn't left with less time than its words state" {
+  expect at_pace("dough ] knead for 10 min (10 min)", "0.9") fails Mistake {
+    place: Place { line: 1, column: 9 },
+    problem: :work_too_short,
+  }
+
+  // The rounding, a wait, a range or a remark leaves enough time, and an unused step needs none.
+  expect at_pace("dough ] knead for 10 min (10 min)", "0.91") succeeds
+  expect at_pace("stock ] simmer for 20 min (2 min, wait 20 min)", "1/2") succeeds
+  expect at_pace("dough ] knead for 5-10 min (10 min)", "1/2") succeeds
+  expect at_pace("dough ] knead (about 10 min) (10 min)", "1/2") succeeds
+  expect at_pace(
+    "dough ] knead for 10 min (10 min)\negg ] beat (1 min) ] fry (9 min) ] serve (1 min)",
+    "1/2",
+  ) succeeds
+}
+
+type Length = Int where 0 <= it <= 400
+type Term = Int where 1 <= it <= 12
+
+test "a recipe comes out as if its brackets had been retyped, or is refused as that would be" (
+  count: Length,
+  is_in_minutes: Bool,
+  wait: Length,
+  spare: Length,
+  top: Term,
+  bottom: Term,
+) {
+  work = if is_in_minutes { count * 60 } else { count }
+  var retyped = 0
+  while retyped * bottom < work * top {
+    retyped += if work % 60 == 0 { 60 } else { 1 }
+  }
+
+  said = max(work + wait - spare, 0)
+  drawn = "2 eggs ] stir for {said} seconds (WORK s, wait {wait}-{wait + 600} s)"
+  (before, after) = (drawn.replace("WORK", "{work}"), drawn.replace("WORK", "{retyped}"))
+  if retyped + wait >= said {
+    expect at_pace(before, "{top}/{bottom}") == recipe.parse(after)
+  } else {
+    expect at_pace(before, "{top}/{bottom}") fails Mistake { problem: :work_too_short, .. }
+    expect recipe.parse(after) fails Mistake { problem: :too_little_time, .. }
+  }
+}
