@@ -18,9 +18,12 @@ data Options {
   file: cli.FileOrDash?,  // the recipe, or standard input if it's left out
   scale: Positive?,       // multiply the amounts by N, such as 2, 1.5 or 2/3
   serves: Positive?,      // scale the amounts to serve N
+  work: Positive?,        // multiply each step's work by N, and leave its wait as written
 } where scale is none or serves is none, "give --scale or --serves, but not both"
 
-Options is cli.Cli { file as "FILE", scale as "--scale N", serves as "--serves N" }
+Options is cli.Cli {
+  file as "FILE", scale as "--scale N", serves as "--serves N", work as "--work N"
+}
 
 data Positive { value: Fraction }
 
@@ -81,7 +84,11 @@ fn main() -> u8 {
     "brackets: --serves needs a line such as Serves 4 above the drawing",
   )
 
-  written = page.write(parsed, factor) catch found { return refuse(options, text, found) }
+  work_factor = options.work?.value else fraction.whole(1)
+  written = page.write(parsed, factor, work_factor) catch found {
+    return refuse(options, text, found)
+  }
+
   io.with_stdout(add => add(written)) catch e {
     return io.report(output_lost, "brackets: the output is incomplete: {e}")
   }

@@ -1,6 +1,7 @@
 // Writes the finished page, as Markdown that also reads well as plain text.
 import ./fraction { Fraction }
 import ./instructions
+import ./pace
 import ./plan { Plan }
 import ./recipe { Recipe, Row }
 import ./scaling
@@ -33,10 +34,20 @@ fn shopping_lines(found: Usage) -> List<Text> {
 
 fn row_line(row: Row) -> Text { "- {row.ingredient.text()}, on line {row.line}" }
 
-fn scaling_lines(factor: Fraction, found: Usage) -> List<Text> {
-  if factor == fraction.whole(1) { return [] }
-  summary =
-    "Amounts are multiplied by {factor.text()}. Times, and numbers in the actions, are as written."
+fn scaling_lines(factor: Fraction, work_factor: Fraction, found: Usage) -> List<Text> {
+  is_paced = work_factor != fraction.whole(1)
+  times: Text = if is_paced {
+    "Work is multiplied by {work_factor.text()}, and rounded up. "
+      + "Waits, and numbers in the actions, are as written."
+  } else {
+    "Times, and numbers in the actions, are as written."
+  }
+
+  if factor == fraction.whole(1) {
+    return if is_paced { [times] } else { [] }
+  }
+
+  summary = "Amounts are multiplied by {factor.text()}. {times}"
   doubtful = found.used.filter(row => scaling.needs_a_look(row.ingredient)).map(row_line)
   if doubtful.is_empty() { return [summary] }
   [summary, "Only an amount at the start of an ingredient is scaled, so check these:", ""]
@@ -54,12 +65,13 @@ fn unused_lines(recipe: Recipe, found: Usage) -> List<Text> {
   lines
 }
 
-pub fn write(written: Recipe, factor: Fraction) -> Text {
-  recipe = scaling.scaled(written, factor)
+// `factor` multiplies the amounts, and `work_factor` the work.
+pub fn write(written: Recipe, factor: Fraction, work_factor: Fraction) -> Text {
+  recipe = pace.paced(scaling.scaled(written, factor), work_factor)
   made = plan.make(recipe)
   heading(recipe, made)
     + section("Unused: these never reach the finished dish", unused_lines(recipe, made.usage))
-    + section("Scaling", scaling_lines(factor, made.usage))
+    + section("Scaling", scaling_lines(factor, work_factor, made.usage))
     + section("Shopping list", shopping_lines(made.usage))
     + section("Instructions", instructions.lines(recipe, made))
 }

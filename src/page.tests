@@ -3,7 +3,7 @@ import ./number
 import ./recipe
 
 fn page_for(drawn: Str, factor: Str) -> Text {
-  write(recipe.parse(drawn), number.parse(factor) else panic("bad factor"))
+  write(recipe.parse(drawn), number.parse(factor) else panic("bad factor"), fraction.whole(1))
 }
 
 // Returns the shopping list's line for one ingredient, which the instructions have to repeat.
