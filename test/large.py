@@ -3,7 +3,7 @@
 #
 # Only the order of the steps and their starts are read from the page. They're checked against the
 # rules, and all the rest of the page is worked out here and compared.
-import os, random, re, subprocess
+import math, os, random, re, subprocess
 from collections import Counter
 from dataclasses import dataclass, field
 from fractions import Fraction
@@ -235,7 +235,7 @@ def instructions(recipe, starts, factor):
     yield from ["", f"Ready at {clock(ready)}."]
 
 
-def expected_page(recipe, used, starts, factor):
+def expected_page(recipe, used, starts, factor, pace):
     def row_line(row):
         return f"- {ingredient(row.name, row.amounts, factor)}, on line {row.line}"
 
@@ -245,7 +245,9 @@ def expected_page(recipe, used, starts, factor):
     used_lines = {row.line for row in used}
     unused = [row_line(row) for row in recipe.rows if row.line not in used_lines]
     unused += [f'- the step "stir-{s.id}", on line {s.line}' for s in recipe.steps if s.id not in starts]
-    scaling = [f"Amounts are multiplied by {number(factor)}. Times, and numbers in the actions, are as written."]
+    times = "Times" if pace == 1 else f"Work is multiplied by {number(pace)}, and rounded up. Waits"
+    times += ", and numbers in the actions, are as written."
+    scaling = [f"Amounts are multiplied by {number(factor)}. {times}"]
     if doubtful := [row_line(row) for row in used if not row.amounts or row.name.startswith("food-")]:
         scaling += ["Only an amount at the start of an ingredient is scaled, so check these:", ""] + doubtful
     total = duration(starts[recipe.dish.id] + recipe.dish.work + recipe.dish.wait)
@@ -253,7 +255,7 @@ def expected_page(recipe, used, starts, factor):
     return (
         ["# Recipe", "", f"Serves {number(recipe.serves * factor)}. Takes {total}, with {working} hands-on."]
         + section("Unused: these never reach the finished dish", unused)
-        + section("Scaling", scaling if factor != 1 else [])
+        + section("Scaling", scaling if factor != 1 else [times] if pace != 1 else [])
         + section("Shopping list", list(shopping_list(used, factor)))
         + section("Instructions", list(instructions(recipe, starts, factor)))
     )
@@ -277,7 +279,7 @@ def pointed_at(message):
     return line[arrow.index("^") :]
 
 
-def check(seed, height, max_limited=0):
+def check(seed, height, max_limited=0, pace=None):
     """Returns the kinds of thing that the recipe had."""
     rng = random.Random(seed)
     recipe = draw(rng, height, max_limited)
@@ -285,6 +287,14 @@ def check(seed, height, max_limited=0):
     options, factor = rng.choice(
         [(["--scale", "5/7"], Fraction(5, 7)), (["--serves", str(guests)], Fraction(guests, recipe.serves))]
     )
+    if pace:
+        if rng.random() < 0.3:
+            options, factor = [], Fraction(1)
+        options += ["--work", number(pace)]
+        for step in recipe.steps:
+            unit = 1 if step.work % 60 else 60
+            step.work = math.ceil(step.work * pace / unit) * unit
+
     needed = [source for source in feeding(recipe.dish) if isinstance(source, Step)]
     try:
         page = run("\n".join(recipe.lines), *options)
@@ -295,7 +305,7 @@ def check(seed, height, max_limited=0):
 
     used = [source for source in feeding(recipe.dish) if isinstance(source, Row)]
     starts = read_timetable(recipe, needed, page)
-    expected = expected_page(recipe, used, starts, factor)
+    expected = expected_page(recipe, used, starts, factor, pace or 1)
     for printed, line in zip(page.splitlines(), expected):
         assert printed == line, (seed, printed, line)
     assert len(page.splitlines()) == len(expected), seed
@@ -342,9 +352,13 @@ for seed in range(400):
     drawn.update(check(seed, height=1 + seed % 41 if seed < 200 else 1 + seed % 8))
 for seed in range(400, 520):
     drawn.update(check(seed, height=1 + seed % 41, max_limited=[1, 2, 4][seed % 3]))
+for seed in range(520, 660):
+    pace = Fraction(1 + seed % 7, 1 + seed % 5)
+    drawn.update(check(seed, height=1 + seed % 23, max_limited=[0, 1, 2, 4][seed % 4], pace=pace))
 assert all(drawn.values()), f"some kind of recipe was never drawn: {drawn}"
 check(0, height=12_600)  # A fifth of the lines are blank, which leaves over 10,000 ingredients.
 check(0, height=12_600, max_limited=1)
+check(0, height=12_600, max_limited=1, pace=Fraction(2, 3))
 check_long_amount(pairs=50_000)
 check_crowd(9, "one cook")
 check_crowd(19, "gave up")
