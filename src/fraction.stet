@@ -124,6 +124,11 @@ pub fn Fraction.to_u64(self) -> u64? {
 
 // Multiplies a count by this, and rounds it up. Returns none if that doesn't fit.
 pub fn Fraction.of_rounded_up(self, count: u64) -> u64? {
+  spec exact = count * @numerator.value()
+  spec bottom = @denominator.value()
+  claim (result is none) == (exact > u64.max_value() * bottom)
+  claim if result is some(up) { (up - 1) * bottom < exact <= up * bottom }
+
   top = @numerator.mul(Nat.from_u64(count))
   division = top.div_rem(@denominator) else panic("a denominator is never 0")
   down = try division.quotient.to_u64()
