@@ -7,6 +7,7 @@ Reads a recipe that's drawn as brackets, and writes a shopping list and numbered
     tmp/main examples/spaghetti.txt
     tmp/main examples/banana-bread.txt --serves 12
     tmp/main --scale 2/3 < examples/spaghetti.txt
+    tmp/main examples/spaghetti.txt --scale 3 --work 1.5
 
 It exits with 1 for a mistake in the recipe or limits that it finds no plan for, 2 for a wrong option or a file that can't be read, and 3 if output was lost.
 
@@ -87,6 +88,21 @@ No page breaks a limit, however large the recipe. What else is promised depends 
 - **At any size,** a recipe gets its page if no step takes two or more inputs that have limits. Work is fitted into its waits, but the plan may not be the very quickest.
 - **Any other recipe** may be refused because the search `gave up`, which doesn't mean that there's no plan. That's rare unless many limits are tied to one step. A dinner of 20 steps with several limits usually gets its page in under half a second.
 
+## A slower or a quicker cook
+`--work N` multiplies each step's work by N, which is above 0 and is written as for `--scale`. Give it alone, or with `--scale` or `--serves`, which change no time themselves. With `--work 1/2`,
+```text
+2 apples ] slice (5 min) ] chill (wait 10 min) ] dress (45 s)
+```
+has these instructions, and the page's Scaling section says what was done:
+```text
+1. [0:00:00] Slice 2 apples. Work for 3 min.
+2. [0:03:00] Chill the apples from step 1. Leave for 10 min, until 0:13:00.
+3. [0:13:00] Dress the apples from step 2. Work for 23 s.
+```
+- **Work is rounded up,** to whole minutes if it was whole minutes, and otherwise to whole seconds. No work stays no work.
+- **Waits and their limits stay as written.** The plan is made from the new times, so limits that a quicker cook can keep may clash for a slower one.
+- **A used step is refused** if its work would be over 100 years, or if it would have less time than its words state. So `knead for 10 min (10 min)` can't be halved. If that time is only a guide, write `knead (about 10 min) (10 min)`.
+
 ## Limits of the plan
 - **Equipment is unlimited.** The cook is the only thing that steps compete for, so two of them may want the oven at once.
 - **A plain wait may end while the cook is busy.** It's the least time before the next step. The instructions say when each wait is over, so that the cook can set a timer.
@@ -97,21 +113,22 @@ These are proved, for any recipe once it has been read:
 - **The plan** has each step of the dish once, after the steps that feed it, and no others. No step starts before its inputs' work and waits are over, and no two hands-on jobs overlap. None of this relies on a check at run time.
 - **Limits.** No step of a plan starts after the limit of one of its inputs. This is checked on every call: the check is proved right, and a plan that failed it would stop the program with no page. Planning only ever refuses a recipe at a used step that takes two or more inputs with limits. If no used step has a limit, the plan is the one from the search that ignores limits.
 - **Scaling** multiplies each ingredient's amount, each of its further amounts and the `Serves` count by exactly the same factor, at both ends of a range, and changes no step. The factor is the number given to `--scale`, or the one that brings `Serves` to exactly the number given to `--serves`, or else 1.
+- **Multiplying the work** changes no amount, wait or limit, nor anything else but work. Each used step's work becomes the first whole minute or second that's at least N times what it was, as above, and a factor of 1 changes nothing. It only refuses at a used step whose work would be over 100 years, or too short for a time that was found in its words. That no step is left too short for such a time is checked on every call. Finding those times is only tested.
 - **The shopping list** counts each ingredient that it's given toward just one line, and has no other lines. A line is either one ingredient unchanged, with all its further amounts, or the exact total of ingredients that are one food and have one amount each, in one unit. Nothing is added up if a number was found in its name or note.
-- **Times.** Each instruction begins with its step's start. It gives the step's work, its wait and when that ends, and then the time of its limit, or for a plain wait, when the mixture is taken if that's later. `Takes` and `Ready at` are the time from the first start until the dish is ready, and `hands-on` is all the work in the dish's steps. Each time reads back exactly, so a page without seconds has rounded nothing.
+- **Times.** Each instruction begins with its step's start. It gives the step's work, its wait and when that ends, and then the time of its limit, or for a plain wait, when the mixture is taken if that's later. `Takes` and `Ready at` are the time from the first start until the dish is ready, and `hands-on` is all the work in the dish's steps. Each time reads back exactly, so a page without seconds has rounded none of the plan's times.
 - **Fractions** are added, multiplied and divided exactly at any size, and each is written as a number that has exactly its value.
 
 The proofs stop at these places:
 - They cover runs that finish. That the program never stops without a page is only tested. Indexes and sums of times are checked at run time.
-- They start from the recipe as it was read. It's proved that its steps flow rightward and that no step takes the dish, but not that it's what was drawn. The times that they speak of are those in an action's last parentheses.
+- They start from the recipe as it was read. It's proved that its steps flow rightward and that no step takes the dish, but not that it's what was drawn. The times that they speak of are those in an action's last parentheses, with the work as `--work` leaves it.
 - They cover each part of the page, and not how the parts are put together.
 
 These are only tested:
 - Reading the drawing, its numbers, its times and the options, and refusing what can't be read.
 - Which names count as one food, finding the numbers in a name or a note, that lines which can be added up are, and the notes on a total.
-- Putting the page together: that it's made with the options' factor, that the list is given the used ingredients, that the unused ones are printed, that each instruction names its inputs, and all the wording. A script checks the rules on the printed page and compares every line with a model, for random recipes of up to 10,000 ingredients. Those have limits, unused steps, jobs without food, times in seconds and ingredients that share a name.
+- Putting the page together: that it's made with the options' factors, that the list is given the used ingredients, that the unused ones are printed, that each instruction names its inputs, and all the wording. A script checks the rules on the printed page and compares every line with a model, for random recipes of up to 10,000 ingredients. Those have limits, unused steps, jobs without food, times in seconds and ingredients that share a name, and are run with and without `--work`.
 - That every part of an amount is read, and printed scaled in each place. That's tested on random amounts in all the forms above.
-- That no step is given less time than its words state. That's checked for each action as it's read, and finding the times is tested on random wordings.
+- That no step is given less time than its words state. That's checked for each action as it's read, and again if `--work` changes it, and finding the times is tested on random wordings.
 - That fractions are in lowest terms.
 - That a plan without limits is quick. It's compared with every possible order for random recipes of up to seven steps. The search has a fixed budget, so a recipe of some 30 steps or more may not get the very quickest plan.
 - That the search with limits finds a plan, and is right when it says that they clash. For random recipes of up to six steps, it's compared with every timetable in whole minutes: none is quicker, none puts a step off without bringing another forward, and a refusal is at a step that can't be reached though each of its inputs can. For larger ones, it's tested that there's a page if no step takes two inputs with limits, and that no step could be put off by itself.
