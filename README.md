@@ -111,24 +111,25 @@ has these instructions, and the page's Scaling section says what was done:
 These are proved, for any recipe once it has been read:
 - **Ingredients.** Each one either flows into the finished dish or is on the plan's unused list, and never both.
 - **The plan** has each step of the dish once, after the steps that feed it, and no others. No step starts before its inputs' work and waits are over, and no two hands-on jobs overlap. None of this relies on a check at run time.
-- **Limits.** No step of a plan starts after the limit of one of its inputs. This is checked on every call: the check is proved right, and a plan that failed it would stop the program with no page. Planning only ever refuses a recipe at a used step that takes two or more inputs with limits. If no used step has a limit, the plan is the one from the search that ignores limits.
+- **Limits.** No step of a plan starts after the limit of one of its inputs. This is checked on every call: the check is proved right, and a plan that failed it would stop the program with no page. Planning only ever refuses a recipe at a used step that takes two or more inputs with limits. If no used step has a limit, planning for limits changes nothing.
 - **Scaling** multiplies each ingredient's amount, each of its further amounts and the `Serves` count by exactly the same factor, at both ends of a range, and changes no step. The factor is the number given to `--scale`, or the one that brings `Serves` to exactly the number given to `--serves`, or else 1.
-- **Multiplying the work** changes no amount, wait or limit, nor anything else but work. Each used step's work becomes the first whole minute or second that's at least N times what it was, as above, and a factor of 1 changes nothing. It only refuses at a used step whose work would be over 100 years, or too short for a time that was found in its words. That no step is left too short for such a time is checked on every call. Finding those times is only tested.
-- **The shopping list** counts each ingredient that it's given toward just one line, and has no other lines. A line is either one ingredient unchanged, with all its further amounts, or the exact total of ingredients that are one food and have one amount each, in one unit. Nothing is added up if a number was found in its name or note.
+- **`--work N`** changes only work, and never an amount, a wait or a limit. Each used step's work is multiplied by N and rounded up, to whole minutes if it was whole minutes, and otherwise to whole seconds. `--work 1` changes nothing. It only refuses a used step, and only if the new work is over 100 years or fails the check against the times in its words. That check is made on every call, and is itself only tested.
+- **The shopping list** counts each ingredient that it's given toward just one line, and has no other lines. A line is either one ingredient unchanged, with all its further amounts, or the exact total of ingredients whose names match and that have one amount each, in one unit. Nothing is added up if a number was found in its name or note.
 - **Times.** Each instruction begins with its step's start. It gives the step's work, its wait and when that ends, and then the time of its limit, or for a plain wait, when the mixture is taken if that's later. `Takes` and `Ready at` are the time from the first start until the dish is ready, and `hands-on` is all the work in the dish's steps. Each time reads back exactly, so a page without seconds has rounded none of the plan's times.
 - **Fractions** are added, multiplied and divided exactly at any size, and each is written as a number that has exactly its value.
 
 The proofs stop at these places:
 - They cover runs that finish. That the program never stops without a page is only tested. Indexes and sums of times are checked at run time.
 - They start from the recipe as it was read. It's proved that its steps flow rightward and that no step takes the dish, but not that it's what was drawn. The times that they speak of are those in an action's last parentheses, with the work as `--work` leaves it.
-- They cover each part of the page, and not how the parts are put together.
+- On the page, they cover the times, the `Serves` count and how a fraction is written. They don't cover the rest of the wording, the Unused and Scaling sections, or how the parts are put together.
 
 These are only tested:
 - Reading the drawing, its numbers, its times and the options, and refusing what can't be read.
-- Which names count as one food, finding the numbers in a name or a note, that lines which can be added up are, and the notes on a total.
+- Where a name ends, and which names match. A name ends at its first comma, so `1 large, ripe banana` and `2 large, cold eggs` are wrongly added up.
+- Finding the numbers in a name or a note, that the shopping list adds up all that it can, and the notes on a total.
 - Putting the page together: that it's made with the options' factors, that the list is given the used ingredients, that the unused ones are printed, that each instruction names its inputs, and all the wording. A script checks the rules on the printed page and compares every line with a model, for random recipes of up to 10,000 ingredients. Those have limits, unused steps, jobs without food, times in seconds and ingredients that share a name, and are run with and without `--work`.
 - That every part of an amount is read, and printed scaled in each place. That's tested on random amounts in all the forms above.
-- That no step is given less time than its words state. That's checked for each action as it's read, and again if `--work` changes it, and finding the times is tested on random wordings.
+- That no step is given less time than its words state. That's checked for each action as it's read, and again if `--work` changes it. The check is tested on random wordings, and only notices the forms under "Drawing a recipe".
 - That fractions are in lowest terms.
-- That a plan without limits is quick. It's compared with every possible order for random recipes of up to seven steps. The search has a fixed budget, so a recipe of some 30 steps or more may not get the very quickest plan.
+- That a plan without limits is quick. It's compared with every possible order for random recipes of up to seven steps. The search has a fixed budget, so a recipe of more than 10 steps may not get the very quickest plan. One of 15 steps is known to miss it by a minute.
 - That the search with limits finds a plan, and is right when it says that they clash. For random recipes of up to six steps, it's compared with every timetable in whole minutes: none is quicker, none puts a step off without bringing another forward, and a refusal is at a step that can't be reached though each of its inputs can. For larger ones, it's tested that there's a page if no step takes two inputs with limits, and that no step could be put off by itself.
