@@ -974,3 +974,73 @@ test "--work takes a number above 0, and is in the usage text" with scenarios {
     expect run_command("--help").stdout.contains("  --work N  ")
   })
 }
+
+test "foods whose names begin alike, up to a comma, aren't added up" with scenarios {
+  with_tool(() => {
+    input = [
+      `2 boneless, skinless chicken breasts         \ brown (5 min)`,
+      `4 boneless, skinless chicken thighs, trimmed |`,
+      `1 onion, chopped                             |`,
+      `1 onion, sliced                              /`,
+    ].join("\n")
+
+    expect run_command("", input: input) == CommandResult {
+      stdout: """
+        # Recipe
+
+        Takes 5 min, with 5 min hands-on.
+
+        ## Shopping list
+
+        - 2 boneless, skinless chicken breasts
+        - 4 boneless, skinless chicken thighs (trimmed)
+        - 2 onions (1 chopped; 1 sliced)
+
+        ## Instructions
+
+        1. [0:00] Brown 2 boneless, skinless chicken breasts, 4 boneless, skinless chicken thighs (trimmed), 1 onion (chopped) and 1 onion (sliced). Work for 5 min.
+
+        Ready at 0:05.
+
+        """,
+    }
+  })
+}
+
+test "a name keeps its comma in the plural, and in a later step" with scenarios {
+  with_tool(() => {
+    input = [
+      `1 large, ripe banana          ] mash (5 min) \ stir (1 min)`,
+      `1 cup chopped, toasted pecans                |`,
+      `1 cup chopped, pitted dates                  |`,
+      `1 tbsp flaxseed, ground                      /`,
+    ].join("\n")
+
+    expect run_command("--scale 2", input: input) == CommandResult {
+      stdout: """
+        # Recipe
+
+        Takes 6 min, with 6 min hands-on.
+
+        ## Scaling
+
+        Amounts are multiplied by 2. Times, and numbers in the actions, are as written.
+
+        ## Shopping list
+
+        - 2 large, ripe bananas
+        - 2 cups chopped, toasted pecans
+        - 2 cups chopped, pitted dates
+        - 2 tbsp flaxseed (ground)
+
+        ## Instructions
+
+        1. [0:00] Mash 2 large, ripe bananas. Work for 5 min.
+        2. [0:05] Stir the large, ripe bananas from step 1, 2 cups chopped, toasted pecans, 2 cups chopped, pitted dates and 2 tbsp flaxseed (ground). Work for 1 min.
+
+        Ready at 0:06.
+
+        """,
+    }
+  })
+}
