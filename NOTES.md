@@ -18,6 +18,7 @@ SPEC.md is a short brief. These are the answers that the program takes.
 9. A recipe with no limits gets the same page as it did before waits could have them, and as quickly.
 10. `--work` never changes an amount, a wait or a limit.
 11. Without `--work`, every page is as it was before that option, and comes as quickly.
+12. Ingredients whose names differ are never added up. README.md says which comma ends a name.
 
 ## Other rules
 - Among the orders that the search tries, the one that has the dish ready soonest wins. Each step is then put off as long as the dish and the limits allow, so that food doesn't stand and the oven isn't heated hours early.
@@ -44,4 +45,5 @@ SPEC.md is a short brief. These are the answers that the program takes.
 - A further amount is refused where a first one would be: if it's 0, if its range doesn't rise, or if no name follows. It isn't part of the name, and `+`, `and` or `&` before it is printed as `plus`. An `of` ends the amounts. What can't be read as one starts the name, so twice `113g/4oz/1 stick butter` is `226 g or 8 oz /1 stick butter`, under "check these".
 - Only the amounts before an ingredient's name are scaled. When scaling, the page lists each used ingredient that has no amount, or has a number in its name or note. Eggs aren't rounded either.
 - Units are never converted. The shopping list adds up lines with the same name and unit, unless the name or the note has a number in it or the line has further amounts. Lines with one name stand together. Capitals don't matter in a name, except that `T` and `t` are different spoons.
-- A counted name changes between singular and plural only if all its words are known to src/noun.stet. Otherwise it stays as written.
+- The word before a comma is its run of letters and hyphens, so `small/medium,` describes, and `red-hot,` and `(peeled),` don't. A comma that's kept is part of the name, even at its end, so `large, ripe banana` and `large ripe banana` aren't added up.
+- A counted name changes between singular and plural only if all its words are known to src/noun.stet, whatever commas stand between them. Otherwise it stays as written.

@@ -55,6 +55,7 @@ Ready at 0:09.
 ## Drawing a recipe
 - **The top** may have a `# Title` and a line such as `Serves 4`. A file holds one recipe, so such a `Serves` line is refused anywhere else. Later lines that start with `# ` are comments.
 - **Ingredients** go down the left, one to a line, as in `1 1/2 cups flour, sifted`. An amount can be `2`, `0.75`, `3/4`, `1½`, `1 and 1/2` or `1 & 1/2`, or a range such as `2-3`, `2 to 3` or `2 or 3`, or be left out.
+- **A comma ends the name,** and the rest is a note, unless the word just before it is a describing word. That's one that ends in `less`, or in `ed` but not `eed`, or one of small, medium, large, extra-large, big, ripe, firm, soft, fresh, raw, cold, warm, hot, lean, thick, thin, whole, bone-in and skin-on, whatever its capitals. The name keeps such a comma, so twice `1 large, ripe banana, mashed` is `2 large, ripe bananas (mashed)`. No other word is known to describe: `1 juicy, ripe pear` and `1 juicy, ripe plum` are both named `juicy`, and are added up, so leave that comma out.
 - **Further amounts** may follow an amount in a measure, which is mg, g, kg, ml, l, tsp, tbsp, fl oz, oz, lb, cup, pint, quart or gallon. Each is in a measure too, and may be a range. It comes directly (`1 lb 4 oz apples`), after `plus`, `+`, `and` or `&` (`1 cup plus 2 tbsp sugar`), after `or` or a `/` with no spaces around it (`200g/7oz flour`, which is printed with `or`), or alone in parentheses, where it may begin with `about` (`1 cup (about 240 ml) milk`). All are scaled, but nothing is converted or carried, so twice `1 lb 12 oz` is `2 lb 24 oz`. Such an ingredient keeps its own line on the shopping list.
 - **Any other `and`, `&`, `plus` or `+`** straight after an amount is refused, as in `1 and a half cups oats`.
 - **Two forms of number** are refused in any amount, as they're easily misread. One is a fraction whose top has two or more digits and is larger than its bottom, as in `11/2 cups`, which is how 1½ often pastes. The other is a number of 1 or more with exactly three digits after its point, in mg, g or ml, as in `1.000 g`. Others are taken literally: `4-6 oz fillets` is a range, and `1 pound cake` is a pound of cake.
@@ -125,7 +126,7 @@ The proofs stop at these places:
 
 These are only tested:
 - Reading the drawing, its numbers, its times and the options, and refusing what can't be read.
-- Where a name ends, and which names match. A name ends at its first comma, so `1 large, ripe banana` and `2 large, cold eggs` are wrongly added up.
+- Where a name ends, and which names match. That's tested on each describing word, and on random foods with and without commas.
 - Finding the numbers in a name or a note, that the shopping list adds up all that it can, and the notes on a total.
 - Putting the page together: that it's made with the options' factors, that the list is given the used ingredients, that the unused ones are printed, that each instruction names its inputs, and all the wording. A script checks the rules on the printed page and compares every line with a model, for random recipes of up to 10,000 ingredients. Those have limits, unused steps, jobs without food, times in seconds and ingredients that share a name, and are run with and without `--work`.
 - That every part of an amount is read, and printed scaled in each place. That's tested on random amounts in all the forms above.

@@ -1,4 +1,5 @@
 // One row's ingredient, such as "2 cups flour, sifted".
+import unicode
 import ./amount { Amount, Further }
 import ./mistake { Problem }
 import ./noun
@@ -8,16 +9,32 @@ pub data Ingredient {
   amount: Amount?,         // This is none for "salt, to taste".
   further: List<Further>,  // This has the 4 oz of "1 lb 4 oz apples".
   name: Text,
-  note: Text,  // This is what follows the comma.
+  note: Text,  // This is what follows the comma that ends the name.
 }
 
-// Cuts the text at its first comma that's outside parentheses and isn't part of a number.
+const describing_words: List<Text> = [
+  "small", "medium", "large", "extra-large", "big", "ripe", "firm", "soft", "fresh", "raw", "cold",
+  "warm", "hot", "lean", "thick", "thin", "whole", "bone-in", "skin-on",
+]
+
+// Says whether the last word describes a food that's still to come, as "boneless" does.
+fn ends_with_describing_word(text: Str) -> Bool {
+  (_, last) = unicode.split_suffix_where(text.trim_end(), c => unicode.is_letter(c) or c == '-')
+  word = last.lower_ascii()
+  word.ends_with("less")
+    or (word.ends_with("ed") and not word.ends_with("eed"))
+    or describing_words.has(word)
+}
+
+// Cuts the text at its first comma that's outside parentheses, isn't part of a number and doesn't
+// follow a describing word.
 fn split_note(text: Str) -> (Str, Str) {
   var depth = 0
   for at, byte in text.bytes {
     if byte == '(' { depth += 1 }
     if byte == ')' { depth -= 1 }
     if byte == ',' and depth <= 0 and not (text.get(at + 1) is some(next) and next.is_digit()) {
+      if ends_with_describing_word(text[..at]) { continue }
       return (text[..at].trim(), text[at + 1..].trim())
     }
   }

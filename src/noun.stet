@@ -35,9 +35,9 @@ const modifiers: List<Text> = modifier_text.words().map(word => copy word)
 
 pub fn inflected(name: Str, is_plural: Bool) -> Text {
   lower = name.lower_ascii()
-  words = lower.words().list()
+  words = lower.split_in(ascii_set(" ,"))
   last = words.last() else return name
-  if not words[..words.size - 1].all(word => modifiers.has(word)) { return name }
+  if not words[..words.size - 1].all(word => word.is_empty() or modifiers.has(word)) { return name }
   (one, many) = forms.first_where(form => form.0 == last or form.1 == last) else return name
 
   // The last word's first letter is kept, in case it's a capital.
