@@ -1044,3 +1044,21 @@ test "a name keeps its comma in the plural, and in a later step" with scenarios 
     }
   })
 }
+
+test "words below a mixture's name are refused, and so is a time in it" with scenarios {
+  with_tool(() => {
+    top = `200 g flour \ mix (2 min) = batter`
+    expect run_command("", input: "{top}\n2 eggs      / then chill for 30 min\n") == CommandResult {
+      exit_code: 1,
+      stderr: "-:1:15: a mixture's name stands on one line, with no words below it: "
+        + "give any further action its own bracket\n{top}\n              ^\n",
+    }
+
+    input = "2 eggs ] mix (2 min) = batter, then chill for 30 min"
+    expect run_command("", input: input) == CommandResult {
+      exit_code: 1,
+      stderr: "-:1:10: a mixture's name can't state a time: "
+        + "give any further action its own bracket\n{input}\n         ^\n",
+    }
+  })
+}
