@@ -233,3 +233,23 @@ test "an action is accepted just if it's given the longest time that its words s
     expect parse("{words} ({work} s, wait {longest - work - 1} s)") fails Problem.too_little_time
   }
 }
+
+// Returns the mixture's name, or why it's refused. The step has time for anything.
+fn name_for(name: Str) -> Text {
+  found = parse("mix (wait 36500 days) = {name}") catch problem { return problem.name }
+  found.makes else panic("the name was lost")
+}
+
+test "a name is refused just if it states a time" (mention: Mention, filler: Filler) {
+  // Parentheses there would be taken for the action's times.
+  start = "batter{filler.text.cut('(').0}"
+  expect name_for("{start}the tin") == "{start}the tin"
+  expect name_for("{start}{mention.written().0}{each("", " in all")}") == "time_in_name"
+}
+
+test name_for {
+  "10 min eggs"        => "time_in_name"
+  "batter, rest 0 min" => "time_in_name"
+  "7-minute frosting"  => "7-minute frosting"
+  "overnight oats"     => "overnight oats"
+}

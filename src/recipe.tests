@@ -173,3 +173,43 @@ test "a row that gives a count at the top is refused anywhere else, and no other
   found = dish_of([spot.drawn.replace("N", row)])
   expect found.starts_with("{spot.above + 1}:{indent + 1} ") == count.is_valid
 }
+
+// Draws one bracket around an egg, with these lines beside it.
+fn bracket_with(lines: [Text]) -> Text {
+  "egg \\\n{lines.map(line => "    | {line}\n").join("")}    /"
+}
+
+// Returns what's read from those lines, or why they're refused.
+fn action_in(lines: [Text]) -> Text {
+  recipe = parse(bracket_with(lines)) catch e { return e.problem.name }
+  found = recipe.steps[0].action
+  "{found.words}; {found.work}; {found.wait}-{found.limit else found.wait}; {found.makes else ""}"
+}
+
+type Break = space | line | empty_line
+
+test "wherever an action's lines break, it's read whole, or refused if that's in its name" (
+  breaks: [Break; 10],
+  name_size: Indent,
+) {
+  name = ["thick", "cake", "batter", "chilled"][..name_size + 1]
+  words = ["well", "(2", "min,", "wait", "1 h)", "="] + name.map(word => word)
+  var text = "mix"
+  for at, word in words {
+    text.add(match breaks[at] {
+      :space => " "
+      :line => "\n"
+      :empty_line => "\n\n"
+    })
+
+    text.add(word)
+  }
+
+  is_on_one_line = breaks[7..words.size].all(gap => gap is :space)
+  expect action_in(text.lines().map(line => copy line))
+    == if is_on_one_line {
+      "mix well; 120; 3600-3600; {name.join(" ")}"
+    } else {
+      "words_below_name"
+    }
+}
