@@ -19,6 +19,7 @@ SPEC.md is a short brief. These are the answers that the program takes.
 10. `--work` never changes an amount, a wait or a limit.
 11. Without `--work`, every page is as it was before that option, and comes as quickly.
 12. Ingredients whose names differ are never added up. README.md says which comma ends a name.
+13. Only a name follows an action's times, and it never hides a time, in the forms that README.md gives.
 
 ## Other rules
 - Among the orders that the search tries, the one that has the dish ready soonest wins. Each step is then put off as long as the dish and the limits allow, so that food doesn't stand and the oven isn't heated hours early.
@@ -35,6 +36,7 @@ SPEC.md is a short brief. These are the answers that the program takes.
 - A dash that stands by itself at either end of a line is a leader, so a wait's range can't break there.
 - A unit of time in an action's words is one that its parentheses take, less a bare `s`, `m` or `d`, or else `week`, `month` (28 days) or `year` (365 days). So `ferment for 2 weeks` needs `(wait 14 days)`. `1 h and 30 min`, `1 hr. 30 min.` and `1h30m` each count as 1 h there, and `a 20-minute rest` isn't noticed.
 - In an action's words, `between 20 and 25 min` is a range, and `1 and 1/2 h` and `1-1/2 h` are 90 min. Two times that fall, as in `1 h or 20 min`, are separate. A bare unit counts only in lower case and at a range's lower end, as in `30 s to 1 min`. A comma or a colon ends a number, so `1,5 h` asks for 5 h.
+- A mixture's name may stand on the line below its `=`. One that states even `0 min` is refused, and so is `10 min eggs`. Like any mistake in an action, these are shown at the action's first word.
 - A mixture can't be split between two brackets, and two brackets can't tie for the finished dish. Both are refused.
 - A second recipe in a file is refused only by its `Serves` line. If it has none, the page has the first one's title and `Serves`, and the dish that's furthest right. The other dish is listed as unused.
 - Tabs and control characters are refused. Columns are counted as a terminal shows them.

@@ -62,7 +62,8 @@ Ready at 0:09.
 - **Any other number isn't scaled.** It stays as written, and when scaling, the page lists its ingredient under "check these". Twice `2 cans (400 g) tomatoes` is `4 cans (400 g) tomatoes`, and twice `1 cup or 2 sticks butter` is `2 cups or 2 sticks butter`. English words from `one` to `hundred` count as such numbers, and so does `a` or `an` straight after `plus`, `+`, `and` or `&`, as in `2 eggs plus a yolk`. No other `a` is noticed, nor is `half`, so twice `2 eggs with a yolk` keeps one yolk, with no warning.
 - **A bracket** is `\` at the top, `|` down the side and `/` at the bottom, all in one column, with spaces around them. `]` is a bracket for one line. You can also draw with `┐ │ ├ ┘`, and lead up to a bracket with `-` or `─`, after a space.
 - **It gathers** the ingredients on its lines, and each earlier mixture whose action is written on one of them. So `] peel (1 min)` after an action carries on with that whole mixture.
-- **Its action** goes to its right, on any of its lines, and ends with its times: `(2 min)` of work, `(wait 1 h 30 min)`, or `(30 s, wait 5 min)` for work and then a wait. Times in any earlier parentheses are refused, so give a second action its own bracket, and write a mere remark as `(about 5 min)`. Add `= batter` to name the mixture. Write `_` as a word by itself to say where the inputs go in the sentence, as in `pour _ into a tin`. A second one, or one with no food to stand for, becomes "it". An action that names its own food needs a `_` to read well: write `add salt to _`, since `add salt` comes out as "Add salt 2 eggs".
+- **Its action** goes to its right, on any of its lines, and ends with its times: `(2 min)` of work, `(wait 1 h 30 min)`, or `(30 s, wait 5 min)` for work and then a wait. Times in any earlier parentheses are refused, so give a second action its own bracket, and write a mere remark as `(about 5 min)`. Write `_` as a word by itself to say where the inputs go in the sentence, as in `pour _ into a tin`. A second one, or one with no food to stand for, becomes "it". An action that names its own food needs a `_` to read well: write `add salt to _`, since `add salt` comes out as "Add salt 2 eggs".
+- **A name for the mixture** may follow the times, as in `(2 min) = batter`, and nothing else may. It stands on one line, so any words on the bracket's lines below it are refused. So is a name that states a time, in the forms that are noticed in an action's words, as in `= batter, then chill for 30 min`. Other words on its line are part of the name, so `= batter, then chill overnight` isn't refused, and gets no time.
 - **A wait may have a limit,** so that nothing overcooks. Write a rising range, joined by a dash, `to` or `or`, as in `(1 min, wait 45 s to 1 min)` or `(wait 6-8 min)`. The first time may leave out its unit if the second has only one. `wait exactly 6 min` has both ends the same, `wait exactly 0 min` means "use it at once", and `wait up to 2 min` is `wait 0-2 min`. A plain wait has no limit, and work is always one length.
 - **A time in an action's words** can't be longer than its work and wait together, where a wait with a limit counts as its lower end, so `simmer for 20 min (1 min)` is refused. Write `simmer for 20 min (1 min, wait 20 min)`. Such a time is a number and then a unit of time as a whole word, with or without a space. `1 h 30 min` is one time, a range counts as its lower end, and separate times aren't added. A bare `s`, `m` or `d` isn't noticed, since `1M` is a piping tip. Nor is a time without numerals, such as `overnight`, or a remark in parentheses, such as `(up to 2 h)`.
 - **A bracket that gathers nothing** is a job such as heating the oven. The bracket that gathers it waits for it.
@@ -131,6 +132,7 @@ These are only tested:
 - Putting the page together: that it's made with the options' factors, that the list is given the used ingredients, that the unused ones are printed, that each instruction names its inputs, and all the wording. A script checks the rules on the printed page and compares every line with a model, for random recipes of up to 10,000 ingredients. Those have limits, unused steps, jobs without food, times in seconds and ingredients that share a name, and are run with and without `--work`.
 - That every part of an amount is read, and printed scaled in each place. That's tested on random amounts in all the forms above.
 - That no step is given less time than its words state. That's checked for each action as it's read, and again if `--work` changes it. The check is tested on random wordings, and only notices the forms under "Drawing a recipe".
+- That only a name follows an action's times, and that it states no time. That's checked for each action as it's read, and the check is tested on random line breaks and wordings.
 - That fractions are in lowest terms.
 - That a plan without limits is quick. It's compared with every possible order for random recipes of up to seven steps. The search has a fixed budget, so a recipe of more than 10 steps may not get the very quickest plan. One of 15 steps is known to miss it by a minute.
 - That the search with limits finds a plan, and is right when it says that they clash. For random recipes of up to six steps, it's compared with every timetable in whole minutes: none is quicker, none puts a step off without bringing another forward, and a refusal is at a step that can't be reached though each of its inputs can. For larger ones, it's tested that there's a page if no step takes two inputs with limits, and that no step could be put off by itself.

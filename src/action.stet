@@ -54,26 +54,34 @@ fn looks_like_times(remark: Str) -> Bool {
   })
 }
 
+fn on_one_line(text: Str) -> Text { text.replace("\n", " ") }
+
+// Reads what follows the times, which is nothing or a name such as "= batter".
+fn parse_name(label: Str) -> Text? {
+  if label.is_blank() { return none }
+  written = label.trim().strip_prefix("=") else fail Problem.bad_label
+  (name, below) = written.trim().cut('\n')
+  if name.is_blank() { fail Problem.bad_label }
+  if below is some(words) and not words.is_blank() { fail Problem.words_below_name }
+  if not stated.times(name).is_empty() { fail Problem.time_in_name }
+  name
+}
+
+// The text has a line for each of the bracket's lines that has words.
 pub fn parse(text: Str) -> Action {
   if text.is_blank() { fail Problem.no_action }
   (before, some(tail)) = text.cut_last('(') else fail Problem.no_times
   (times, some(label)) = tail.cut(')') else fail Problem.no_times
-  words = before.trim().trim_suffix(".").trim()
+  words: Text = on_one_line(before).trim().trim_suffix(".").trim()
   if words.is_empty() { fail Problem.no_action }
-  (work, (wait, limit)) = parse_times(times)
+  (work, (wait, limit)) = parse_times(on_one_line(times))
 
   // In "knead (10 min) (wait 1 h)", the plan would leave no time for the kneading.
   if words.split('(').list()[1..].any(opened => looks_like_times(opened.cut(')').0)) {
     fail Problem.two_times
   }
 
-  var action = Action { words, work, wait, limit }
-  if not label.is_blank() {
-    name = label.trim().strip_prefix("=") else fail Problem.bad_label
-    if name.is_blank() { fail Problem.bad_label }
-    action.makes = name.trim()
-  }
-
+  action = Action { words, work, wait, limit, makes: parse_name(label) }
   if action.has_too_little_time() { fail Problem.too_little_time }
   action
 }

@@ -19,6 +19,8 @@ pub table Problem   | message: Str {
   work_too_long     | "a time can't be over 100 years, and this step's work would be: use a smaller --work"
   work_too_short    | "this action's words give a longer time than its work and wait would be: use a larger --work, or write the time as a remark, as in (about 10 min)"
   bad_label         | "only a name for the mixture can follow the times, as in (2 min) = batter"
+  words_below_name  | "a mixture's name stands on one line, with no words below it: give any further action its own bracket"
+  time_in_name      | "a mixture's name can't state a time: give any further action its own bracket"
   tab               | "use spaces here: a tab's width depends on the editor, so brackets wouldn't line up"
   control_character | "this is a control character"
   crowded_mark      | "a bracket needs a space on each side"

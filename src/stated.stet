@@ -87,20 +87,30 @@ fn split_at_number(text: Str) -> (Str, Str) {
   if word == "." and not rest.is_empty() { (lead, text[lead.size..]) } else { (before, rest) }
 }
 
-// Returns the seconds in the longest time that's outside parentheses, or 0 if there's none.
-pub fn longest(words: Str) -> Fraction {
+// Returns the seconds in each time that's outside parentheses.
+pub fn times(words: Str) -> List<Fraction> {
   text = without_remarks(words)
-  var most = fraction.whole(0), rest = text[..]
+  var found = List<Fraction>(), rest = text[..]
   loop {
     (before, start) = split_at_number(rest)
-    (_, first_size) = start.bytes.decode_char(0) else return most
+    (_, first_size) = start.bytes.decode_char(0) else return found
     is_between = before.lower_ascii().ends_with("between ")
     joints = if is_between { between_joints[..] } else { joint.range[..] }
     if read_lower_end(start, joints) is some((length, after)) {
-      if length.is_above(most) { most = length }
+      found.push(length)
       rest = after
     } else {
       rest = number.read_in_words(start)?.1 else start[first_size..]
     }
   }
+}
+
+// Returns the longest of those, or 0 if there's none.
+pub fn longest(words: Str) -> Fraction {
+  var most = fraction.whole(0)
+  for length in times(words) {
+    if length.is_above(most) { most = length }
+  }
+
+  most
 }
