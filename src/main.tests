@@ -1062,3 +1062,14 @@ test "words below a mixture's name are refused, and so is a time in it" with sce
     }
   })
 }
+
+test "a wait whose range breaks at its dash is refused" with scenarios {
+  with_tool(() => {
+    top = `2 eggs \ boil (1 min, wait 0 min -`
+    expect run_command("", input: "{top}\n1 leek / 30 s)\n") == CommandResult {
+      exit_code: 1,
+      stderr: "-:1:10: can't read these times: a dash at a line break is taken for a leader, "
+        + "so write the wait on one line\n{top}\n         ^\n",
+    }
+  })
+}
