@@ -213,3 +213,46 @@ test "wherever an action's lines break, it's read whole, or refused if that's in
       "words_below_name"
     }
 }
+
+// A ^ is a space between two parts of the wait, where a dash could make a range.
+const spaced_actions: List<Str> = [
+  "boil (1 min, wait 0 min^30 s)",
+  "boil (wait 0^1/2 h) = 2 eggs",
+  "boil 2 at once (1 h 30 min, WAIT 1 day^2 h^.5 min )",
+  "boil (wait 6^to^8 min)",
+  "boil (wait 45 s^or^1 min^30 s)",
+  "boil (wait up to 1 h^½ min)",
+  "boil and wait 1 h 30 min (wait exactly 1^½ h)",
+]
+
+table LineBreak | written: Str | has_lone_dash: Bool {
+  plain         | "\n"         | false
+  leaders       | " ---\n── "  | false
+  above         | " -\n"       | true
+  below         | "\n- "       | true
+  both          | " -\n- "     | true
+  between       | "\n-\n"      | true
+  far           | " -\n\n"     | true
+  before_leader | " - ----\n"  | true
+  after_leader  | "\n---- - "  | true
+  boxed         | " ─\n"       | true
+}
+
+test "a line break changes no time, and is refused just if it may have taken a range's dash" {
+  (spaced, gap) = (each(spaced_actions), each(LineBreak.all))
+  whole = action_in([spaced.replace("^", " ")])
+  expect whole.starts_with("boil")
+
+  // The spaces in a name are left out, since it can't break at all.
+  for at, byte in spaced.cut_text("= 2").0.bytes {
+    if byte is not ' ' | '^' { continue }
+    broken = "{spaced[..at]}{gap.written}{spaced[at + 1..]}".replace("^", " ")
+    expect action_in(broken.lines().map(line => copy line))
+      == if byte == '^' and gap.has_lone_dash { "dash_in_wait" } else { whole }
+  }
+}
+
+test "a range may break at a dash that's never taken for a leader" {
+  (above, below) = each(("0 min-", "30 s"), ("0 min", "-30 s"), ("0 min –", "30 s"))
+  expect action_in(["boil (wait {above}", "{below})"]) == "boil; 0; 0-30; "
+}
