@@ -33,7 +33,7 @@ SPEC.md is a short brief. These are the answers that the program takes.
 - The cook has to be free to start any step, even one that's only a wait.
 - Elapsed times are hours:minutes, with seconds only if some used step's work, wait or limit needs them.
 - Every action needs its times. Work is one length, and a wait is one length or has two ends. Each is in whole seconds, and at most 100 years. Its parts go from larger to smaller, so `45 min 1 h` and `1 h 90 min` are refused.
-- A dash that stands by itself at either end of a line is a leader, so a wait's range can't break there.
+- A lone dash at a line break is between two parts of a wait if one of the wait's numbers comes before it, and a number comes next, perhaps after `to` or `or`. One that's just after `wait`, or between a number and its unit, is only a leader. A range may break at a dash that's never a leader, which is `–` or one that touches a word.
 - A unit of time in an action's words is one that its parentheses take, less a bare `s`, `m` or `d`, or else `week`, `month` (28 days) or `year` (365 days). So `ferment for 2 weeks` needs `(wait 14 days)`. `1 h and 30 min`, `1 hr. 30 min.` and `1h30m` each count as 1 h there, and `a 20-minute rest` isn't noticed.
 - In an action's words, `between 20 and 25 min` is a range, and `1 and 1/2 h` and `1-1/2 h` are 90 min. Two times that fall, as in `1 h or 20 min`, are separate. A bare unit counts only in lower case and at a range's lower end, as in `30 s to 1 min`. A comma or a colon ends a number, so `1,5 h` asks for 5 h.
 - A mixture's name may stand on the line below its `=`. One that states even `0 min` is refused, and so is `10 min eggs`. Like any mistake in an action, these are shown at the action's first word.

@@ -65,6 +65,7 @@ Ready at 0:09.
 - **Its action** goes to its right, on any of its lines, and ends with its times: `(2 min)` of work, `(wait 1 h 30 min)`, or `(30 s, wait 5 min)` for work and then a wait. Times in any earlier parentheses are refused, so give a second action its own bracket, and write a mere remark as `(about 5 min)`. Write `_` as a word by itself to say where the inputs go in the sentence, as in `pour _ into a tin`. A second one, or one with no food to stand for, becomes "it". An action that names its own food needs a `_` to read well: write `add salt to _`, since `add salt` comes out as "Add salt 2 eggs".
 - **A name for the mixture** may follow the times, as in `(2 min) = batter`, and nothing else may. It stands on one line, so any words on the bracket's lines below it are refused. So is a name that states a time, in the forms that are noticed in an action's words, as in `= batter, then chill for 30 min`. Other words on its line are part of the name, so `= batter, then chill overnight` isn't refused, and gets no time.
 - **A wait may have a limit,** so that nothing overcooks. Write a rising range, joined by a dash, `to` or `or`, as in `(1 min, wait 45 s to 1 min)` or `(wait 6-8 min)`. The first time may leave out its unit if the second has only one. `wait exactly 6 min` has both ends the same, `wait exactly 0 min` means "use it at once", and `wait up to 2 min` is `wait 0-2 min`. A plain wait has no limit, and work is always one length.
+- **A wait can't break at a lone dash,** since a dash that stands by itself at either end of a line is a leader. So `wait 0 min -` above `30 s` is refused, and so is `wait 0 min` above `- 30 s`. That goes for one `-` or `─` between any two parts of a wait. A longer leader, or a dash anywhere else in the action, is still left out, so `cut into 1 -` above `2 cm dice` loses its dash.
 - **A time in an action's words** can't be longer than its work and wait together, where a wait with a limit counts as its lower end, so `simmer for 20 min (1 min)` is refused. Write `simmer for 20 min (1 min, wait 20 min)`. Such a time is a number and then a unit of time as a whole word, with or without a space. `1 h 30 min` is one time, a range counts as its lower end, and separate times aren't added. A bare `s`, `m` or `d` isn't noticed, since `1M` is a piping tip. Nor is a time without numerals, such as `overnight`, or a remark in parentheses, such as `(up to 2 h)`.
 - **A bracket that gathers nothing** is a job such as heating the oven. The bracket that gathers it waits for it.
 - **The finished dish** is the rightmost bracket with food in it. Whatever doesn't reach it is listed as unused.

@@ -1,7 +1,10 @@
 // What's written beside a bracket, such as "whisk (2 min, wait 10 min) = batter".
+import unicode
+import ./drawing { dashed_break }
 import ./fraction
 import ./joint
 import ./mistake { Problem }
+import ./number
 import ./seconds { Seconds }
 import ./stated
 
@@ -54,7 +57,18 @@ fn looks_like_times(remark: Str) -> Bool {
   })
 }
 
-fn on_one_line(text: Str) -> Text { text.replace("\n", " ") }
+// Without its dash, "wait 0 min -" above "30 s" would be a wait of at least 30 s, and not at most.
+fn has_dash_in_wait(times: Str) -> Bool {
+  lower = times.lower_ascii()
+  (_, some(wait)) = lower.cut_text("wait") else return false
+  (_, parts) = unicode.split_prefix_where(wait, c => not number.is_numeral(c))
+  parts.split_text(dashed_break)[1..]
+    .any(rest => number.begins(joint.skip(rest, joint.range) else rest))
+}
+
+fn without_dashes(text: Str) -> Text { text.replace(dashed_break, "\n") }
+
+fn on_one_line(text: Str) -> Text { without_dashes(text).replace("\n", " ") }
 
 // Reads what follows the times, which is nothing or a name such as "= batter".
 fn parse_name(label: Str) -> Text? {
@@ -67,13 +81,14 @@ fn parse_name(label: Str) -> Text? {
   name
 }
 
-// The text has a line for each of the bracket's lines that has words.
+// The text is a bracket's label, with its line breaks.
 pub fn parse(text: Str) -> Action {
   if text.is_blank() { fail Problem.no_action }
   (before, some(tail)) = text.cut_last('(') else fail Problem.no_times
   (times, some(label)) = tail.cut(')') else fail Problem.no_times
   words: Text = on_one_line(before).trim().trim_suffix(".").trim()
   if words.is_empty() { fail Problem.no_action }
+  if has_dash_in_wait(times) { fail Problem.dash_in_wait }
   (work, (wait, limit)) = parse_times(on_one_line(times))
 
   // In "knead (10 min) (wait 1 h)", the plan would leave no time for the kneading.
@@ -81,7 +96,7 @@ pub fn parse(text: Str) -> Action {
     fail Problem.two_times
   }
 
-  action = Action { words, work, wait, limit, makes: parse_name(label) }
+  action = Action { words, work, wait, limit, makes: parse_name(without_dashes(label)) }
   if action.has_too_little_time() { fail Problem.too_little_time }
   action
 }

@@ -9,6 +9,25 @@ pub data Bracket {
   top: Place,
   bottom: Int,               // This is the last line that it covers.
   label: List<Phrase> = [],  // This is what's written to its right, from the top down.
+  // These phrases of the label come after a lone dash that was left out.
+  dashed: Set<Size> = Set(),
+}
+
+// Stands for a line break in a label where a lone dash was taken for a leader.
+pub const dashed_break = "\n- "
+
+// Returns the label, with a line for each phrase.
+pub fn Bracket.text(self) -> Text {
+  var text = ""
+  for at, phrase in @label {
+    if at > 0 {
+      text.add(if @dashed.has(at) { dashed_break } else { "\n" })
+    }
+
+    text.add(phrase.text)
+  }
+
+  text
 }
 
 pub data Drawing {
@@ -29,20 +48,22 @@ table mark_for(word: Str) -> Mark? {
 // Dashes may lead the eye to a bracket, and mean nothing.
 fn without_leaders(word: Str) -> Str { unicode.trim_where(word, c => c is '-' | '─') }
 
+fn is_not_leader(word: Phrase) -> Bool { not without_leaders(word.text).is_empty() }
+
+fn is_lone_dash(word: Phrase) -> Bool { word.text is "-" | "─" }
+
 // Says whether a word has a mark stuck to it, as "butter]" does.
 fn hides_mark(word: Str) -> Bool { word.char_list().any(c => c is '\\' | '|' | '│'..='╿') }
 
 // A mark and the words that follow it, up to the next mark. A line's first cell has no mark.
 data Cell { place: Place, mark: Mark?, words: List<Phrase> = [] }
 
-// Returns the cell's words without the leaders around them, or none if that leaves nothing.
-fn Cell.phrase(self) -> Phrase? {
-  first = try @words.find_where(word => not without_leaders(word.text).is_empty())
-  last = try @words.find_last_where(word => not without_leaders(word.text).is_empty())
-  Phrase {
-    place: @words[first].place,
-    text: @words[first..last + 1].map(word => word.text).join(" "),
-  }
+// Returns the leaders that the cell begins with, the words between, and the leaders that end it.
+fn Cell.split_leaders(self) -> ([Phrase], Phrase?, [Phrase]) {
+  first = @words.find_where(is_not_leader) else return (@words, none, [])
+  last = @words.find_last_where(is_not_leader) else return (@words, none, [])
+  text = @words[first..last + 1].map(word => word.text).join(" ")
+  (@words[..first], Phrase { place: @words[first].place, text }, @words[last + 1..])
 }
 
 fn split_words(line: Int, text: Str) -> List<Phrase> {
@@ -92,8 +113,9 @@ fn check_characters(line: Int, text: Str) {
 
 // `open` maps a column to the position of the bracket that's being drawn there.
 fn Drawing.add_cell(edit self, edit open: Map<Int, Size>, cell: Cell) {
+  (before, words, after) = cell.split_leaders()
   mark = cell.mark else {
-    if cell.phrase() is some(phrase) { @margin.push(phrase) }
+    if words is some(phrase) { @margin.push(phrase) }
     return
   }
 
@@ -105,8 +127,11 @@ fn Drawing.add_cell(edit self, edit open: Map<Int, Size>, cell: Cell) {
   }
 
   at = open.get(column) else fail Mistake { place: cell.place, problem: :no_top }
-  @brackets[at].bottom = cell.place.line
-  if cell.phrase() is some(phrase) { @brackets[at].label.push(phrase) }
+  edit bracket = @brackets[at]
+  bracket.bottom = cell.place.line
+  if before.any(is_lone_dash) { bracket.dashed.add(bracket.label.size) }
+  if words is some(phrase) { bracket.label.push(phrase) }
+  if after.any(is_lone_dash) { bracket.dashed.add(bracket.label.size) }
   if mark is :bottom | :single { _ = open.swap_remove(column) }
 }
 

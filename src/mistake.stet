@@ -13,6 +13,7 @@ pub table Problem   | message: Str {
   two_times         | "an action has one set of times, as in (2 min, wait 1 h): start a new bracket, or write a remark as (about 5 min)"
   too_little_time   | "this action's words give a longer time than its work and wait: put the time in the last parentheses, as in (1 min, wait 20 min)"
   bad_time          | "can't read these times: write them as in (2 min), (wait 1 h 30 min) or (30 s, wait 5 min)"
+  dash_in_wait      | "can't read these times: a dash at a line break is taken for a leader, so write the wait on one line"
   bad_limit         | "a wait's range goes from less to more, as in (wait 6-8 min); one length is (wait exactly 6 min)"
   part_of_second    | "a time has to be a whole number of seconds"
   time_too_long     | "a time can't be over 100 years"

@@ -77,7 +77,7 @@ fn Flow.new(margin: [Phrase]) -> Flow {
 // Adds the bracket's step, and puts its mixture in place of the strands that it takes.
 fn Flow.gather(edit self, bracket: Bracket) {
   start = bracket.label.first() else fail Mistake { place: bracket.top, problem: :no_action }
-  parsed = action.parse(bracket.label.map(phrase => phrase.text).join("\n")) catch problem {
+  parsed = action.parse(bracket.text()) catch problem {
     fail Mistake { place: start.place, problem }
   }
 

@@ -113,7 +113,8 @@ test "times that come before an action's last ones are refused, and not left out
 }
 
 test "a range of times is refused even if its line breaks at the dash" {
-  expect dish_of([`flour \ bake (wait 45 min -`, `water / 1 h)`]) == "1:9 bad_time"
+  expect dish_of([`flour \ bake (wait 45 min -`, `water / 1 h)`]) == "1:9 dash_in_wait"
+  expect dish_of([`flour \ bake (45 min -`, `water / 1 h)`]) == "1:9 bad_time"
 }
 
 test "a title or a comment may have any kind of space" {
