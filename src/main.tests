@@ -528,20 +528,22 @@ test "a yolk that's added to the eggs is pointed out, and isn't lost in a total"
 
 test "a second recipe is refused at its Serves line" with scenarios {
   with_tool(() => {
-    input = """
-      # Cake
-      Serves 8
-      200 g flour ] bake (1 min)
+    for serves in ["Serves 2", "Serves 2-3", "Serves 2 people"] {
+      input = """
+        # Cake
+        Serves 8
+        200 g flour ] bake (1 min)
 
-      # Soup
-      Serves 2
-      1 l stock ] heat (1 min) ] serve (1 min)
+        # Soup
+        {serves}
+        1 l stock ] heat (1 min) ] serve (1 min)
 
-      """
+        """
 
-    expect run_command("--serves 4", input: input) == CommandResult {
-      exit_code: 1,
-      stderr: "-:6:1: a file holds one recipe, with Serves at its top\nServes 2\n^\n",
+      expect run_command("--serves 4", input: input) == CommandResult {
+        exit_code: 1,
+        stderr: "-:6:1: a file holds one recipe, with Serves at its top\n{serves}\n^\n",
+      }
     }
   })
 }
