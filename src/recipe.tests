@@ -162,17 +162,25 @@ table Spot   | drawn: Str                                       | above: Int {
 
 type Indent = Int where 0 <= it <= 3
 
-test "a row that gives a count at the top is refused anywhere else, and no other row is" (
+test "a Serves line is read or refused at the top, and is always refused anywhere else" (
   count: Count,
   spot: Spot,
   indent: Indent,
 ) {
   word = "{each("Serves", "SERVES")}{each("", " ", ": ", ":", "\u{a0}  ")}"
   row = "{" ".repeat(indent)}{word}{count.written}"
-  expect (dish_of([row, "egg ] fry (1 s)"]) == "fry(egg)") == count.is_valid
+  expect dish_of([row, "egg ] fry (1 s)"])
+    == if count.is_valid { "fry(egg)" } else { "1:{indent + 1} bad_serves" }
+  expect dish_of([spot.drawn.replace("N", row)]) == "{spot.above + 1}:{indent + 1} late_serves"
+}
 
-  found = dish_of([spot.drawn.replace("N", row)])
-  expect found.starts_with("{spot.above + 1}:{indent + 1} ") == count.is_valid
+test "a row is refused as a later Serves line just if it's no ingredient at the top" (
+  count: Count,
+  spot: Spot,
+) {
+  row = "{each("serves", "Serves a crowd of", "- Serves", "Serve", "preserves", "2 serves")} {count.written}"
+  is_ingredient = (parse("{row}\negg ] fry (1 s)").rows.size == 2) catch _ { false }
+  expect dish_of([spot.drawn.replace("N", row)]).ends_with(" late_serves") == not is_ingredient
 }
 
 // Draws one bracket around an egg, with these lines beside it.
