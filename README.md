@@ -53,7 +53,7 @@ Ready at 0:09.
 ```
 
 ## Drawing a recipe
-- **The top** may have a `# Title` and a line such as `Serves 4`. A file holds one recipe, so such a `Serves` line is refused anywhere else. Later lines that start with `# ` are comments.
+- **The top** may have a `# Title` and a line such as `Serves 4`. A file holds one recipe, so a row that begins with `Serves`, whatever its capitals and whatever follows, is refused anywhere else, or beside a bracket. A second recipe that has no such line, or says `Makes 12`, isn't noticed. Later lines that start with `# ` are comments.
 - **Ingredients** go down the left, one to a line, as in `1 1/2 cups flour, sifted`. An amount can be `2`, `0.75`, `3/4`, `1½`, `1 and 1/2` or `1 & 1/2`, or a range such as `2-3`, `2 to 3` or `2 or 3`, or be left out.
 - **A comma ends the name,** and the rest is a note, unless the word just before it is a describing word. That's one that ends in `less`, or in `ed` but not `eed`, or one of small, medium, large, extra-large, big, ripe, firm, soft, fresh, raw, cold, warm, hot, lean, thick, thin, whole, bone-in and skin-on, whatever its capitals. The name keeps such a comma, so twice `1 large, ripe banana, mashed` is `2 large, ripe bananas (mashed)`. No other word is known to describe: `1 juicy, ripe pear` and `1 juicy, ripe plum` are both named `juicy`, and are added up, so leave that comma out.
 - **Further amounts** may follow an amount in a measure, which is mg, g, kg, ml, l, tsp, tbsp, fl oz, oz, lb, cup, pint, quart or gallon. Each is in a measure too, and may be a range. It comes directly (`1 lb 4 oz apples`), after `plus`, `+`, `and` or `&` (`1 cup plus 2 tbsp sugar`), after `or` or a `/` with no spaces around it (`200g/7oz flour`, which is printed with `or`), or alone in parentheses, where it may begin with `about` (`1 cup (about 240 ml) milk`). All are scaled, but nothing is converted or carried, so twice `1 lb 12 oz` is `2 lb 24 oz`. Such an ingredient keeps its own line on the shopping list.

@@ -58,9 +58,7 @@ type Flow { rows: List<Row>, steps: List<Step> = [], strands: List<Strand> }
 fn Flow.new(margin: [Phrase]) -> Flow {
   var flow = Flow { rows: [], strands: [] }
   for at, phrase in margin {
-    if read_serves(phrase.text) is not none {
-      fail Mistake { place: phrase.place, problem: :late_serves }
-    }
+    if is_serves_line(phrase) { fail Mistake { place: phrase.place, problem: :late_serves } }
 
     parsed = ingredient.parse(phrase.text) catch problem {
       fail Mistake { place: phrase.place, problem }
@@ -147,6 +145,9 @@ fn read_title(text: Str) -> Text? {
   if title.is_empty() { none } else { title }
 }
 
+// Says whether it's meant as a Serves line, even if its count can't be read.
+fn is_serves_line(phrase: Phrase) -> Bool { phrase.text.bytes.starts_with_no_case_ascii("serves") }
+
 // Reads the count in a line such as "Serves 4".
 fn read_serves(text: Str) -> Fraction? {
   lower = text.lower_ascii()
@@ -159,7 +160,7 @@ fn read_serves(text: Str) -> Fraction? {
 fn take_serves(edit sketch: Drawing) -> Fraction? {
   phrase = try sketch.margin.first()
   if sketch.brackets.first() is some(first) and first.top.line <= phrase.place.line { return none }
-  if not phrase.text.bytes.starts_with_no_case_ascii("serves") { return none }
+  if not is_serves_line(phrase) { return none }
   serves = read_serves(phrase.text) else fail Mistake { place: phrase.place, problem: :bad_serves }
   _ = sketch.margin.remove(0)
   serves
