@@ -1075,3 +1075,37 @@ test "a wait whose range breaks at its dash is refused" with scenarios {
     }
   })
 }
+
+test "a later step doesn't call a food by a piece of its amount" with scenarios {
+  with_tool(() => {
+    input = [
+      `2 cans (400 g) tomatoes ] drain (1 min, wait 9 min)  \ simmer (1 min)`,
+      `2 T butter              ] melt (1 min, wait 8 min)   |`,
+      `1 cup or 2 sticks lard  ] soften (1 min, wait 7 min) /`,
+    ].join("\n")
+
+    expect run_command("", input: input) == CommandResult {
+      stdout: """
+        # Recipe
+
+        Takes 11 min, with 4 min hands-on.
+
+        ## Shopping list
+
+        - 2 cans (400 g) tomatoes
+        - 2 T butter
+        - 1 cup or 2 sticks lard
+
+        ## Instructions
+
+        1. [0:00] Drain 2 cans (400 g) tomatoes. Work for 1 min, then leave for 9 min, until 0:10.
+        2. [0:01] Meanwhile, melt 2 T butter. Work for 1 min, then leave for 8 min, until 0:10.
+        3. [0:02] Meanwhile, soften 1 cup or 2 sticks lard. Work for 1 min, then leave for 7 min, until 0:10.
+        4. [0:10] Simmer the tomatoes from step 1, the butter from step 2 and the mixture from step 3. Work for 1 min.
+
+        Ready at 0:11.
+
+        """,
+    }
+  })
+}
