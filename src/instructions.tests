@@ -76,3 +76,68 @@ test "seconds are shown for the limit of a step that's used, and of no other" {
   expect written([`egg ] crack (1 min) ] fry (2 min)`, `tea ] brew (wait up to 30 s)`]).last()
     == "Ready at 0:03."
 }
+
+// Returns what the second and third steps call a row, which has to be the same.
+fn later_name(row: Str) -> Text {
+  steps = written(["{row} ] mix (1 min) ] rest (1 min) ] serve (1 min)"])
+  name = steps[1].trim_prefix("2. [0:01] Rest ").trim_suffix(" from step 1. Work for 1 min.")
+  if steps[2] != "3. [0:02] Serve {name} from step 2. Work for 1 min." { panic("the name changed") }
+  name
+}
+
+test later_name {
+  "1 stick (1/2 cup) butter"    => "the butter"
+  "2 egg(s)"                    => "the egg"
+  "2 T of the butter"           => "the butter"
+  "2 T t c butter"              => "the t c butter"
+  "2 T of of butter"            => "the of butter"
+  "1 T-bone steak"              => "the T-bone steak"
+  "2 C flour"                   => "the C flour"
+  "2 tbs butter"                => "the tbs butter"
+  "1 tsp cream of tartar"       => "the cream of tartar"
+  "1 tsp five-spice, 2 pinches" => "the five-spice"
+  "1 cup (cold milk"            => "the (cold milk"
+  "1 cup (240 ml milk"          => "the mixture"
+  "juice of ½ lemon"            => "the mixture"
+}
+
+table Lead | text: Str            | is_left_out: Bool = true {
+  count    | "2"
+  cans     | "2 cans"
+  large    | "2 T"
+  small    | "2 t."
+  short    | "2 Tbs"
+  stopped  | "2 Tbs."
+  cup      | "2 c"
+  other    | "2 cups or 2 sticks" | false
+  slash    | "2 cups/½ block"     | false
+}
+
+table Remark | text: Str {
+  nothing    | ""
+  size       | " (400 g each)"
+  nested     | " (big (14 oz), ripe)"
+  two        | " (a) (b)"
+}
+
+type Name = List<(Remark, Bool)> where it.size <= 3
+
+test "a later step calls a food by its own words, or else the mixture" (
+  lead: Lead,
+  remark: Remark,
+  has_of: Bool,
+  name: Name,
+) {
+  food = name.map(((_, is_plum)) => if is_plum { "plum" } else { "jam" })
+  var row = "{lead.text}{remark.text}{if has_of { " of" } else { "" }}"
+  for at, (after, _) in name { row.add(" {food[at]}{after.text}") }
+  row.add(" (tinned)")
+
+  expect later_name(row)
+    == if lead.is_left_out and not food.is_empty() { "the {food.join(" ")}" } else { "the mixture" }
+
+  // The step that first takes it has all of it, and a name that's given is left alone.
+  named = written(["{row} ] mix (1 min) = T of 2 jams ] rest (1 min) ] serve (1 min)"])
+  expect named[0].ends_with(" {row.cut(' ').1 else ""}. Work for 1 min.".replace("cans of", "cans"))
+  expect named[1..3].all(step => step.contains(" the T of 2 jams from step "))
+}

@@ -207,7 +207,8 @@ def instructions(recipe, starts, factor):
         for source in step.inputs:
             if isinstance(source, Row):
                 said = ingredient(source.name, source.amounts, factor)
-                foods.append((said.split()[-1], said))
+                name = "mixture" if source.name.startswith("food-") else said.split()[-1]  # It has a numeral.
+                foods.append((name, said))
             elif source.has_food:
                 name = names[source.id]
                 foods.append((name, f"the {name} from step {numbers[source.id]}"))
