@@ -67,6 +67,7 @@ Ready at 0:09.
 - **A wait may have a limit,** so that nothing overcooks. Write a rising range, joined by a dash, `to` or `or`, as in `(1 min, wait 45 s to 1 min)` or `(wait 6-8 min)`. The first time may leave out its unit if the second has only one. `wait exactly 6 min` has both ends the same, `wait exactly 0 min` means "use it at once", and `wait up to 2 min` is `wait 0-2 min`. A plain wait has no limit, and work is always one length.
 - **A wait can't break at a lone dash,** since a dash that stands by itself at either end of a line is a leader. So `wait 0 min -` above `30 s` is refused, and so is `wait 0 min` above `- 30 s`. That goes for one `-` or `─` between any two parts of a wait. A longer leader, or a dash anywhere else in the action, is still left out, so `cut into 1 -` above `2 cm dice` loses its dash.
 - **A time in an action's words** can't be longer than its work and wait together, where a wait with a limit counts as its lower end, so `simmer for 20 min (1 min)` is refused. Write `simmer for 20 min (1 min, wait 20 min)`. Such a time is a number and then a unit of time as a whole word, with or without a space. `1 h 30 min` is one time, a range counts as its lower end, and separate times aren't added. A bare `s`, `m` or `d` isn't noticed, since `1M` is a piping tip. Nor is a time without numerals, such as `overnight`, or a remark in parentheses, such as `(up to 2 h)`.
+- **A later step calls a mixture** by the name that you gave it, as it's written, or else by its one food, or else "the mixture". From a food's name it leaves out every part in parentheses, then a first word `T`, `t`, `Tbs` or `c`, with or without a full stop, and then a first word `of`. So `2 cans (400 g) tomatoes` becomes "the tomatoes", and `2 T of butter` "the butter". If that leaves nothing, or a numeral, as `1 cup or 2 sticks butter` does, it says "the mixture". Other spellings, other units and numbers in words stay, as in "the knob of butter". The shopping list and the step that first takes the food have all of it.
 - **A bracket that gathers nothing** is a job such as heating the oven. The bracket that gathers it waits for it.
 - **The finished dish** is the rightmost bracket with food in it. Whatever doesn't reach it is listed as unused.
 

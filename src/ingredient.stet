@@ -4,6 +4,7 @@ import ./amount { Amount, Further }
 import ./mistake { Problem }
 import ./noun
 import ./number
+import ./remark
 
 pub data Ingredient {
   amount: Amount?,         // This is none for "salt, to taste".
@@ -62,6 +63,18 @@ pub fn Ingredient.counted_name(self) -> Text {
   }
 
   @name
+}
+
+// Returns the name without what's left of an amount in it, as in "(400 g) tomatoes" or "T of
+// butter". It's none if the food can't be told from its amount, as in "or 2 sticks butter".
+pub fn Ingredient.bare_name(self) -> Text? {
+  outside = remark.emptied(@counted_name()).replace("()", "")
+  all = outside.words().list()
+  var words = all[..]
+  if words.first()?.trim_suffix(".") is some("T" | "t" | "Tbs" | "c") { words = words[1..] }
+  if words.first() is some("of") { words = words[1..] }
+  name = words.join(" ")
+  if name.is_blank() or name.char_list().any(number.is_numeral) { none } else { name }
 }
 
 // Writes it for use in a sentence, where a comma would seem to start another ingredient.

@@ -8,7 +8,7 @@ import ./timetable { Slot, needs_seconds }
 
 data Input {
   line: Int,
-  name: Text,     // A mixture that's made of this alone keeps this name.
+  name: Text?,    // A mixture that's made of this alone keeps this name.
   mention: Text,  // This is how an instruction asks for it.
 }
 
@@ -96,7 +96,7 @@ fn trays_with_ingredients(recipe: Recipe, made: Plan) -> List<Tray> {
     step = row.enters else panic("an ingredient that's used enters a step")
     trays[step].inputs.push(Input {
       line: row.line,
-      name: row.ingredient.counted_name(),
+      name: row.ingredient.bare_name(),
       mention: row.ingredient.text(),
     })
   }
@@ -109,9 +109,9 @@ fn pass_on(edit trays: [Tray], recipe: Recipe, slot: Slot, number: Int) {
   step = recipe.steps[slot.step]
   next = step.enters else return
   if not step.has_food { return trays[next].preparations.push("{number}") }
-  name: Text = step.action.makes
-    else if trays[slot.step].inputs is [only] { only.name } else { "mixture" }
-  mention = "{sentence.definite(name)} from step {number}"
+  name: Text? = step.action.makes
+    else if trays[slot.step].inputs is [only] { only.name } else { none }
+  mention = "{sentence.definite(name else "mixture")} from step {number}"
   trays[next].inputs.push(Input { line: step.place.line, name, mention })
 }
 

@@ -3,6 +3,7 @@ import unicode
 import ./fraction { Fraction }
 import ./joint
 import ./number
+import ./remark
 import ./seconds
 
 // Only an action's words may have these. A month and a year are as short as they can be.
@@ -67,18 +68,6 @@ fn read_lower_end(text: Str, joints: [Str]) -> (Fraction, Str)? {
   read_time(text, joints, allows_bare: false)
 }
 
-// Empties each pair of parentheses. One that's never closed hides nothing.
-fn without_remarks(words: Str) -> Text {
-  var kept = "", openings = List<Size>()
-  for c in words.chars {
-    if c == ')' and openings.pop() is some(inside) { kept.truncate(inside) }
-    kept.push_char(c)
-    if c == '(' { openings.push(kept.size) }
-  }
-
-  kept
-}
-
 // Splits the text where its first number begins. That's at the point in ".5", but not in
 // "approx.5".
 fn split_at_number(text: Str) -> (Str, Str) {
@@ -89,7 +78,7 @@ fn split_at_number(text: Str) -> (Str, Str) {
 
 // Returns the seconds in each time that's outside parentheses.
 pub fn times(words: Str) -> List<Fraction> {
-  text = without_remarks(words)
+  text = remark.emptied(words)
   var found = List<Fraction>(), rest = text[..]
   loop {
     (before, start) = split_at_number(rest)
