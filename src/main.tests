@@ -1109,3 +1109,50 @@ test "a later step doesn't call a food by a piece of its amount" with scenarios 
     }
   })
 }
+
+test "a zero-width space isn't an ingredient, and doesn't stop one from being scaled"
+    with scenarios {
+  with_tool(() => {
+    input = [
+      "2\u{200b} eggs ] boil\u{2060} (1 min)",
+      "\u{200b}          ] wash up (5 min)\u{feff}",
+    ].join("\n")
+
+    expect run_command("--scale 2", input: input) == CommandResult {
+      stdout: """
+        # Recipe
+
+        Takes 1 min, with 1 min hands-on.
+
+        ## Unused: these never reach the finished dish
+
+        - the step "wash up", on line 2
+
+        ## Scaling
+
+        Amounts are multiplied by 2. Times, and numbers in the actions, are as written.
+
+        ## Shopping list
+
+        - 4 eggs
+
+        ## Instructions
+
+        1. [0:00] Boil 4 eggs. Work for 1 min.
+
+        Ready at 0:01.
+
+        """,
+    }
+  })
+}
+
+test "an action that can't be seen is refused" with scenarios {
+  with_tool(() => {
+    for (unseen, column) in [("\u{200b}", 11), ("\u{200d}", 10), ("\u{ad}", 10)] {
+      refused = run_command("", input: "2 eggs ] {unseen} (1 min)\n")
+      expect refused.exit_code == 1 and refused.stdout == ""
+      expect refused.stderr.starts_with("-:1:{column}: this bracket has no action")
+    }
+  })
+}
