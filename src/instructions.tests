@@ -141,3 +141,7 @@ test "a later step calls a food by its own words, or else the mixture" (
   expect named[0].ends_with(" {row.cut(' ').1 else ""}. Work for 1 min.".replace("cans of", "cans"))
   expect named[1..3].all(step => step.contains(" the T of 2 jams from step "))
 }
+
+test "a later step doesn't call a food by characters that can't be seen" {
+  expect later_name("2 T (big) {each("\u{200d}", "\u{ad}")}") == "the mixture"
+}

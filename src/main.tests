@@ -1156,3 +1156,43 @@ test "an action that can't be seen is refused" with scenarios {
     }
   })
 }
+
+table Ignored | text: Str {
+  space       | "\u{200b}"
+  joiner      | "\u{2060}"
+  order_mark  | "\u{feff}"
+}
+
+const pasted = [
+  `# Pancakes`,
+  `Serves 2`,
+  "",
+  `1 1/2 cups flour   \ mix (2 min, wait 5-9 min) ] fry _ for 3 min (3 min)`,
+  `# or rye           |`,
+  `2 large, ripe figs / = batter`,
+  `                   ] wash up (5 min)`,
+].join("\r\n")
+
+test "a recipe gets the same page or refusal with any of the three ignored characters in it" (
+  inserted: List<(u16, Ignored)>,
+) with scenarios {
+  with_tool(() => {
+    for plain in [pasted[..], pasted.replace("(3 min)", "(2 min)")[..]] {
+      var text = copy plain
+      for (at, ignored) in inserted.sorted_by(((at, _)) => -(Int(at) % (plain.size + 1))) {
+        text.insert(Int(at) % (plain.size + 1), ignored.text)
+      }
+
+      expect run_command("--serves 3", input: text) == run_command("--serves 3", input: plain)
+    }
+  })
+}
+
+test "they're ignored in every place at once" with scenarios {
+  with_tool(() => {
+    ignored = each(Ignored.all).text
+    text = ignored + pasted.char_list().map(c => "{c}{ignored}").join("")
+    printed = run_command("--serves 3", input: text)
+    expect printed == run_command("--serves 3", input: pasted) and printed.exit_code == 0
+  })
+}

@@ -265,3 +265,39 @@ test "a range may break at a dash that's never taken for a leader" {
   (above, below) = each(("0 min-", "30 s"), ("0 min", "-30 s"), ("0 min –", "30 s"))
   expect action_in(["boil (wait {above}", "{below})"]) == "boil; 0; 0-30; "
 }
+
+table Unseen  | text: Str {
+  joiner      | "\u{200d}"
+  non_joiner  | "\u{200c}"
+  soft_hyphen | "\u{ad}"
+  times       | "\u{2062}"
+  selector    | "\u{fe0f}"
+  filler      | "\u{3164}"
+  tag         | "\u{e0020}"
+  anchor      | "\u{fff9}"
+  braille     | "\u{2800}"
+}
+
+// Each has some characters at N.
+table Blank | drawn: Str                      | refusal: Str {
+  margin    | "egg ] fry (1 s)\n  N"          | "2:3 unseen_name"
+  gathered  | "N ] fry (1 s)"                 | "1:1 unseen_name"
+  counted   | "2 N ] fry (1 s)"               | "1:1 unseen_name"
+  measured  | "2 cups of N, cold ] fry (1 s)" | "1:1 unseen_name"
+  words     | "egg ] N (1 s)"                 | "1:7 no_action"
+  sentence  | "egg ] N. (1 s)"                | "1:7 no_action"
+  two_lines | "egg \\ N\n    / N (1 s)"       | "1:7 no_action"
+  name      | "egg ] fry (1 s) = N"           | "1:7 bad_label"
+}
+
+test "an ingredient, an action or a name is refused just if none of it can be seen" (
+  first: Unseen,
+  more: List<(Bool, Unseen)>,
+) {
+  unseen = first.text
+    + more.map(((has_space, next)) => "{if has_space { " " } else { "" }}{next.text}").join("")
+  for blank in Blank.all {
+    expect dish_of([blank.drawn.replace("N", unseen)]) == blank.refusal
+    expect parse(blank.drawn.replace("N", "{unseen}é{unseen}")) succeeds
+  }
+}
