@@ -20,6 +20,7 @@ SPEC.md is a short brief. These are the answers that the program takes.
 11. Without `--work`, every page is as it was before that option, and comes as quickly.
 12. Ingredients whose names differ are never added up. README.md says which comma ends a name.
 13. Only a name follows an action's times, and it never hides a time, in the forms that README.md gives.
+14. A recipe gets the same page with or without U+200B, U+2060 and U+FEFF.
 
 ## Other rules
 - Among the orders that the search tries, the one that has the dish ready soonest wins. Each step is then put off as long as the dish and the limits allow, so that food doesn't stand and the oven isn't heated hours early.
@@ -40,6 +41,7 @@ SPEC.md is a short brief. These are the answers that the program takes.
 - A mixture can't be split between two brackets, and two brackets can't tie for the finished dish. Both are refused.
 - A second recipe in a file is refused only by its `Serves` line. If it has none, the page has the first one's title and `Serves`, and the dish that's furthest right. The other dish is listed as unused.
 - Tabs and control characters are refused. Columns are counted as a terminal shows them.
+- The invisible characters are Unicode's default-ignorable and format characters, and the blank braille pattern, U+2800. A refusal shows its line without the three that are ignored.
 - An amount that could be misread is refused, such as `1,5 l`, `1-1/2 cups`, `1 500 g`, `1 ¹⁄₂ cups`, or a dashed range before a container, as in `2-15 oz cans`. So is one that's followed straight away by an `and`, `&`, `plus` or `+` that brings neither its fraction nor a further amount.
 - A unit with nothing after it, as in `4 cloves` or `200 g`, is taken for the name.
 - The words in an amount may be in capitals. Only an ingredient's number may be written as `1 and 1/2`: the times in parentheses, an option or the `Serves` line may not.

@@ -70,6 +70,7 @@ Ready at 0:09.
 - **A later step calls a mixture** by the name that you gave it, as it's written, or else by its one food, or else "the mixture". From a food's name it leaves out every part in parentheses, then a first word `T`, `t`, `Tbs` or `c`, with or without a full stop, and then a first word `of`. So `2 cans (400 g) tomatoes` becomes "the tomatoes", and `2 T of butter` "the butter". If that leaves nothing, or a numeral, as `1 cup or 2 sticks butter` does, it says "the mixture". Other spellings, other units and numbers in words stay, as in "the knob of butter". The shopping list and the step that first takes the food have all of it.
 - **A bracket that gathers nothing** is a job such as heating the oven. The bracket that gathers it waits for it.
 - **The finished dish** is the rightmost bracket with food in it. Whatever doesn't reach it is listed as unused.
+- **Invisible characters** often come with pasted text. U+200B, U+2060 and U+FEFF are ignored wherever they stand. An ingredient's name, an action or a mixture's name that's made only of others, such as U+200D or U+00AD, is refused. Anywhere else those others are kept, and count as part of their word, so a name with a soft hyphen in it isn't added up with one that has none.
 
 ## Waits with limits
 ```text
@@ -135,6 +136,7 @@ These are only tested:
 - That every part of an amount is read, and printed scaled in each place. That's tested on random amounts in all the forms above.
 - That no step is given less time than its words state. That's checked for each action as it's read, and again if `--work` changes it. The check is tested on random wordings, and only notices the forms under "Drawing a recipe".
 - That only a name follows an action's times, and that it states no time. That's checked for each action as it's read, and the check is tested on random line breaks and wordings.
+- That the three ignored characters change no page, wherever they stand, and that what's made only of other invisible ones is refused.
 - That fractions are in lowest terms.
 - That a plan without limits is quick. It's compared with every possible order for random recipes of up to seven steps. The search has a fixed budget, so a recipe of more than 10 steps may not get the very quickest plan. One of 15 steps is known to miss it by a minute.
 - That the search with limits finds a plan, and is right when it says that they clash. For random recipes of up to six steps, it's compared with every timetable in whole minutes: none is quicker, none puts a step off without bringing another forward, and a refusal is at a step that can't be reached though each of its inputs can. For larger ones, it's tested that there's a page if no step takes two inputs with limits, and that no step could be put off by itself.

@@ -2,6 +2,7 @@
 import unicode
 import ./drawing { dashed_break }
 import ./fraction
+import ./invisible
 import ./joint
 import ./mistake { Problem }
 import ./number
@@ -75,7 +76,7 @@ fn parse_name(label: Str) -> Text? {
   if label.is_blank() { return none }
   written = label.trim().strip_prefix("=") else fail Problem.bad_label
   (name, below) = written.trim().cut('\n')
-  if name.is_blank() { fail Problem.bad_label }
+  if invisible.looks_empty(name) { fail Problem.bad_label }
   if below is some(words) and not words.is_blank() { fail Problem.words_below_name }
   if not stated.times(name).is_empty() { fail Problem.time_in_name }
   name
@@ -83,11 +84,11 @@ fn parse_name(label: Str) -> Text? {
 
 // The text is a bracket's label, with its line breaks.
 pub fn parse(text: Str) -> Action {
-  if text.is_blank() { fail Problem.no_action }
+  if invisible.looks_empty(text) { fail Problem.no_action }
   (before, some(tail)) = text.cut_last('(') else fail Problem.no_times
   (times, some(label)) = tail.cut(')') else fail Problem.no_times
   words: Text = on_one_line(before).trim().trim_suffix(".").trim()
-  if words.is_empty() { fail Problem.no_action }
+  if invisible.looks_empty(words) { fail Problem.no_action }
   if has_dash_in_wait(times) { fail Problem.dash_in_wait }
   (work, (wait, limit)) = parse_times(on_one_line(times))
 

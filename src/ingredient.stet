@@ -1,6 +1,7 @@
 // One row's ingredient, such as "2 cups flour, sifted".
 import unicode
 import ./amount { Amount, Further }
+import ./invisible
 import ./mistake { Problem }
 import ./noun
 import ./number
@@ -48,6 +49,7 @@ pub fn parse(text: Str) -> Ingredient {
   (thing, note) = split_note(text)
   (quantity, further, name) = amount.read(thing)
   if name.is_empty() { fail Problem.no_name }
+  if invisible.looks_empty(name) { fail Problem.unseen_name }
   Ingredient { amount: quantity, further, name, note }
 }
 
@@ -74,7 +76,7 @@ pub fn Ingredient.bare_name(self) -> Text? {
   if words.first()?.trim_suffix(".") is some("T" | "t" | "Tbs" | "c") { words = words[1..] }
   if words.first() is some("of") { words = words[1..] }
   name = words.join(" ")
-  if name.is_blank() or name.char_list().any(number.is_numeral) { none } else { name }
+  if invisible.looks_empty(name) or name.char_list().any(number.is_numeral) { none } else { name }
 }
 
 // Writes it for use in a sentence, where a comma would seem to start another ingredient.

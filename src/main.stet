@@ -3,6 +3,7 @@ import cli
 import io
 import printf
 import ./fraction { Fraction }
+import ./invisible
 import ./mistake { Mistake }
 import ./number
 import ./page
@@ -76,7 +77,7 @@ fn main() -> u8 {
   }
 
   decoded = input.utf8() else return io.report(bad_recipe, "brackets: the recipe isn't UTF-8 text")
-  text = decoded.trim_prefix("\u{feff}")
+  text = invisible.without_ignored(decoded)
   parsed = recipe.parse(text) catch found { return refuse(options, text, found) }
 
   factor = options.factor(parsed) else return io.report(

@@ -8,6 +8,7 @@ pub table Problem   | message: Str {
   bad_range         | "a range goes from less to more, as in 2-3; one and a half is 1 1/2"
   two_numbers       | "there are two numbers in a row: write a size as in 2 cans (400 g) tomatoes"
   no_name           | "this ingredient has no name"
+  unseen_name       | "this ingredient has no name, only characters that can't be seen: delete them"
   no_action         | "this bracket has no action, such as: whisk (2 min)"
   no_times          | "this action has to end with its times, as in (2 min) or (2 min, wait 1 h)"
   two_times         | "an action has one set of times, as in (2 min, wait 1 h): start a new bracket, or write a remark as (about 5 min)"
