@@ -339,6 +339,22 @@ def check_long_amount(pairs):
         assert f"\n- {milk}\n" in page and f"] Warm {milk}. " in page
 
 
+def check_long_name(count):
+    """A name may have any number of commas, remarks and ignored characters."""
+    name = "large, ripe," * count + " banana"
+    text = f"1 {name} ] mash (1 min) ] rest (1 min)"
+    page = run("\u200b".join(text), "--scale", "2")
+    assert f"\n- 2 {name}s\n" in page and f"] Rest the {name}s from step 1. " in page
+    page = run("2 T " + "(1 (oz)) " * count + "of butter ] melt (1 min) ] cool (1 min)")
+    assert "] Cool the butter from step 1. " in page
+
+
+def check_tall_action(count):
+    """An action may have any number of lines, and its leaders are left out."""
+    page = run("egg \\ boil\n" + "    | - well -\n" * count + "    / (wait 1 h 30 min) = lunch")
+    assert f"] Boil egg{' well' * count}. Leave for 1 h 30 min, " in page
+
+
 def check_crowd(count, verdict):
     """The first mixture would wait a minute too long, and only trying every order shows that."""
     marks = ["\\ serve (1 min)"] + ["|"] * (count - 2) + ["/"]
@@ -361,5 +377,7 @@ check(0, height=12_600)  # A fifth of the lines are blank, which leaves over 10,
 check(0, height=12_600, max_limited=1)
 check(0, height=12_600, max_limited=1, pace=Fraction(2, 3))
 check_long_amount(pairs=50_000)
+check_long_name(100_000)
+check_tall_action(100_000)
 check_crowd(9, "one cook")
 check_crowd(19, "gave up")
