@@ -4,7 +4,6 @@
 SPEC.md is a short brief. These are the answers that the program takes.
 - **How is a bracket typed?** With `\` at its top, `|` down its side and `/` at its bottom, or `]` for one row. The action and its times stand to its right.
 - **Which mixture is the finished dish,** if the brackets don't all join up? The one that's furthest right. The rest is reported as unused, and is neither bought nor cooked.
-- **What if `--work` would leave a step less time than its own words state?** Half of `knead for 10 min (10 min)` would read "Knead for 10 min. Work for 5 min." The ticket doesn't name rule 7, so the rule wins, and the recipe is refused at that step, as it is if those times are typed. The other choice is to shorten such a step only as far as its words allow, and to say so on the page.
 
 ## Rules that must always hold
 1. Every ingredient reaches the finished dish, or I'm told that it's unused.
@@ -15,9 +14,9 @@ SPEC.md is a short brief. These are the answers that the program takes.
 6. A drawing that can't be read is refused, with the place of the mistake. It's never guessed at.
 7. No step is given less time than its own words state, in the forms that README.md gives, with or without `--work`.
 8. No page has a step start after the limit of one of its inputs, however large the recipe.
-9. A recipe with no limits gets the same page as it did before waits could have them, and as quickly.
+9. A recipe with no limits gets the same page as it would if waits couldn't have them, and as quickly.
 10. `--work` never changes an amount, a wait or a limit.
-11. Without `--work`, every page is as it was before that option, and comes as quickly.
+11. Without `--work`, every page is as it would be if there were no such option, and comes as quickly.
 12. Ingredients whose names differ are never added up. README.md says which comma ends a name.
 13. Only a name follows an action's times, and it never hides a time, in the forms that README.md gives.
 14. A recipe gets the same page with or without U+200B, U+2060 and U+FEFF.

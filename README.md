@@ -129,10 +129,11 @@ The proofs stop at these places:
 - On the page, they cover the times, the `Serves` count and how a fraction is written. They don't cover the rest of the wording, the Unused and Scaling sections, or how the parts are put together.
 
 These are only tested:
-- Reading the drawing, its numbers, its times and the options, and refusing what can't be read.
+- Reading the drawing, its numbers, its times and the options, and refusing what can't be read, such as a later `Serves` line or a wait that breaks at a dash.
 - Where a name ends, and which names match. That's tested on each describing word, and on random foods with and without commas.
 - Finding the numbers in a name or a note, that the shopping list adds up all that it can, and the notes on a total.
 - Putting the page together: that it's made with the options' factors, that the list is given the used ingredients, that the unused ones are printed, that each instruction names its inputs, and all the wording. A script checks the rules on the printed page and compares every line with a model, for random recipes of up to 10,000 ingredients. Those have limits, unused steps, jobs without food, times in seconds and ingredients that share a name, and are run with and without `--work`.
+- What a later step calls a food. That's tested on random rows with spoons, other amounts and parentheses.
 - That every part of an amount is read, and printed scaled in each place. That's tested on random amounts in all the forms above.
 - That no step is given less time than its words state. That's checked for each action as it's read, and again if `--work` changes it. The check is tested on random wordings, and only notices the forms under "Drawing a recipe".
 - That only a name follows an action's times, and that it states no time. That's checked for each action as it's read, and the check is tested on random line breaks and wordings.
