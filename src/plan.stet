@@ -1,5 +1,4 @@
-// Decides what's cooked and when. Rules 1 to 3 and 8 of NOTES.md are claimed here, of the whole
-// plan.
+// Decides what's cooked and when. Rules 1 to 3 of NOTES.md are claimed here, of the whole plan.
 import ./freshness
 import ./groups
 import ./limits
