@@ -1,12 +1,8 @@
+import ./helpers { adjusted }
 import ./mistake { Place }
-import ./number
-
-fn at_pace(drawn: Str, factor: Str) -> Recipe {
-  paced(recipe.parse(drawn), number.parse(factor) else panic("bad factor"))
-}
 
 fn new_work(times: Str, factor: Str) -> Text {
-  seconds.text(at_pace("1 egg ] beat ({times})", factor).steps[0].action.work)
+  seconds.text(adjusted("1 egg ] beat ({times})", work: factor).steps[0].action.work)
 }
 
 test "work in whole minutes is rounded up to minutes, however it's written" {
@@ -47,9 +43,9 @@ test "the first used step whose work is too long is blamed, and never an unused 
     `1 egg  ] beat (1 min) ] fry (200 days) ] serve (200 days)`,
   ].join("\n")
 
-  expect at_pace(drawn, "150").steps.map(step => step.action.work)
+  expect adjusted(drawn, work: "150").steps.map(step => step.action.work)
     == [300 * 86_400, 150 * 60, 30_000 * 86_400, 30_000 * 86_400]
-  expect at_pace(drawn, "200") fails Mistake {
+  expect adjusted(drawn, work: "200") fails Mistake {
     place: Place { line: 2, column: 25 },
     problem: :work_too_long,
   }
@@ -57,24 +53,24 @@ test "the first used step whose work is too long is blamed, and never an unused 
 
 test "amounts, waits and limits stay as written" {
   drawn = "Serves 2\n1 1/2 cups rice ] boil (WORK, wait 12-14 min) = base ] rest (wait 90 s)"
-  expect at_pace(drawn.replace("WORK", "3 min"), "1.5")
+  expect adjusted(drawn.replace("WORK", "3 min"), work: "1.5")
     == recipe.parse(drawn.replace("WORK", "5 min"))
 }
 
 test "a used step isn't left with less time than its words state" {
-  expect at_pace("dough ] knead for 10 min (10 min)", "0.9") fails Mistake {
+  expect adjusted("dough ] knead for 10 min (10 min)", work: "0.9") fails Mistake {
     place: Place { line: 1, column: 9 },
     problem: :work_too_short,
   }
 
   // The rounding, a wait, a range or a remark leaves enough time, and an unused step needs none.
-  expect at_pace("dough ] knead for 10 min (10 min)", "0.91") succeeds
-  expect at_pace("stock ] simmer for 20 min (2 min, wait 20 min)", "1/2") succeeds
-  expect at_pace("dough ] knead for 5-10 min (10 min)", "1/2") succeeds
-  expect at_pace("dough ] knead (about 10 min) (10 min)", "1/2") succeeds
-  expect at_pace(
+  expect adjusted("dough ] knead for 10 min (10 min)", work: "0.91") succeeds
+  expect adjusted("stock ] simmer for 20 min (2 min, wait 20 min)", work: "1/2") succeeds
+  expect adjusted("dough ] knead for 5-10 min (10 min)", work: "1/2") succeeds
+  expect adjusted("dough ] knead (about 10 min) (10 min)", work: "1/2") succeeds
+  expect adjusted(
     "dough ] knead for 10 min (10 min)\negg ] beat (1 min) ] fry (9 min) ] serve (1 min)",
-    "1/2",
+    work: "1/2",
   ) succeeds
 }
 
@@ -99,9 +95,9 @@ test "a recipe comes out as if its brackets had been retyped, or is refused as t
   drawn = "2 eggs ] stir for {said} seconds (WORK s, wait {wait}-{wait + 600} s)"
   (before, after) = (drawn.replace("WORK", "{work}"), drawn.replace("WORK", "{retyped}"))
   if retyped + wait >= said {
-    expect at_pace(before, "{top}/{bottom}") == recipe.parse(after)
+    expect adjusted(before, work: "{top}/{bottom}") == recipe.parse(after)
   } else {
-    expect at_pace(before, "{top}/{bottom}") fails Mistake { problem: :work_too_short, .. }
+    expect adjusted(before, work: "{top}/{bottom}") fails Mistake { problem: :work_too_short, .. }
     expect recipe.parse(after) fails Mistake { problem: :too_little_time, .. }
   }
 }

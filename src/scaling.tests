@@ -1,8 +1,7 @@
-import ./number
+import ./helpers { adjusted }
 
 fn scale(row: Str, factor: Str) -> Text {
-  written = recipe.parse("{row} ] mix (1 min)")
-  scaled(written, number.parse(factor) else panic("bad factor")).rows[0].ingredient.text()
+  adjusted("{row} ] mix (1 min)", scale: factor).rows[0].ingredient.text()
 }
 
 test "a scaled quantity is an exact fraction" {
