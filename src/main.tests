@@ -11,8 +11,14 @@ const omelette = [
   `2 sprigs chives ] chop (1 min)`,
 ].join("\n")
 
-fn with_tool(scene: fn()) {
+pub fn with_tool(scene: fn()) {
   scenarios.run(main, autostart: false, files: [("omelette", omelette)], scene)
+}
+
+// Returns what the command gives for a mistake at this place in its standard input.
+pub fn refusal(input: Str, line: Int, column: Int, message: Str) -> CommandResult {
+  pointed_out = "{input.lines()[line - 1]}\n{"^".pad_start(column)}"
+  CommandResult { exit_code: 1, stderr: "-:{line}:{column}: {message}\n{pointed_out}\n" }
 }
 
 test "a recipe comes from a file or from standard input" with scenarios {
@@ -135,10 +141,8 @@ test "an amount that goes on in words is refused, scaled or not" with scenarios 
       ("--scale 2", "1 and a half cups oats ] toast (3 min)"),
       ("", "1 cup plus a tablespoon sugar ] melt (3 min)"),
     ] {
-      expect run_command(options, input: input) == CommandResult {
-        exit_code: 1,
-        stderr: "-:1:1: can't read this amount: write it as 2, 0.5, 1 1/2 or 2-3, followed by a space\n{input}\n^\n",
-      }
+      message = "can't read this amount: write it as 2, 0.5, 1 1/2 or 2-3, followed by a space"
+      expect run_command(options, input: input) == refusal(input, 1, 1, message)
     }
   })
 }
@@ -387,10 +391,9 @@ test "an action whose words give a longer time than its parentheses is refused" 
       "1 l stock ] simmer for 20 min (1 min) ] strain (1 min)",
       "1 kg beef ] braise for 1 h 30 min (1 min, wait 1 h) ] serve (1 min)",
     ] {
-      expect run_command("", input: input) == CommandResult {
-        exit_code: 1,
-        stderr: "-:1:13: this action's words give a longer time than its work and wait: put the time in the last parentheses, as in (1 min, wait 20 min)\n{input}\n            ^\n",
-      }
+      message = "this action's words give a longer time than its work and wait: "
+        + "put the time in the last parentheses, as in (1 min, wait 20 min)"
+      expect run_command("", input: input) == refusal(input, 1, 13, message)
     }
   })
 }
@@ -473,10 +476,8 @@ test "an amount that has a likelier meaning is refused, with how to write it" wi
       ("11/2 cups sugar ] melt (3 min)", "write 11/2 as 1 1/2, or as 5 1/2"),
       ("1 kg (1.000 g) flour ] sift (3 min)", "write 1.000 g as 1000 g, or as 1 g"),
     ] {
-      expect run_command("", input: input) == CommandResult {
-        exit_code: 1,
-        stderr: "-:1:1: this amount could be misread: {advice}\n{input}\n^\n",
-      }
+      message = "this amount could be misread: {advice}"
+      expect run_command("", input: input) == refusal(input, 1, 1, message)
     }
   })
 }
@@ -540,10 +541,8 @@ test "a second recipe is refused at its Serves line" with scenarios {
 
         """
 
-      expect run_command("--serves 4", input: input) == CommandResult {
-        exit_code: 1,
-        stderr: "-:6:1: a file holds one recipe, with Serves at its top\n{serves}\n^\n",
-      }
+      message = "a file holds one recipe, with Serves at its top"
+      expect run_command("--serves 4", input: input) == refusal(input, 6, 1, message)
     }
   })
 }
@@ -731,18 +730,17 @@ test "a job without food keeps its limit, which may need seconds" with scenarios
   })
 }
 
+const clash = "one cook can't keep the limits of the mixtures that meet here: "
+  + "try wider ranges, or fewer limits"
+
 test "limits that clash are refused where their mixtures meet" with scenarios {
   with_tool(() => {
-    rows = [
+    input = [
       `2 eggs         ] poach (2 min, wait exactly 3 min) \ serve (1 min)`,
       `2 slices bread ] toast (2 min, wait exactly 4 min) /`,
-    ]
+    ].join("\n")
 
-    expect run_command("", input: rows.join("\n")) == CommandResult {
-      exit_code: 1,
-      stderr: "-:1:54: one cook can't keep the limits of the mixtures that meet here: "
-        + "try wider ranges, or fewer limits\n{rows[0]}\n{" ".repeat(53)}^\n",
-    }
+    expect run_command("", input: input) == refusal(input, 1, 54, clash)
   })
 }
 
@@ -939,11 +937,7 @@ test "limits that only clash for a slower cook are refused" with scenarios {
     ].join("\n")
 
     expect run_command("", input: input).exit_code == 0
-    expect run_command("--work 2", input: input) == CommandResult {
-      exit_code: 1,
-      stderr: "-:1:47: one cook can't keep the limits of the mixtures that meet here: "
-        + "try wider ranges, or fewer limits\n{input.lines()[0]}\n{" ".repeat(46)}^\n",
-    }
+    expect run_command("--work 2", input: input) == refusal(input, 1, 47, clash)
   })
 }
 
@@ -951,17 +945,12 @@ test "work that would be too long, or too short for its words, is refused at its
     with scenarios {
   with_tool(() => {
     input = "dough ] knead for 10 min (10 min)"
-    expect run_command("--work 5256001", input: input) == CommandResult {
-      exit_code: 1,
-      stderr: "-:1:9: a time can't be over 100 years, and this step's work would be: "
-        + "use a smaller --work\n{input}\n        ^\n",
-    }
+    too_long = "a time can't be over 100 years, and this step's work would be: use a smaller --work"
+    expect run_command("--work 5256001", input: input) == refusal(input, 1, 9, too_long)
 
-    expect run_command("--work 1/2", input: input) == CommandResult {
-      exit_code: 1,
-      stderr: "-:1:9: this action's words give a longer time than its work and wait would be: "
-        + "use a larger --work, or write the time as a remark, as in (about 10 min)\n{input}\n        ^\n",
-    }
+    too_short = "this action's words give a longer time than its work and wait would be: "
+      + "use a larger --work, or write the time as a remark, as in (about 10 min)"
+    expect run_command("--work 1/2", input: input) == refusal(input, 1, 9, too_short)
   })
 }
 
@@ -1049,30 +1038,23 @@ test "a name keeps its comma in the plural, and in a later step" with scenarios 
 
 test "words below a mixture's name are refused, and so is a time in it" with scenarios {
   with_tool(() => {
-    top = `200 g flour \ mix (2 min) = batter`
-    expect run_command("", input: "{top}\n2 eggs      / then chill for 30 min\n") == CommandResult {
-      exit_code: 1,
-      stderr: "-:1:15: a mixture's name stands on one line, with no words below it: "
-        + "give any further action its own bracket\n{top}\n              ^\n",
-    }
+    below = "200 g flour \\ mix (2 min) = batter\n2 eggs      / then chill for 30 min\n"
+    words_below = "a mixture's name stands on one line, with no words below it: "
+      + "give any further action its own bracket"
+    expect run_command("", input: below) == refusal(below, 1, 15, words_below)
 
     input = "2 eggs ] mix (2 min) = batter, then chill for 30 min"
-    expect run_command("", input: input) == CommandResult {
-      exit_code: 1,
-      stderr: "-:1:10: a mixture's name can't state a time: "
-        + "give any further action its own bracket\n{input}\n         ^\n",
-    }
+    time_in_name = "a mixture's name can't state a time: give any further action its own bracket"
+    expect run_command("", input: input) == refusal(input, 1, 10, time_in_name)
   })
 }
 
 test "a wait whose range breaks at its dash is refused" with scenarios {
   with_tool(() => {
-    top = `2 eggs \ boil (1 min, wait 0 min -`
-    expect run_command("", input: "{top}\n1 leek / 30 s)\n") == CommandResult {
-      exit_code: 1,
-      stderr: "-:1:10: can't read these times: a dash at a line break is taken for a leader, "
-        + "so write the wait on one line\n{top}\n         ^\n",
-    }
+    input = "2 eggs \\ boil (1 min, wait 0 min -\n1 leek / 30 s)\n"
+    message = "can't read these times: "
+      + "a dash at a line break is taken for a leader, so write the wait on one line"
+    expect run_command("", input: input) == refusal(input, 1, 10, message)
   })
 }
 
