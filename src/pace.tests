@@ -1,4 +1,6 @@
+import server/scenarios { CommandResult, run_command }
 import ./helpers { adjusted }
+import ./main { refusal, with_tool }
 import ./mistake { Place }
 
 fn new_work(times: Str, factor: Str) -> Text {
@@ -100,4 +102,121 @@ test "a recipe comes out as if its brackets had been retyped, or is refused as t
     expect adjusted(before, work: "{top}/{bottom}") fails Mistake { problem: :work_too_short, .. }
     expect recipe.parse(after) fails Mistake { problem: :too_little_time, .. }
   }
+}
+
+// These tests run the command with --work.
+
+pub const rice_and_onion = [
+  `200 g rice ] boil (1 min, wait 12 min) \ serve (1 min)`,
+  `1 onion    ] chop (4 min)              /`,
+].join("\n")
+
+test "a slower cook's plan is made from the new work, and the same waits" with scenarios {
+  with_tool(() => {
+    expect run_command("--work 2", input: rice_and_onion) == CommandResult {
+      stdout: """
+        # Recipe
+
+        Takes 16 min, with 12 min hands-on.
+
+        ## Scaling
+
+        Work is multiplied by 2, and rounded up. Waits, and numbers in the actions, are as written.
+
+        ## Shopping list
+
+        - 200 g rice
+        - 1 onion
+
+        ## Instructions
+
+        1. [0:00] Boil 200 g rice. Work for 2 min, then leave for 12 min, until 0:14.
+        2. [0:06] Meanwhile, chop 1 onion. Work for 8 min.
+        3. [0:14] Serve the rice from step 1 and the onion from step 2. Work for 2 min.
+
+        Ready at 0:16.
+
+        """,
+    }
+  })
+}
+
+test "a quicker cook's work is rounded up, to minutes or to seconds" with scenarios {
+  with_tool(() => {
+    input = `2 apples, cored ] slice (5 min) ] chill (wait 10 min) ] dress (45 s) ] serve (1 min)`
+    expect run_command("--work 1/2", input: input) == CommandResult {
+      stdout: """
+        # Recipe
+
+        Takes 14 min 23 s, with 4 min 23 s hands-on.
+
+        ## Scaling
+
+        Work is multiplied by 1/2, and rounded up. Waits, and numbers in the actions, are as written.
+
+        ## Shopping list
+
+        - 2 apples (cored)
+
+        ## Instructions
+
+        1. [0:00:00] Slice 2 apples (cored). Work for 3 min.
+        2. [0:03:00] Chill the apples from step 1. Leave for 10 min, until 0:13:00.
+        3. [0:13:00] Dress the apples from step 2. Work for 23 s.
+        4. [0:13:23] Serve the apples from step 3. Work for 1 min.
+
+        Ready at 0:14:23.
+
+        """,
+    }
+  })
+}
+
+test "limits stay as written, and count from the end of the new work" with scenarios {
+  with_tool(() => {
+    input = [
+      `1 egg      ] boil (1 min, wait 6-7 min) ] peel (1 min, wait up to 2 min) \ serve (1 min)`,
+      `200 g pork ] fry (3 min)                                                 /`,
+    ].join("\n")
+
+    expect run_command("--work 3", input: input) == CommandResult {
+      stdout: """
+        # Recipe
+
+        Takes 24 min, with 18 min hands-on.
+
+        ## Scaling
+
+        Work is multiplied by 3, and rounded up. Waits, and numbers in the actions, are as written.
+
+        ## Shopping list
+
+        - 1 egg
+        - 200 g pork
+
+        ## Instructions
+
+        1. [0:00] Fry 200 g pork. Work for 9 min.
+        2. [0:09] Boil 1 egg. Work for 3 min, then leave for 6 min, until 0:18. Don't leave it past 0:19.
+        3. [0:18] Peel the egg from step 2. Work for 3 min. Don't leave it past 0:23.
+        4. [0:21] Serve the egg from step 3 and the pork from step 1. Work for 3 min.
+
+        Ready at 0:24.
+
+        """,
+    }
+  })
+}
+
+test "work that would be too long, or too short for its words, is refused at its step"
+    with scenarios {
+  with_tool(() => {
+    input = "dough ] knead for 10 min (10 min)"
+    too_long = "a time can't be over 100 years, and this step's work would be: use a smaller --work"
+    expect run_command("--work 5256001", input: input) == refusal(input, 1, 9, too_long)
+
+    too_short = "this action's words give a longer time than its work and wait would be: "
+      + "use a larger --work, or write the time as a remark, as in (about 10 min)"
+    expect run_command("--work 1/2", input: input) == refusal(input, 1, 9, too_short)
+  })
 }
