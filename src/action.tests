@@ -1,3 +1,6 @@
+import server/scenarios { CommandResult, run_command }
+import ./main { refusal, with_tool }
+
 test "an action has a working time, a waiting time or both" {
   expect parse(each("whisk (2 min)", "whisk. (2 min)"))
     == Action { words: "whisk", work: 120, wait: 0 }
@@ -252,4 +255,40 @@ test name_for {
   "batter, rest 0 min" => "time_in_name"
   "7-minute frosting"  => "7-minute frosting"
   "overnight oats"     => "overnight oats"
+}
+
+// These tests run the command.
+
+test "a limit that falls, or is too short for the action's words, is refused" with scenarios {
+  with_tool(() => {
+    falling = run_command("", input: "1 egg ] boil (1 min, wait 7-6 min) ] peel (1 min)\n")
+    expect falling.exit_code == 1 and falling.stdout == ""
+    expect falling.stderr.starts_with("-:1:9: a wait's range goes from less to more")
+
+    input = "1 kg potatoes ] roast for 25 min (wait 20-25 min) ] serve (1 min)\n"
+    short = run_command("", input: input)
+    expect short.exit_code == 1 and short.stdout == "" and short.stderr.contains("longer time")
+  })
+}
+
+test "words below a mixture's name are refused, and so is a time in it" with scenarios {
+  with_tool(() => {
+    below = "200 g flour \\ mix (2 min) = batter\n2 eggs      / then chill for 30 min\n"
+    words_below = "a mixture's name stands on one line, with no words below it: "
+      + "give any further action its own bracket"
+    expect run_command("", input: below) == refusal(below, 1, 15, words_below)
+
+    input = "2 eggs ] mix (2 min) = batter, then chill for 30 min"
+    time_in_name = "a mixture's name can't state a time: give any further action its own bracket"
+    expect run_command("", input: input) == refusal(input, 1, 10, time_in_name)
+  })
+}
+
+test "a wait whose range breaks at its dash is refused" with scenarios {
+  with_tool(() => {
+    input = "2 eggs \\ boil (1 min, wait 0 min -\n1 leek / 30 s)\n"
+    message = "can't read these times: "
+      + "a dash at a line break is taken for a leader, so write the wait on one line"
+    expect run_command("", input: input) == refusal(input, 1, 10, message)
+  })
 }

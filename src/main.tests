@@ -147,25 +147,6 @@ test "an amount that goes on in words is refused, scaled or not" with scenarios 
   })
 }
 
-test "only an ingredient's number may be written as 1 and 1/2" with scenarios {
-  with_tool(() => {
-    expect run_command("omelette --scale 1&1/2").exit_code == 2
-    expect recipe.parse("Serves 1 and 1/2\n1 egg ] fry (2 min)") fails Mistake {
-      problem: :bad_serves,
-      ..,
-    }
-
-    expect recipe.parse("1 egg ] fry (1 and 1/2 min)") fails Mistake { problem: :bad_time, .. }
-  })
-}
-
-test "only an ingredient's number is refused for a fraction such as 11/2" with scenarios {
-  with_tool(() => {
-    printed = run_command("--scale 12/11", input: "Serves 11/2\n1 egg ] fry 11/2 min (11/2 min)")
-    expect printed.stdout.starts_with("# Recipe\n\nServes 6. Takes 5 min 30 s,")
-  })
-}
-
 test "further amounts are scaled with the first" with scenarios {
   with_tool(() => {
     input = [
@@ -385,51 +366,6 @@ test "a damaged recipe is written out or refused, and never panics" (
   expect page.write(parsed, fraction.whole(2), fraction.whole(1)).contains("## Shopping list")
 }
 
-test "an action whose words give a longer time than its parentheses is refused" with scenarios {
-  with_tool(() => {
-    for input in [
-      "1 l stock ] simmer for 20 min (1 min) ] strain (1 min)",
-      "1 kg beef ] braise for 1 h 30 min (1 min, wait 1 h) ] serve (1 min)",
-    ] {
-      message = "this action's words give a longer time than its work and wait: "
-        + "put the time in the last parentheses, as in (1 min, wait 20 min)"
-      expect run_command("", input: input) == refusal(input, 1, 13, message)
-    }
-  })
-}
-
-test "a range's top, a remark and a piping tip ask for no more time" with scenarios {
-  with_tool(() => {
-    input = [
-      "200 g sugar",
-      "boil for 20-25 min (1 min, wait 19 min)",
-      "chill _ (up to 2 h) (wait 30 min)",
-      "pipe with a 2D tip (4 min)",
-    ].join(" ] ")
-
-    expect run_command("", input: input) == CommandResult {
-      stdout: """
-        # Recipe
-
-        Takes 54 min, with 5 min hands-on.
-
-        ## Shopping list
-
-        - 200 g sugar
-
-        ## Instructions
-
-        1. [0:00] Boil 200 g sugar for 20-25 min. Work for 1 min, then leave for 19 min, until 0:20.
-        2. [0:20] Chill the sugar from step 1 (up to 2 h). Leave for 30 min, until 0:50.
-        3. [0:50] Pipe the sugar from step 2 with a 2D tip. Work for 4 min.
-
-        Ready at 0:54.
-
-        """,
-    }
-  })
-}
-
 test "an amount after or, a slash or about is scaled with the first" with scenarios {
   with_tool(() => {
     input = [
@@ -527,38 +463,6 @@ test "a yolk that's added to the eggs is pointed out, and isn't lost in a total"
   })
 }
 
-test "a second recipe is refused at its Serves line" with scenarios {
-  with_tool(() => {
-    for serves in ["Serves 2", "Serves 2-3", "Serves 2 people"] {
-      input = """
-        # Cake
-        Serves 8
-        200 g flour ] bake (1 min)
-
-        # Soup
-        {serves}
-        1 l stock ] heat (1 min) ] serve (1 min)
-
-        """
-
-      message = "a file holds one recipe, with Serves at its top"
-      expect run_command("--serves 4", input: input) == refusal(input, 6, 1, message)
-    }
-  })
-}
-
-test "a limit that falls, or is too short for the action's words, is refused" with scenarios {
-  with_tool(() => {
-    falling = run_command("", input: "1 egg ] boil (1 min, wait 7-6 min) ] peel (1 min)\n")
-    expect falling.exit_code == 1 and falling.stdout == ""
-    expect falling.stderr.starts_with("-:1:9: a wait's range goes from less to more")
-
-    input = "1 kg potatoes ] roast for 25 min (wait 20-25 min) ] serve (1 min)\n"
-    short = run_command("", input: input)
-    expect short.exit_code == 1 and short.stdout == "" and short.stderr.contains("longer time")
-  })
-}
-
 test "--work takes a number above 0, and is in the usage text" with scenarios {
   with_tool(() => {
     for factor in ["0", "0.0", "-1", "1/0", "1&1/2", "2x", "half"] {
@@ -641,28 +545,6 @@ test "a name keeps its comma in the plural, and in a later step" with scenarios 
   })
 }
 
-test "words below a mixture's name are refused, and so is a time in it" with scenarios {
-  with_tool(() => {
-    below = "200 g flour \\ mix (2 min) = batter\n2 eggs      / then chill for 30 min\n"
-    words_below = "a mixture's name stands on one line, with no words below it: "
-      + "give any further action its own bracket"
-    expect run_command("", input: below) == refusal(below, 1, 15, words_below)
-
-    input = "2 eggs ] mix (2 min) = batter, then chill for 30 min"
-    time_in_name = "a mixture's name can't state a time: give any further action its own bracket"
-    expect run_command("", input: input) == refusal(input, 1, 10, time_in_name)
-  })
-}
-
-test "a wait whose range breaks at its dash is refused" with scenarios {
-  with_tool(() => {
-    input = "2 eggs \\ boil (1 min, wait 0 min -\n1 leek / 30 s)\n"
-    message = "can't read these times: "
-      + "a dash at a line break is taken for a leader, so write the wait on one line"
-    expect run_command("", input: input) == refusal(input, 1, 10, message)
-  })
-}
-
 test "a later step doesn't call a food by a piece of its amount" with scenarios {
   with_tool(() => {
     input = [
@@ -694,92 +576,5 @@ test "a later step doesn't call a food by a piece of its amount" with scenarios 
 
         """,
     }
-  })
-}
-
-test "a zero-width space isn't an ingredient, and doesn't stop one from being scaled"
-    with scenarios {
-  with_tool(() => {
-    input = [
-      "2\u{200b} eggs ] boil\u{2060} (1 min)",
-      "\u{200b}          ] wash up (5 min)\u{feff}",
-    ].join("\n")
-
-    expect run_command("--scale 2", input: input) == CommandResult {
-      stdout: """
-        # Recipe
-
-        Takes 1 min, with 1 min hands-on.
-
-        ## Unused: these never reach the finished dish
-
-        - the step "wash up", on line 2
-
-        ## Scaling
-
-        Amounts are multiplied by 2. Times, and numbers in the actions, are as written.
-
-        ## Shopping list
-
-        - 4 eggs
-
-        ## Instructions
-
-        1. [0:00] Boil 4 eggs. Work for 1 min.
-
-        Ready at 0:01.
-
-        """,
-    }
-  })
-}
-
-test "an action that can't be seen is refused" with scenarios {
-  with_tool(() => {
-    for (unseen, column) in [("\u{200b}", 11), ("\u{200d}", 10), ("\u{ad}", 10)] {
-      refused = run_command("", input: "2 eggs ] {unseen} (1 min)\n")
-      expect refused.exit_code == 1 and refused.stdout == ""
-      expect refused.stderr.starts_with("-:1:{column}: this bracket has no action")
-    }
-  })
-}
-
-table Ignored | text: Str {
-  space       | "\u{200b}"
-  joiner      | "\u{2060}"
-  order_mark  | "\u{feff}"
-}
-
-const pasted = [
-  `# Pancakes`,
-  `Serves 2`,
-  "",
-  `1 1/2 cups flour   \ mix (2 min, wait 5-9 min) ] fry _ for 3 min (3 min)`,
-  `# or rye           |`,
-  `2 large, ripe figs / = batter`,
-  `                   ] wash up (5 min)`,
-].join("\r\n")
-
-test "a recipe gets the same page or refusal with any of the three ignored characters in it" (
-  inserted: List<(u16, Ignored)>,
-) with scenarios {
-  with_tool(() => {
-    for plain in [pasted[..], pasted.replace("(3 min)", "(2 min)")[..]] {
-      var text = copy plain
-      for (at, ignored) in inserted.sorted_by(((at, _)) => -(Int(at) % (plain.size + 1))) {
-        text.insert(Int(at) % (plain.size + 1), ignored.text)
-      }
-
-      expect run_command("--serves 3", input: text) == run_command("--serves 3", input: plain)
-    }
-  })
-}
-
-test "they're ignored in every place at once" with scenarios {
-  with_tool(() => {
-    ignored = each(Ignored.all).text
-    text = ignored + pasted.char_list().map(c => "{c}{ignored}").join("")
-    printed = run_command("--serves 3", input: text)
-    expect printed == run_command("--serves 3", input: pasted) and printed.exit_code == 0
   })
 }

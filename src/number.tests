@@ -1,4 +1,8 @@
 import unicode
+import server/scenarios { run_command }
+import ./main { with_tool }
+import ./mistake { Mistake }
+import ./recipe
 
 type Positive = u32 where it > 0
 
@@ -30,4 +34,23 @@ test "a fraction glyph has the value that Unicode gives it" {
 test "what's printed reads back as the same number" (top: u64, bottom: Positive) {
   value = fraction.ratio(Nat.from_u64(top), Nat.from_u64(bottom))
   expect parse(value.text()) == value
+}
+
+test "only an ingredient's number may be written as 1 and 1/2" with scenarios {
+  with_tool(() => {
+    expect run_command("omelette --scale 1&1/2").exit_code == 2
+    expect recipe.parse("Serves 1 and 1/2\n1 egg ] fry (2 min)") fails Mistake {
+      problem: :bad_serves,
+      ..,
+    }
+
+    expect recipe.parse("1 egg ] fry (1 and 1/2 min)") fails Mistake { problem: :bad_time, .. }
+  })
+}
+
+test "only an ingredient's number is refused for a fraction such as 11/2" with scenarios {
+  with_tool(() => {
+    printed = run_command("--scale 12/11", input: "Serves 11/2\n1 egg ] fry 11/2 min (11/2 min)")
+    expect printed.stdout.starts_with("# Recipe\n\nServes 6. Takes 5 min 30 s,")
+  })
 }

@@ -1,3 +1,6 @@
+import server/scenarios { run_command }
+import ./main { refusal, with_tool }
+
 fn Recipe.nested(self, at: Size) -> Text {
   var inputs = @rows.filter(row => row.enters == at).map(row => row.ingredient.name)
   for earlier, step in @steps {
@@ -300,4 +303,24 @@ test "an ingredient, an action or a name is refused just if none of it can be se
     expect dish_of([blank.drawn.replace("N", unseen)]) == blank.refusal
     expect parse(blank.drawn.replace("N", "{unseen}é{unseen}")) succeeds
   }
+}
+
+test "a second recipe is refused at its Serves line" with scenarios {
+  with_tool(() => {
+    for serves in ["Serves 2", "Serves 2-3", "Serves 2 people"] {
+      input = """
+        # Cake
+        Serves 8
+        200 g flour ] bake (1 min)
+
+        # Soup
+        {serves}
+        1 l stock ] heat (1 min) ] serve (1 min)
+
+        """
+
+      message = "a file holds one recipe, with Serves at its top"
+      expect run_command("--serves 4", input: input) == refusal(input, 6, 1, message)
+    }
+  })
 }
