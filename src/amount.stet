@@ -4,42 +4,7 @@ import ./fraction { Fraction }
 import ./joint
 import ./mistake { Problem }
 import ./number
-
-// Units are never converted, so these are only spellings. An unlisted one is part of the name.
-// A measure is a unit of weight or volume.
-pub table Unit | is_measure: Bool | one: Str  | many: Str | others: Str = "" {
-  milligram    | true             | "mg"      | "mg"      | "milligram,milligrams"
-  gram         | true             | "g"       | "g"       | "gram,grams"
-  kilogram     | true             | "kg"      | "kg"      | "kilogram,kilograms"
-  milliliter   | true             | "ml"      | "ml"      | "milliliter,milliliters,millilitre,millilitres"
-  liter        | true             | "l"       | "l"       | "liter,liters,litre,litres"
-  teaspoon     | true             | "tsp"     | "tsp"     | "tsps,teaspoon,teaspoons"
-  tablespoon   | true             | "tbsp"    | "tbsp"    | "tbsps,tablespoon,tablespoons"
-  fluid_ounce  | true             | "fl oz"   | "fl oz"   | "fluid ounce,fluid ounces"
-  ounce        | true             | "oz"      | "oz"      | "ounce,ounces"
-  pound        | true             | "lb"      | "lb"      | "lbs,pound,pounds"
-  cup          | true             | "cup"     | "cups"
-  pint         | true             | "pint"    | "pints"
-  quart        | true             | "quart"   | "quarts"
-  gallon       | true             | "gallon"  | "gallons"
-  pinch        | false            | "pinch"   | "pinches"
-  dash         | false            | "dash"    | "dashes"
-  drop         | false            | "drop"    | "drops"
-  handful      | false            | "handful" | "handfuls"
-  bunch        | false            | "bunch"   | "bunches"
-  sprig        | false            | "sprig"   | "sprigs"
-  stalk        | false            | "stalk"   | "stalks"
-  head         | false            | "head"    | "heads"
-  clove        | false            | "clove"   | "cloves"
-  slice        | false            | "slice"   | "slices"
-  piece        | false            | "piece"   | "pieces"
-  sheet        | false            | "sheet"   | "sheets"
-  stick        | false            | "stick"   | "sticks"
-  can          | false            | "can"     | "cans"
-  tin          | false            | "tin"     | "tins"
-  jar          | false            | "jar"     | "jars"
-  packet       | false            | "packet"  | "packets"
-}
+import ./unit { Unit, starts_with_container }
 
 // `low` and `high` are equal unless it's a range, as in 2-3 cloves. Eggs and the like have no unit.
 pub data Amount { low: Fraction, high: Fraction, unit: Unit? }
@@ -50,12 +15,6 @@ pub type Link = direct | plus | alternative | parentheses | about
 
 // An amount that follows an ingredient's first one. Both are in measures.
 pub data Further { link: Link, amount: Amount }
-
-const containers: List<Str> = [
-  "bag", "bags", "bottle", "bottles", "box", "boxes", "can", "cans", "carton", "cartons",
-  "container", "containers", "jar", "jars", "pack", "packs", "package", "packages", "packet",
-  "packets", "pkg", "pkgs", "tin", "tins", "tub", "tubs",
-]
 
 data Figure { value: Fraction, written: Str }
 
@@ -105,24 +64,6 @@ fn read_count(text: Str) -> (Count, Str)? {
   (Count { low, top: none }, after)
 }
 
-fn can_follow_unit(rest: Str) -> Bool {
-  if rest.strip_prefix("/") is some(other) { return number.begins(other) }
-  (next, _) = rest.bytes.decode_char(0) else return true
-  next is ' ' | '(' | ')' | '+' | '&' or number.is_numeral(next)
-}
-
-fn read_unit(text: Str) -> (Unit, Str)? {
-  for unit in Unit.all {
-    for spelling in "{unit.one},{unit.many},{unit.others}".split(',') {
-      if spelling.is_empty() or not text.bytes.starts_with_no_case_ascii(spelling) { continue }
-      rest = text[spelling.size..].trim_prefix(".")
-      if can_follow_unit(rest) { return (unit, rest) }
-    }
-  }
-
-  none
-}
-
 fn read_link(text: Str) -> (Link, Str) {
   if joint.skip(text, joint.plus) is some(rest) { return (:plus, rest) }
   if (joint.skip(text, ["or"]) else text.strip_prefix("/")) is some(rest) {
@@ -139,8 +80,8 @@ fn read_link(text: Str) -> (Link, Str) {
 
 fn read_measured(text: Str) -> (Count, Unit, Str)? {
   (count, after) = try read_count(text)
-  (unit, rest) = try read_unit(after.trim_start())
-  if unit.is_measure { (count, unit, rest) } else { none }
+  (unit, rest) = try Unit.read(after.trim_start())
+  if unit.kind is :measure { (count, unit, rest) } else { none }
 }
 
 fn read_further(text: Str) -> (Further, Str)? {
@@ -165,7 +106,7 @@ fn check_nothing_added(rest: Str) {
 // "2-15 oz cans beans" means two cans, and would pass for a range. One in parentheses is a range.
 fn check_not_count_and_size(amounts: Str, name: Str) {
   has_dash = amounts.split(')').any(piece => piece.cut('(').0.char_list().any(c => c is '-' | '–'))
-  if has_dash and joint.skip(name, containers) is not none { fail Problem.two_numbers }
+  if has_dash and starts_with_container(name) { fail Problem.two_numbers }
 }
 
 // Splits a text such as "1 lb 4 oz flour" into its amount, if it has one, any further amounts, and
@@ -176,17 +117,17 @@ pub fn read(text: Str) -> (Amount?, List<Further>, Str) {
     return (none, [], text)
   }
 
-  with_unit = read_unit(after.trim_start())
+  with_unit = Unit.read(after.trim_start())
   first = count.amount(with_unit?.0)
   if with_unit is some((unit, after_unit)) {
     var further = List<Further>(), name = after_unit
-    while unit.is_measure and read_further(name) is some((next, after_next)) {
+    while unit.kind is :measure and read_further(name) is some((next, after_next)) {
       further.push(next)
       name = after_next
     }
 
     check_nothing_added(name)
-    if unit.is_measure {
+    if unit.kind is :measure {
       check_not_count_and_size(text[..text.size - name.size], name)
     }
 

@@ -46,7 +46,6 @@ test "or makes a range only between two numbers" {
 test "only a measure starts or continues an amount in several parts" {
   measure = each("mg,g,kg,ml,l,tsp,tbsp,fl oz,oz,lb,cup,pint,quart,gallon".split(',').list())
   expect parse("1 {measure} (1 {measure}) oil").name == "oil"
-  expect amount.Unit.all.count(unit => unit.is_measure) == 14
   expect parse("2 cans (400 g) tomatoes").name == "(400 g) tomatoes"
   expect parse("1 cup (2 sticks) butter").name == "(2 sticks) butter"
   expect reread("1lb4oz of apples") == "1 lb 4 oz apples"

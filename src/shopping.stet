@@ -1,10 +1,11 @@
 // Adds up the ingredients into a shopping list.
 import unicode
-import ./amount { Amount, Unit }
+import ./amount { Amount }
 import ./fraction
 import ./ingredient { Ingredient }
 import ./noun
 import ./number
+import ./unit { Unit }
 
 // What ingredients have to share, besides their name, to be added up.
 type Measure = by(Unit?) | alone(position: Size)
