@@ -1,10 +1,6 @@
-// How much of an ingredient there is: a number or a range, and a unit.
-import unicode
+// How much of an ingredient there is: a number or a range, and a unit. amount_reader.stet reads it.
 import ./fraction { Fraction }
-import ./joint
-import ./mistake { Problem }
-import ./number
-import ./unit { Unit, starts_with_container }
+import ./unit { Unit }
 
 // `low` and `high` are equal unless it's a range, as in 2-3 cloves. Eggs and the like have no unit.
 pub data Amount { low: Fraction, high: Fraction, unit: Unit? }
@@ -15,141 +11,6 @@ pub type Link = direct | plus | alternative | parentheses | about
 
 // An amount that follows an ingredient's first one. Both are in measures.
 pub data Further { link: Link, amount: Amount }
-
-data Figure { value: Fraction, written: Str }
-
-// "11/2" is how 1½ often pastes, and "1.000 g" is how many countries write a kilogram.
-fn Figure.checked(self, unit: Unit?) -> Fraction {
-  (digits, rest) = unicode.split_prefix_where(@written, c => c.is_digit())
-  has_slash = rest.starts_with("/") or rest.starts_with("\u{2044}")
-  if has_slash and digits.size >= 2 and @value.is_above(fraction.whole(1)) {
-    fail Problem.lost_space
-  }
-
-  if unit is some(:milligram | :gram | :milliliter)
-      and rest.strip_prefix(".")?.size == 3
-      and not fraction.whole(1).is_above(@value) {
-    fail Problem.thousands_point
-  }
-
-  @value
-}
-
-// A number or a range as it's written. It isn't checked until it's known to be an amount, since
-// "1 cup 00 flour" has a 0 in its name.
-data Count { low: Figure, top: Figure? }
-
-fn Count.amount(self, unit: Unit?) -> Amount {
-  low = @low.checked(unit)
-  if low.is_zero() { fail Problem.zero_amount }
-  top = @top else return Amount { low, high: low, unit }
-  high = top.checked(unit)
-  if not high.is_above(low) { fail Problem.bad_range }
-  Amount { low, high, unit }
-}
-
-// Each of these readers returns a value from the start of the text, and the text that follows it.
-
-fn read_figure(text: Str) -> (Figure, Str)? {
-  (value, rest) = try number.read_in_amount(text)
-  (Figure { value, written: text[..text.size - rest.size] }, rest)
-}
-
-fn read_count(text: Str) -> (Count, Str)? {
-  (low, after) = try read_figure(text)
-  if joint.skip(after, joint.range) is some(end) and read_figure(end) is some((top, rest)) {
-    return (Count { low, top }, rest)
-  }
-
-  (Count { low, top: none }, after)
-}
-
-fn read_link(text: Str) -> (Link, Str) {
-  if joint.skip(text, joint.plus) is some(rest) { return (:plus, rest) }
-  if (joint.skip(text, ["or"]) else text.strip_prefix("/")) is some(rest) {
-    return (:alternative, rest)
-  }
-
-  if joint.skip(text, ["("]) is some(inside) {
-    if joint.skip(inside, ["about"]) is some(rest) { return (:about, rest) }
-    return (:parentheses, inside)
-  }
-
-  (:direct, text.trim_start())
-}
-
-fn read_measured(text: Str) -> (Count, Unit, Str)? {
-  (count, after) = try read_count(text)
-  (unit, rest) = try Unit.read(after.trim_start())
-  if unit.kind is :measure { (count, unit, rest) } else { none }
-}
-
-fn read_further(text: Str) -> (Further, Str)? {
-  (link, start) = read_link(text)
-  (count, unit, tail) = try read_measured(start)
-
-  // In "1 cup plus 4 oz/1 stick butter", the slash brings no measure, so "4 oz/1" is left whole.
-  if link is :direct | :plus and tail.strip_prefix("/") is some(other) {
-    _ = try read_measured(other)
-  }
-
-  rest = if link is :parentheses | :about { try tail.trim_start().strip_prefix(")") } else { tail }
-  (Further { link, amount: count.amount(unit) }, rest)
-}
-
-// Checks what follows an amount. In "1 and a half cups", the rest of the amount would pass for the
-// name, and wouldn't be scaled.
-fn check_nothing_added(rest: Str) {
-  if joint.skip(rest, joint.plus) is not none { fail Problem.bad_amount }
-}
-
-// "2-15 oz cans beans" means two cans, and would pass for a range. One in parentheses is a range.
-fn check_not_count_and_size(amounts: Str, name: Str) {
-  has_dash = amounts.split(')').any(piece => piece.cut('(').0.char_list().any(c => c is '-' | '–'))
-  if has_dash and starts_with_container(name) { fail Problem.two_numbers }
-}
-
-// Splits a text such as "1 lb 4 oz flour" into its amount, if it has one, any further amounts, and
-// the rest. Its words have to be one space apart.
-pub fn read(text: Str) -> (Amount?, List<Further>, Str) {
-  (count, after) = read_count(text) else {
-    if number.begins(text) { fail Problem.bad_amount }
-    return (none, [], text)
-  }
-
-  with_unit = Unit.read(after.trim_start())
-  first = count.amount(with_unit?.0)
-  if with_unit is some((unit, after_unit)) {
-    var further = List<Further>(), name = after_unit
-    while unit.kind is :measure and read_further(name) is some((next, after_next)) {
-      further.push(next)
-      name = after_next
-    }
-
-    check_nothing_added(name)
-    if unit.kind is :measure {
-      check_not_count_and_size(text[..text.size - name.size], name)
-    }
-
-    // In "4 cloves" or "2 cup(s) milk", what looks like a unit is part of the name.
-    if not further.is_empty() or name.starts_with(" ") {
-      return (first, further, name.trim_start().trim_prefix("of "))
-    }
-  }
-
-  check_nothing_added(after)
-  if after.is_empty() { fail Problem.no_name }
-  rest = after.strip_prefix(" ") else fail Problem.bad_amount
-
-  // In "1 500 g flour" or "1 ⅐ cups oil", scaling only the 1 would give a wrong amount that looks
-  // right.
-  if number.begins(rest) {
-    (_, tail) = number.read_in_amount(rest) else fail Problem.bad_amount
-    if not tail.starts_with("-") { fail Problem.two_numbers }
-  }
-
-  (Amount { ..first, unit: none }, [], rest)
-}
 
 pub fn Amount.plus(self, other: Amount) -> Amount {
   require @unit == other.unit

@@ -1,6 +1,7 @@
 // One row's ingredient, such as "2 cups flour, sifted".
 import unicode
 import ./amount { Amount, Further }
+import ./amount_reader
 import ./invisible
 import ./mistake { Problem }
 import ./noun
@@ -47,7 +48,7 @@ fn split_note(text: Str) -> (Str, Str) {
 // The text's words have to be one space apart.
 pub fn parse(text: Str) -> Ingredient {
   (thing, note) = split_note(text)
-  (quantity, further, name) = amount.read(thing)
+  (quantity, further, name) = amount_reader.read(thing)
   if name.is_empty() { fail Problem.no_name }
   if invisible.looks_empty(name) { fail Problem.unseen_name }
   Ingredient { amount: quantity, further, name, note }
