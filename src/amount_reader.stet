@@ -88,8 +88,21 @@ fn read_further(text: Str) -> (Further, Str)? {
   (Further { link, amount: count.amount(unit) }, rest)
 }
 
-// Checks what follows an amount. In "1 and a half cups", the rest of the amount would pass for the
-// name, and wouldn't be scaled.
+// Reads what may follow a count: a unit, and if that's a measure, any further amounts.
+fn read_amounts(count: Count, text: Str) -> (Amount, List<Further>, Str) {
+  (unit, after_unit) = Unit.read(text.trim_start()) else return (count.amount(none), [], text)
+  first = count.amount(unit)
+  var further = List<Further>(), rest = after_unit
+  while unit.kind is :measure and read_further(rest) is some((next, after_next)) {
+    further.push(next)
+    rest = after_next
+  }
+
+  (first, further, rest)
+}
+
+// Checks what follows the amounts. In "1 and a half cups", the rest of the amount would pass for
+// the name, and wouldn't be scaled.
 fn check_nothing_added(rest: Str) {
   if joint.skip(rest, joint.plus) is not none { fail Problem.bad_amount }
 }
@@ -100,44 +113,42 @@ fn check_not_count_and_size(amounts: Str, name: Str) {
   if has_dash and starts_with_container(name) { fail Problem.two_numbers }
 }
 
+// Checks the name after a count that has no unit. In "1 500 g flour" or "1 ⅐ cups oil", scaling
+// only the 1 would give a wrong amount that looks right. But a hyphen ties a number to the next
+// word, as in "2 9-inch crusts", so that one is a size and can't be the rest of the count.
+fn check_no_second_number(name: Str) {
+  if not number.begins(name) { return }
+  (_, rest) = number.read_in_amount(name) else fail Problem.bad_amount
+  if not rest.starts_with("-") { fail Problem.two_numbers }
+}
+
+// Returns the name of what's counted, as in "2 eggs", from the text that follows the count.
+fn name_after_count(text: Str) -> Str {
+  if text.is_empty() { fail Problem.no_name }
+  name = text.strip_prefix(" ") else fail Problem.bad_amount
+  check_no_second_number(name)
+  name
+}
+
 // Splits a text such as "1 lb 4 oz flour" into its amount, if it has one, any further amounts, and
 // the rest. Its words have to be one space apart.
 pub fn read(text: Str) -> (Amount?, List<Further>, Str) {
-  (count, after) = read_count(text) else {
+  (count, after_count) = read_count(text) else {
     if number.begins(text) { fail Problem.bad_amount }
     return (none, [], text)
   }
 
-  with_unit = Unit.read(after.trim_start())
-  first = count.amount(with_unit?.0)
-  if with_unit is some((unit, after_unit)) {
-    var further = List<Further>(), name = after_unit
-    while unit.kind is :measure and read_further(name) is some((next, after_next)) {
-      further.push(next)
-      name = after_next
-    }
-
-    check_nothing_added(name)
-    if unit.kind is :measure {
-      check_not_count_and_size(text[..text.size - name.size], name)
-    }
-
-    // In "4 cloves" or "2 cup(s) milk", what looks like a unit is part of the name.
-    if not further.is_empty() or name.starts_with(" ") {
-      return (first, further, name.trim_start().trim_prefix("of "))
-    }
+  (first, further, rest) = read_amounts(count, after_count)
+  check_nothing_added(rest)
+  if first.unit?.kind is some(:measure) {
+    check_not_count_and_size(text[..text.size - rest.size], rest)
   }
 
-  check_nothing_added(after)
-  if after.is_empty() { fail Problem.no_name }
-  rest = after.strip_prefix(" ") else fail Problem.bad_amount
-
-  // In "1 500 g flour" or "1 ⅐ cups oil", scaling only the 1 would give a wrong amount that looks
-  // right.
-  if number.begins(rest) {
-    (_, tail) = number.read_in_amount(rest) else fail Problem.bad_amount
-    if not tail.starts_with("-") { fail Problem.two_numbers }
+  // In "4 cloves" or "2 cup(s) milk", what looks like a unit is part of the name.
+  has_unit = first.unit is not none and (rest.starts_with(" ") or not further.is_empty())
+  if has_unit {
+    (first, further, rest.trim_start().trim_prefix("of "))
+  } else {
+    (Amount { ..first, unit: none }, [], name_after_count(after_count))
   }
-
-  (Amount { ..first, unit: none }, [], rest)
 }
