@@ -99,42 +99,6 @@ test "the amounts are scaled by a factor, or to serve some number" with scenario
   })
 }
 
-test "a number in two pieces is scaled whole, and added up with others" with scenarios {
-  with_tool(() => {
-    input = [
-      `1 and 1/2 cups flour \ mix (3 min)`,
-      `2 & 1/4 tsp yeast    |`,
-      `2 or 3 eggs          |`,
-      `1/2 cup flour        /`,
-    ].join("\n")
-
-    expect run_command("--scale 2", input: input) == CommandResult {
-      stdout: """
-        # Recipe
-
-        Takes 3 min, with 3 min hands-on.
-
-        ## Scaling
-
-        Amounts are multiplied by 2. Times, and numbers in the actions, are as written.
-
-        ## Shopping list
-
-        - 4 cups flour
-        - 4 1/2 tsp yeast
-        - 4 to 6 eggs
-
-        ## Instructions
-
-        1. [0:00] Mix 3 cups flour, 4 1/2 tsp yeast, 4 to 6 eggs and 1 cup flour. Work for 3 min.
-
-        Ready at 0:03.
-
-        """,
-    }
-  })
-}
-
 test "an amount that goes on in words is refused, scaled or not" with scenarios {
   with_tool(() => {
     for (options, input) in [
@@ -143,84 +107,6 @@ test "an amount that goes on in words is refused, scaled or not" with scenarios 
     ] {
       message = "can't read this amount: write it as 2, 0.5, 1 1/2 or 2-3, followed by a space"
       expect run_command(options, input: input) == refusal(input, 1, 1, message)
-    }
-  })
-}
-
-test "further amounts are scaled with the first" with scenarios {
-  with_tool(() => {
-    input = [
-      `1 cup plus 2 tbsp sugar \ mix (3 min)`,
-      `1 lb 12 oz apples       |`,
-      `1 cup (240 ml) milk     /`,
-    ].join("\n")
-
-    expect run_command("--scale 2", input: input) == CommandResult {
-      stdout: """
-        # Recipe
-
-        Takes 3 min, with 3 min hands-on.
-
-        ## Scaling
-
-        Amounts are multiplied by 2. Times, and numbers in the actions, are as written.
-
-        ## Shopping list
-
-        - 2 cups plus 4 tbsp sugar
-        - 2 lb 24 oz apples
-        - 2 cups (480 ml) milk
-
-        ## Instructions
-
-        1. [0:00] Mix 2 cups plus 4 tbsp sugar, 2 lb 24 oz apples and 2 cups (480 ml) milk. Work for 3 min.
-
-        Ready at 0:03.
-
-        """,
-    }
-  })
-}
-
-test "further amounts are scaled in the unused list too, and aren't part of the name"
-    with scenarios {
-  with_tool(() => {
-    input = [
-      `# Glaze`,
-      `Serves 6`,
-      "",
-      `1-2 cups (240-480ml) milk      ] warm (1 min) \ whisk (2 min)`,
-      `1 cup + 2 tbsp (225 g) sugar                  /`,
-      `3 oz (85 grams) of butter`,
-    ].join("\n")
-
-    expect run_command("--serves 2", input: input) == CommandResult {
-      stdout: """
-        # Glaze
-
-        Serves 2. Takes 3 min, with 3 min hands-on.
-
-        ## Unused: these never reach the finished dish
-
-        - 1 oz (28 1/3 g) butter, on line 6
-
-        ## Scaling
-
-        Amounts are multiplied by 1/3. Times, and numbers in the actions, are as written.
-
-        ## Shopping list
-
-        - 1/3 to 2/3 cup (80 to 160 ml) milk
-        - 1/3 cup plus 2/3 tbsp (75 g) sugar
-
-        ## Instructions
-
-        1. [0:00] Warm 1/3 to 2/3 cup (80 to 160 ml) milk. Work for 1 min.
-        2. [0:01] Whisk the milk from step 1 and 1/3 cup plus 2/3 tbsp (75 g) sugar. Work for 2 min.
-
-        Ready at 0:03.
-
-        """,
     }
   })
 }
@@ -364,46 +250,6 @@ test "a damaged recipe is written out or refused, and never panics" (
   }
 
   expect page.write(parsed, fraction.whole(2), fraction.whole(1)).contains("## Shopping list")
-}
-
-test "an amount after or, a slash or about is scaled with the first" with scenarios {
-  with_tool(() => {
-    input = [
-      `1 cup or 240 ml milk         \ mix (3 min)`,
-      `500g/1lb 2oz flour           |`,
-      `1/2 cup (About 120 ml) cream |`,
-      `1 cup or 2 sticks butter     /`,
-    ].join("\n")
-
-    expect run_command("--scale 2", input: input) == CommandResult {
-      stdout: """
-        # Recipe
-
-        Takes 3 min, with 3 min hands-on.
-
-        ## Scaling
-
-        Amounts are multiplied by 2. Times, and numbers in the actions, are as written.
-        Only an amount at the start of an ingredient is scaled, so check these:
-
-        - 2 cups or 2 sticks butter, on line 4
-
-        ## Shopping list
-
-        - 2 cups or 480 ml milk
-        - 1000 g or 2 lb 4 oz flour
-        - 1 cup (about 240 ml) cream
-        - 2 cups or 2 sticks butter
-
-        ## Instructions
-
-        1. [0:00] Mix 2 cups or 480 ml milk, 1000 g or 2 lb 4 oz flour, 1 cup (about 240 ml) cream and 2 cups or 2 sticks butter. Work for 3 min.
-
-        Ready at 0:03.
-
-        """,
-    }
-  })
 }
 
 test "an amount that has a likelier meaning is refused, with how to write it" with scenarios {

@@ -1,128 +1,9 @@
 import server/scenarios { CommandResult, run_command }
+import ./amount { DrawnAmount, DrawnLink, DrawnUnit, Eighths, Term, written_number }
 import ./helpers { doubled, page_for }
 import ./main { with_tool }
 import ./mistake { Mistake }
 import ./pace { rice_and_onion }
-
-test "a number in two pieces, and a range with or, are scaled whole" {
-  expect doubled("1 and 1/2 cups flour") == "3 cups flour"
-  expect doubled("2 & 1/4 tsp yeast") == "4 1/2 tsp yeast"
-  expect doubled("2 or 3 eggs") == "4 to 6 eggs"
-  expect doubled("1/8 TO 2/8 lbs. oil") == "1/4 to 1/2 lb oil"
-}
-
-test "an amount in several measures is scaled whole, and nothing is carried" {
-  expect doubled("1 cup plus 2 tbsp sugar") == "2 cups plus 4 tbsp sugar"
-  expect doubled("1 lb 4 oz apples") == "2 lb 8 oz apples"
-  expect doubled("1 lb 12 oz apples") == "2 lb 24 oz apples"
-  expect doubled("1 cup (240 ml) milk") == "2 cups (480 ml) milk"
-  expect doubled("1/8g+1/8g milk") == "1/4 g plus 1/4 g milk"
-}
-
-// What follows writes amounts in every way that a cook may, and works out what the page has to say
-// without the program's fractions or its reader.
-
-type Eighths = Int where 1 <= it <= 40
-type Term = Int where 1 <= it <= 6
-data Factor { top: Term, bottom: Term }
-
-table Mixed | joint: Str {
-  spaced    | " "
-  worded    | " and "
-  capital   | " And "
-  ampersand | " & "
-  tight     | "&"
-}
-
-table Range | joint: Str {
-  hyphen    | "-"
-  dash      | " – "
-  up_to     | " to "
-  loud_to   | " TO "
-  either    | " or "
-  capital   | " Or "
-}
-
-table DrawnUnit | written: Str | one: Str | many: Str {
-  gram          | "g"          | "g"      | "g"
-  pound         | " lbs."      | "lb"     | "lb"
-  fluid_ounce   | " fl oz"     | "fl oz"  | "fl oz"
-  cup           | " Cups"      | "cup"    | "cups"
-}
-
-table Link  | before: Str | after: Str | printed_before: Str | printed_after: Str {
-  direct    | " "         | ""         | " "                 | ""
-  plus      | " plus "    | ""         | " plus "            | ""
-  capital   | " Plus "    | ""         | " plus "            | ""
-  sign      | " + "       | ""         | " plus "            | ""
-  tight     | "+"         | ""         | " plus "            | ""
-  worded    | " and "     | ""         | " plus "            | ""
-  ampersand | " & "       | ""         | " plus "            | ""
-  inside    | " ("        | ")"        | " ("                | ")"
-  close     | "("         | ")"        | " ("                | ")"
-  padded    | " ( "       | " )"       | " ("                | ")"
-  either    | " or "      | ""         | " or "              | ""
-  loud_or   | " OR "      | ""         | " or "              | ""
-  slash     | "/"         | ""         | " or "              | ""
-  about     | " (about "  | ")"        | " (about "          | ")"
-  rough     | "( ABOUT "  | " )"       | " (about "          | ")"
-}
-
-// `span` is how far a range's top is above its bottom.
-data DrawnAmount { low: Eighths, span: Eighths?, mixed: Mixed, range: Range, unit: DrawnUnit }
-
-fn written_number(eighths: Int, mixed: Mixed) -> Text {
-  (units, part) = (eighths / 8, eighths % 8)
-  if part == 0 { return "{units}" }
-  if units == 0 { "{part}/8" } else { "{units}{mixed.joint}{part}/8" }
-}
-
-fn printed_number(eighths: Int, factor: Factor) -> Text {
-  (top, bottom) = (eighths * factor.top, 8 * factor.bottom)
-  (units, left) = (top / bottom, top % bottom)
-  if left == 0 { return "{units}" }
-  part = "{left / left.gcd(bottom)}/{bottom / left.gcd(bottom)}"
-  if units == 0 { part } else { "{units} {part}" }
-}
-
-fn DrawnAmount.written(self) -> Text {
-  low = written_number(@low, @mixed)
-  span = @span else return "{low}{@unit.written}"
-  "{low}{@range.joint}{written_number(@low + span, @mixed)}{@unit.written}"
-}
-
-fn DrawnAmount.printed(self, factor: Factor) -> Text {
-  high = @low + (@span else 0)
-  start = if @span is none { "" } else { "{printed_number(@low, factor)} to " }
-  unit = if high * factor.top > 8 * factor.bottom { @unit.many } else { @unit.one }
-  "{start}{printed_number(high, factor)} {unit}"
-}
-
-test "however an amount is written, all of it is scaled wherever it's printed" (
-  first: DrawnAmount,
-  further: List<(Link, DrawnAmount)>,
-  has_of: Bool,
-  factor: Factor,
-) {
-  var written = first.written(), expected = first.printed(factor)
-  for (link, drawn) in further {
-    written.add("{link.before}{drawn.written()}{link.after}")
-    expected.add("{link.printed_before}{drawn.printed(factor)}{link.printed_after}")
-  }
-
-  if has_of { written.add(" of") }
-  printed = page_for(
-    "{written} milk ] warm (1 min) ] stir (1 min)\n{written} oil",
-    "{factor.top}/{factor.bottom}",
-  )
-
-  expect printed.lines().filter(line => line.contains("milk") or line.contains("oil")) == [
-    "- {expected} oil, on line 2",
-    "- {expected} milk",
-    "1. [0:00] Warm {expected} milk. Work for 1 min.",
-    "2. [0:01] Stir the milk from step 1. Work for 1 min.",
-  ]
-}
 
 table Addition | joint: Str {
   plus         | " plus "
@@ -149,7 +30,7 @@ table Unreadable | text: Str {
 
 test "whatever the amount, it's refused if what's added to it can't be read" (
   first: DrawnAmount,
-  further: List<(Link, DrawnAmount)>,
+  further: List<(DrawnLink, DrawnAmount)>,
   addition: Addition,
   added: Unreadable,
 ) {
@@ -224,7 +105,7 @@ test "a whole number is never scaled without a fraction that can't be read" (cou
 // `low` or `high`.
 fn places(unit: Str, low: Str, high: Str) -> List<Text> {
   ["N{unit}", "{low}-N{unit}", "N to {high}{unit}"].flat_map(amount => {
-    ["{amount} oil"] + Link.all.map(link => "1 kg{link.before}{amount}{link.after} oil")
+    ["{amount} oil"] + DrawnLink.all.map(link => "1 kg{link.before}{amount}{link.after} oil")
   })
 }
 
