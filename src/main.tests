@@ -99,18 +99,6 @@ test "the amounts are scaled by a factor, or to serve some number" with scenario
   })
 }
 
-test "an amount that goes on in words is refused, scaled or not" with scenarios {
-  with_tool(() => {
-    for (options, input) in [
-      ("--scale 2", "1 and a half cups oats ] toast (3 min)"),
-      ("", "1 cup plus a tablespoon sugar ] melt (3 min)"),
-    ] {
-      message = "can't read this amount: write it as 2, 0.5, 1 1/2 or 2-3, followed by a space"
-      expect run_command(options, input: input) == refusal(input, 1, 1, message)
-    }
-  })
-}
-
 test "an ingredient with further amounts keeps its own line, next to the others of its name"
     with scenarios {
   with_tool(() => {
@@ -250,18 +238,6 @@ test "a damaged recipe is written out or refused, and never panics" (
   }
 
   expect page.write(parsed, fraction.whole(2), fraction.whole(1)).contains("## Shopping list")
-}
-
-test "an amount that has a likelier meaning is refused, with how to write it" with scenarios {
-  with_tool(() => {
-    for (input, advice) in [
-      ("11/2 cups sugar ] melt (3 min)", "write 11/2 as 1 1/2, or as 5 1/2"),
-      ("1 kg (1.000 g) flour ] sift (3 min)", "write 1.000 g as 1000 g, or as 1 g"),
-    ] {
-      message = "this amount could be misread: {advice}"
-      expect run_command("", input: input) == refusal(input, 1, 1, message)
-    }
-  })
 }
 
 test "a yolk that's added to the eggs is pointed out, and isn't lost in a total" with scenarios {

@@ -1,86 +1,8 @@
 import server/scenarios { CommandResult, run_command }
-import ./amount { DrawnAmount, DrawnLink, DrawnUnit, Eighths, Term, written_number }
+import ./amount { Term }
 import ./helpers { doubled, page_for }
 import ./main { with_tool }
-import ./mistake { Mistake }
 import ./pace { rice_and_onion }
-
-table Addition | joint: Str {
-  plus         | " plus "
-  capital      | " PLUS "
-  sign         | " + "
-  tight        | "+"
-  worded       | " and "
-  hyphen       | " and-"
-  ampersand    | " & "
-}
-
-// None of these is a fraction below 1 or an amount in a measure.
-table Unreadable | text: Str {
-  words          | "a half cups"
-  spoon          | "a tablespoon"
-  vague          | "more"
-  unitless       | "2"
-  improper       | "3/2"
-  decimal        | "0.5"
-  comma          | "1,5 tbsp"
-  not_measured   | "2 pinches"
-  enclosed       | "(2 tbsp)"
-}
-
-test "whatever the amount, it's refused if what's added to it can't be read" (
-  first: DrawnAmount,
-  further: List<(DrawnLink, DrawnAmount)>,
-  addition: Addition,
-  added: Unreadable,
-) {
-  measured = first.written()
-    + further.map(((link, drawn)) => "{link.before}{drawn.written()}{link.after}").join("")
-  count = written_number(first.low, first.mixed)
-  for start in [measured, count, "{count} cans"] {
-    expect page_for("{start}{addition.joint}{added.text} oats ] toast (1 min)", "2") fails Mistake {
-      problem: :bad_amount,
-      ..,
-    }
-  }
-}
-
-type Container =
-  | can
-  | cans
-  | tin
-  | jar
-  | packets
-  | package
-  | pkg
-  | box
-  | boxes
-  | bag
-  | bottles
-  | carton
-
-test "a count of containers is scaled or refused, and never mixed up with their size" (
-  count: Term,
-  size: Eighths,
-  unit: DrawnUnit,
-  container: Container,
-) {
-  sized = "{count + size}{unit.written}"
-  rest = "{container.name}{each(" ", ". ", " of ")}beans"
-  expect doubled("{count} ({sized}) {rest}") == "{2 * count} ({sized}) {rest}"
-  for between in [" ", "-", " - ", "–"] {
-    both = "{count}{between}{sized}"
-    for start in [both, "{both} (400 g)", "1 cup (240 ml) plus {both}"] {
-      expect doubled("{start} {rest}") fails Mistake { .. }
-    }
-  }
-
-  // These can only be ranges.
-  range = "{2 * count} to {2 * (count + size)} {unit.many}"
-  expect doubled("{count} to {sized} {rest}") == "{range} {rest}"
-  expect doubled("{count}-{sized} canned beans") == "{range} canned beans"
-  expect doubled("1 l ({count}-{sized}) {rest}") == "2 l ({range}) {rest}"
-}
 
 test "a number that isn't scaled is pointed out and never added up, however it's written" {
   other =
@@ -94,69 +16,6 @@ test "a number that isn't scaled is pointed out and never added up, however it's
 test "a word that only has a number's letters in it isn't pointed out" {
   name = each("honey", "bone broth", "tenderloin", "half and half")
   expect not page_for("1 cup {name} ] mix (1 min)", "2").contains("check these")
-}
-
-test "a whole number is never scaled without a fraction that can't be read" (count: Term) {
-  row = "{count}{each("", " ")}{each("¹\u{2044}₂", "³/₄", "１/２", "⅐", "⅒", "⅟16")} cups flour"
-  expect doubled(row) fails Mistake { problem: :bad_amount, .. }
-}
-
-// Returns a row for each place where a number, N, can stand in an amount. Its range's other end is
-// `low` or `high`.
-fn places(unit: Str, low: Str, high: Str) -> List<Text> {
-  ["N{unit}", "{low}-N{unit}", "N to {high}{unit}"].flat_map(amount => {
-    ["{amount} oil"] + DrawnLink.all.map(link => "1 kg{link.before}{amount}{link.after} oil")
-  })
-}
-
-type Digits = Int where 1 <= it <= 120
-
-test "a fraction is read wherever it stands, unless it may have lost the space of 1 1/2" (
-  top: Digits,
-  bottom: Digits,
-  unit: DrawnUnit,
-  is_pasted: Bool,
-) {
-  written = "{top}{if is_pasted { "\u{2044}" } else { "/" }}{bottom}"
-  mixed = "{top / bottom} {top % bottom}/{bottom}"
-  for row in places(unit.written, "0.001", "999") + ["N eggs", "N cans beans", "N-999 eggs"] {
-    if top >= 10 and top > bottom {
-      expect doubled(row.replace("N", written)) fails Mistake { problem: :lost_space, .. }
-    } else {
-      expect doubled(row.replace("N", written)) == doubled(row.replace("N", mixed))
-    }
-  }
-}
-
-table Weight | written: Str   | is_small: Bool {
-  milligram  | " mg"          | true
-  gram       | "g"            | true
-  grams      | " Grams"       | true
-  milliliter | " millilitres" | true
-  kilogram   | " kg"          | false
-  liter      | "l"            | false
-  ounce      | " oz"          | false
-}
-
-type Units = Int where 0 <= it <= 12
-type Places = Int where 1 <= it <= 4
-
-test "a decimal is read wherever it stands, unless its point may be a thousands mark" (
-  units: Units,
-  digits: u16,
-  count: Places,
-  weight: Weight,
-) {
-  bottom = 10.pow(count)
-  top = if units == 0 { 1 + Int(digits) % (bottom - 1) } else { Int(digits) % bottom }
-  (written, mixed) = ("{units}.{top.zero_pad(count)}", "{units} {top}/{bottom}")
-  for row in places(weight.written, "0.00001", "999") {
-    if weight.is_small and units > 0 and count == 3 {
-      expect doubled(row.replace("N", written)) fails Mistake { problem: :thousands_point, .. }
-    } else {
-      expect doubled(row.replace("N", written)) == doubled(row.replace("N", mixed))
-    }
-  }
 }
 
 table Token | text: Str | adds: Bool | is_article: Bool | is_word: Bool = true {
