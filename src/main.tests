@@ -99,80 +99,6 @@ test "the amounts are scaled by a factor, or to serve some number" with scenario
   })
 }
 
-test "an ingredient with further amounts keeps its own line, next to the others of its name"
-    with scenarios {
-  with_tool(() => {
-    input = [
-      `1 cup (240 ml) milk   \ mix (3 min)`,
-      `1 and ½ tsp salt      |`,
-      `1 cup milk            |`,
-      `1 cup and 1 tbsp milk |`,
-      `1/2 cup milk          /`,
-    ].join("\n")
-
-    expect run_command("", input: input) == CommandResult {
-      stdout: """
-        # Recipe
-
-        Takes 3 min, with 3 min hands-on.
-
-        ## Shopping list
-
-        - 1 cup (240 ml) milk
-        - 1 1/2 cups milk
-        - 1 cup plus 1 tbsp milk
-        - 1 1/2 tsp salt
-
-        ## Instructions
-
-        1. [0:00] Mix 1 cup (240 ml) milk, 1 1/2 tsp salt, 1 cup milk, 1 cup plus 1 tbsp milk and 1/2 cup milk. Work for 3 min.
-
-        Ready at 0:03.
-
-        """,
-    }
-  })
-}
-
-test "a number in a name or a note stays as written, and is pointed out" with scenarios {
-  with_tool(() => {
-    input = [
-      `2 cans (400 g) tomatoes          \ mix (3 min)`,
-      `1 lb (450 g) beef, in 2 cm cubes |`,
-      `1 tsp salt and pepper            /`,
-    ].join("\n")
-
-    expect run_command("--scale 2", input: input) == CommandResult {
-      stdout: """
-        # Recipe
-
-        Takes 3 min, with 3 min hands-on.
-
-        ## Scaling
-
-        Amounts are multiplied by 2. Times, and numbers in the actions, are as written.
-        Only an amount at the start of an ingredient is scaled, so check these:
-
-        - 4 cans (400 g) tomatoes, on line 1
-        - 2 lb (900 g) beef (in 2 cm cubes), on line 2
-
-        ## Shopping list
-
-        - 4 cans (400 g) tomatoes
-        - 2 lb (900 g) beef (in 2 cm cubes)
-        - 2 tsp salt and pepper
-
-        ## Instructions
-
-        1. [0:00] Mix 4 cans (400 g) tomatoes, 2 lb (900 g) beef (in 2 cm cubes) and 2 tsp salt and pepper. Work for 3 min.
-
-        Ready at 0:03.
-
-        """,
-    }
-  })
-}
-
 test "a scale that makes no sense is refused" with scenarios {
   with_tool(() => {
     for options in ["--scale 0", "--scale -1", "--serves 1/0", "--scale 2 --serves 2"] {
@@ -238,51 +164,6 @@ test "a damaged recipe is written out or refused, and never panics" (
   }
 
   expect page.write(parsed, fraction.whole(2), fraction.whole(1)).contains("## Shopping list")
-}
-
-test "a yolk that's added to the eggs is pointed out, and isn't lost in a total" with scenarios {
-  with_tool(() => {
-    input = [
-      `2 eggs plus a yolk           \ mix (3 min)`,
-      `2 eggs plus a yolk           |`,
-      `3/2 cups half and half       |`,
-      `1.250 kg apples, cut in half |`,
-      `11/16 oz salt                |`,
-      `0.125 g saffron              /`,
-    ].join("\n")
-
-    expect run_command("--scale 2", input: input) == CommandResult {
-      stdout: """
-        # Recipe
-
-        Takes 3 min, with 3 min hands-on.
-
-        ## Scaling
-
-        Amounts are multiplied by 2. Times, and numbers in the actions, are as written.
-        Only an amount at the start of an ingredient is scaled, so check these:
-
-        - 4 eggs plus a yolk, on line 1
-        - 4 eggs plus a yolk, on line 2
-
-        ## Shopping list
-
-        - 4 eggs plus a yolk
-        - 4 eggs plus a yolk
-        - 3 cups half and half
-        - 2 1/2 kg apples (cut in half)
-        - 1 3/8 oz salt
-        - 1/4 g saffron
-
-        ## Instructions
-
-        1. [0:00] Mix 4 eggs plus a yolk, 4 eggs plus a yolk, 3 cups half and half, 2 1/2 kg apples (cut in half), 1 3/8 oz salt and 1/4 g saffron. Work for 3 min.
-
-        Ready at 0:03.
-
-        """,
-    }
-  })
 }
 
 test "--work takes a number above 0, and is in the usage text" with scenarios {

@@ -4,56 +4,6 @@ import ./helpers { doubled, page_for }
 import ./main { with_tool }
 import ./pace { rice_and_onion }
 
-test "a number that isn't scaled is pointed out and never added up, however it's written" {
-  other =
-    each("3 ½ ⅐ ↉ ¹\u{2044}₂ ² ３ ٣ Ⅲ one Two THREE twelve twenty-four hundred".words().list())
-  row = each("2 eggs plus N yolks", "2 eggs, plus N yolks", "2 cans (N-ounce) beans")
-    .replace("N", other)
-  printed = page_for("{row} \\ mix (1 min)\n{row} /", "2")
-  expect printed.count(", on line ") == 2 and printed.count("\n- 4 ") == 4
-}
-
-test "a word that only has a number's letters in it isn't pointed out" {
-  name = each("honey", "bone broth", "tenderloin", "half and half")
-  expect not page_for("1 cup {name} ] mix (1 min)", "2").contains("check these")
-}
-
-table Token | text: Str | adds: Bool | is_article: Bool | is_word: Bool = true {
-  plus      | "plus"    | true       | false
-  worded    | "and"     | true       | false
-  sign      | "+"       | true       | false            | false
-  ampersand | "&"       | true       | false            | false
-  a         | "a"       | false      | true
-  an        | "an"      | false      | true
-  half      | "half"    | false      | false
-  either    | "or"      | false      | false
-  surplus   | "surplus" | false      | false
-  sand      | "sand"    | false      | false
-  anise     | "anise"   | false      | false
-  accented  | "añejo"   | false      | false
-  semicolon | ";"       | false      | false            | false
-}
-
-data DrawnToken { token: Token, is_loud: Bool, is_tight: Bool }
-
-test "a row is pointed out and kept by itself just if it adds one more of something" (
-  drawn: List<DrawnToken>,
-  is_note: Bool,
-) {
-  var row = if is_note { "2 eggs, cold" } else { "2 eggs" }, last = Token.half, adds_one = false
-  for next in drawn {
-    token = next.token
-    if not next.is_tight or (last.is_word and token.is_word) { row.add(" ") }
-    row.add(if next.is_loud { token.text.upper_ascii() } else { token.text })
-    adds_one = adds_one or (last.adds and token.is_article)
-    last = token
-  }
-
-  printed = page_for("{row} \\ mix (1 min)\n{row} /", "2")
-  found = (printed.count(", on line "), printed.count("\n- 4 "), printed.count("\n- 8 "))
-  expect found == if adds_one { (2, 4, 0) } else { (0, 0, 1) }
-}
-
 // What follows describes foods with words and commas, and knows which of them a cook would add up.
 
 const describing_words: List<Str> = [

@@ -1,4 +1,6 @@
+import server/scenarios { CommandResult, run_command }
 import ./fraction
+import ./main { with_tool }
 
 fn list_for(rows: [Str]) -> List<Text> {
   list(rows.map(row => ingredient.parse(row))).map(item => item.text())
@@ -144,4 +146,39 @@ test "the printed list has as much as the rows, however their spoons are spelled
   )
   expect list_for(rows.map(row => row[..])).sum(line => teaspoons_in(line))
     == rows.sum(row => teaspoons_in(row))
+}
+
+test "an ingredient with further amounts keeps its own line, next to the others of its name"
+    with scenarios {
+  with_tool(() => {
+    input = [
+      `1 cup (240 ml) milk   \ mix (3 min)`,
+      `1 and ½ tsp salt      |`,
+      `1 cup milk            |`,
+      `1 cup and 1 tbsp milk |`,
+      `1/2 cup milk          /`,
+    ].join("\n")
+
+    expect run_command("", input: input) == CommandResult {
+      stdout: """
+        # Recipe
+
+        Takes 3 min, with 3 min hands-on.
+
+        ## Shopping list
+
+        - 1 cup (240 ml) milk
+        - 1 1/2 cups milk
+        - 1 cup plus 1 tbsp milk
+        - 1 1/2 tsp salt
+
+        ## Instructions
+
+        1. [0:00] Mix 1 cup (240 ml) milk, 1 1/2 tsp salt, 1 cup milk, 1 cup plus 1 tbsp milk and 1/2 cup milk. Work for 3 min.
+
+        Ready at 0:03.
+
+        """,
+    }
+  })
 }
