@@ -6,6 +6,7 @@ import ./invisible
 import ./joint
 import ./mistake { Problem }
 import ./number
+import ./remark
 import ./seconds { Seconds }
 import ./stated
 
@@ -51,8 +52,8 @@ fn parse_times(text: Str) -> (Seconds, (Seconds, Seconds?)) {
 }
 
 // Says whether what's in some parentheses is meant as times, even if they can't be read.
-fn looks_like_times(remark: Str) -> Bool {
-  remark.split(',').any(piece => {
+fn looks_like_times(inside: Str) -> Bool {
+  inside.split(',').any(piece => {
     joint.skip(piece, ["wait"]) is not none
       or seconds.looks_like_time(joint.skip(piece, ["work"]) else piece)
   })
@@ -85,17 +86,14 @@ fn parse_name(label: Str) -> Text? {
 // The text is a bracket's label, with its line breaks.
 pub fn parse(text: Str) -> Action {
   if invisible.looks_empty(text) { fail Problem.no_action }
-  (before, some(tail)) = text.cut_last('(') else fail Problem.no_times
-  (times, some(label)) = tail.cut(')') else fail Problem.no_times
+  (before, times, label) = remark.cut_last(text) else fail Problem.no_times
   words: Text = on_one_line(before).trim().trim_suffix(".").trim()
   if invisible.looks_empty(words) { fail Problem.no_action }
   if has_dash_in_wait(times) { fail Problem.dash_in_wait }
   (work, (wait, limit)) = parse_times(on_one_line(times))
 
   // In "knead (10 min) (wait 1 h)", the plan would leave no time for the kneading.
-  if words.split('(').list()[1..].any(opened => looks_like_times(opened.cut(')').0)) {
-    fail Problem.two_times
-  }
+  if remark.insides(words).any(looks_like_times) { fail Problem.two_times }
 
   action = Action { words, work, wait, limit, makes: parse_name(without_dashes(label)) }
   if action.has_too_little_time() { fail Problem.too_little_time }

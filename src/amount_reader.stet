@@ -5,6 +5,7 @@ import ./fraction { Fraction }
 import ./joint
 import ./mistake { Problem }
 import ./number
+import ./remark
 import ./unit { Unit, starts_with_container }
 
 data Figure { value: Fraction, written: Str }
@@ -109,8 +110,8 @@ fn check_nothing_added(rest: Str) {
 
 // "2-15 oz cans beans" means two cans, and would pass for a range. One in parentheses is a range.
 fn check_not_count_and_size(amounts: Str, name: Str) {
-  has_dash = amounts.split(')').any(piece => piece.cut('(').0.char_list().any(c => c is '-' | '–'))
-  if has_dash and starts_with_container(name) { fail Problem.two_numbers }
+  if not starts_with_container(name) { return }
+  if remark.left_out(amounts).char_list().any(c => c is '-' | '–') { fail Problem.two_numbers }
 }
 
 // Checks the name after a count that has no unit. In "1 500 g flour" or "1 ⅐ cups oil", scaling

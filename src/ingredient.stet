@@ -32,17 +32,12 @@ fn ends_with_describing_word(text: Str) -> Bool {
 // Cuts the text at its first comma that's outside parentheses, isn't part of a number and doesn't
 // follow a describing word.
 fn split_note(text: Str) -> (Str, Str) {
-  var depth = 0
-  for at, byte in text.bytes {
-    if byte == '(' { depth += 1 }
-    if byte == ')' { depth -= 1 }
-    if byte == ',' and depth <= 0 and not (text.get(at + 1) is some(next) and next.is_digit()) {
-      if ends_with_describing_word(text[..at]) { continue }
-      return (text[..at].trim(), text[at + 1..].trim())
-    }
-  }
+  comma = remark.find_comma_outside(text, at => {
+    is_in_number = text.get(at + 1) is some(next) and next.is_digit()
+    not is_in_number and not ends_with_describing_word(text[..at])
+  })
 
-  (text, "")
+  if comma is some(at) { (text[..at].trim(), text[at + 1..].trim()) } else { (text, "") }
 }
 
 // The text's words have to be one space apart.
@@ -71,7 +66,7 @@ pub fn Ingredient.counted_name(self) -> Text {
 // Returns the name without what's left of an amount in it, as in "(400 g) tomatoes" or "T of
 // butter". It's none if the food can't be told from its amount, as in "or 2 sticks butter".
 pub fn Ingredient.bare_name(self) -> Text? {
-  outside = remark.emptied(@counted_name()).replace("()", "")
+  outside = remark.left_out(@counted_name())
   all = outside.words().list()
   var words = all[..]
   if words.first()?.trim_suffix(".") is some("T" | "t" | "Tbs" | "c") { words = words[1..] }
