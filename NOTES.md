@@ -26,7 +26,7 @@ Neither SPEC.md nor README.md gives these.
 - The words in an amount may be in capitals. Only an ingredient's number may be written as `1 and 1/2`: the times in parentheses, an option or the `Serves` line may not.
 - A further amount is refused where a first one would be: if it's 0, if its range doesn't rise, or if no name follows. It isn't part of the name, and `+`, `and` or `&` before it is printed as `plus`. An `of` ends the amounts. What can't be read as one starts the name, so twice `113g/4oz/1 stick butter` is `226 g or 8 oz /1 stick butter`, under "check these".
 - The word before a comma is its run of letters and hyphens, so `small/medium,` describes, and `red-hot,` and `(peeled),` don't. A comma that's kept is part of the name, even at its end, so `large, ripe banana` and `large ripe banana` aren't added up.
-- A counted name changes between singular and plural only if all its words are known to src/noun.stet, whatever commas stand between them. Otherwise it stays as written.
+- A counted name changes between singular and plural only if all its words are known to src/names.stet, whatever commas stand between them. Otherwise it stays as written.
 
 ### Actions and their times
 - Each time is in whole seconds, and at most 100 years. Its parts go from larger to smaller, so `45 min 1 h` and `1 h 90 min` are refused.

@@ -31,7 +31,7 @@ test "a comma is part of a name just if a describing word comes before it" {
   }
 }
 
-// `is_known` says that src/noun.stet has the word, so that it allows a singular and a plural.
+// `is_known` says that names.stet has the word, so that it allows a singular and a plural.
 table Adjective | text: Str  | is_known: Bool {
   large         | "large"    | true
   dried         | "dried"    | true

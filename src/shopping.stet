@@ -1,26 +1,13 @@
 // Adds up the ingredients into a shopping list.
-import unicode
 import ./amount { Amount }
 import ./fraction
 import ./ingredient { Ingredient }
-import ./noun
+import ./names { Food, food }
 import ./number
 import ./unit { Unit }
 
 // What ingredients have to share, besides their name, to be added up.
 type Measure = by(Unit?) | alone(position: Size)
-
-// Names that differ only in case, or as a known singular and plural do, are one food. But a name
-// may hold a unit that isn't listed, and a T is a tablespoon where a t is a teaspoon.
-data Kind { name: Text, spoons: List<Text> }
-
-fn food(name: Str) -> Kind {
-  words = unicode.split_where(name, c => not unicode.is_letter(c) and c != '-')
-  Kind {
-    name: noun.inflected(unicode.name_key(name), is_plural: false),
-    spoons: words.filter(word => word is "t" | "T").map(word => copy word),
-  }
-}
 
 // Says that an ingredient has one amount, in this unit, and no other number, so adding that up
 // leaves nothing out.
@@ -137,7 +124,7 @@ fn by_food(ingredients: [Ingredient]) -> List<List<Ingredient>> {
   }
 
   // This is what group_by does, but that takes the prover a long search.
-  var groups = Map<Kind, List<Ingredient>>()
+  var groups = Map<Food, List<Ingredient>>()
   for position, item in ingredients {
     invariant divides_up(groups.values(), ingredients[..position])
     invariant every kind, uses in groups {

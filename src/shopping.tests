@@ -44,10 +44,10 @@ test "lines that can't be added up are all kept" {
   expect list_for([row, row]) == [row, row]
 }
 
-type Food = flour | sugar | salt
+type Staple = flour | sugar | salt
 type Spoon = tsp | tbsp
 type Twelfths = Int where 1 <= it <= 100
-data Use { twelfths: Twelfths, spoon: Spoon, food: Food }
+data Use { twelfths: Twelfths, spoon: Spoon, food: Staple }
 
 fn mixed(twelfths: Twelfths) -> Text { "{twelfths / 12} {twelfths % 12}/12" }
 
@@ -55,7 +55,7 @@ test "the list has exactly what's used" (uses: List<Use>) {
   lines = list(
     uses.map(use => ingredient.parse("{mixed(use.twelfths)} {use.spoon.name} {use.food.name}"))
   )
-  for food in Food.all {
+  for food in Staple.all {
     for spoon in Spoon.all {
       needed = uses.filter(use => use.food == food and use.spoon == spoon).sum(use => use.twelfths)
       bought = lines
@@ -67,7 +67,7 @@ test "the list has exactly what's used" (uses: List<Use>) {
 }
 
 // Counts the twelfths of a spoon of one food, in first and further amounts alike.
-fn twelfths_in(lines: [Ingredient], food: Food, spoon: Spoon) -> Text {
+fn twelfths_in(lines: [Ingredient], food: Staple, spoon: Spoon) -> Text {
   var total = fraction.whole(0)
   for line in lines.filter(line => line.name == food.name) {
     for part in line.further.map(next => next.amount) + [line.amount else panic("no amount")] {
@@ -94,7 +94,7 @@ test "the list has exactly what's used, even in further amounts" (
   }
 
   lines = list(rows)
-  for food in Food.all {
+  for food in Staple.all {
     for spoon in Spoon.all {
       needed = parts.filter(use => use.food == food and use.spoon == spoon).sum(use => use.twelfths)
       expect twelfths_in(lines, food, spoon) == "{needed}"
