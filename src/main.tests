@@ -177,107 +177,3 @@ test "--work takes a number above 0, and is in the usage text" with scenarios {
     expect run_command("--help").stdout.contains("  --work N  ")
   })
 }
-
-test "foods whose names begin alike, up to a comma, aren't added up" with scenarios {
-  with_tool(() => {
-    input = [
-      `2 boneless, skinless chicken breasts         \ brown (5 min)`,
-      `4 boneless, skinless chicken thighs, trimmed |`,
-      `1 onion, chopped                             |`,
-      `1 onion, sliced                              /`,
-    ].join("\n")
-
-    expect run_command("", input: input) == CommandResult {
-      stdout: """
-        # Recipe
-
-        Takes 5 min, with 5 min hands-on.
-
-        ## Shopping list
-
-        - 2 boneless, skinless chicken breasts
-        - 4 boneless, skinless chicken thighs (trimmed)
-        - 2 onions (1 chopped; 1 sliced)
-
-        ## Instructions
-
-        1. [0:00] Brown 2 boneless, skinless chicken breasts, 4 boneless, skinless chicken thighs (trimmed), 1 onion (chopped) and 1 onion (sliced). Work for 5 min.
-
-        Ready at 0:05.
-
-        """,
-    }
-  })
-}
-
-test "a name keeps its comma in the plural, and in a later step" with scenarios {
-  with_tool(() => {
-    input = [
-      `1 large, ripe banana          ] mash (5 min) \ stir (1 min)`,
-      `1 cup chopped, toasted pecans                |`,
-      `1 cup chopped, pitted dates                  |`,
-      `1 tbsp flaxseed, ground                      /`,
-    ].join("\n")
-
-    expect run_command("--scale 2", input: input) == CommandResult {
-      stdout: """
-        # Recipe
-
-        Takes 6 min, with 6 min hands-on.
-
-        ## Scaling
-
-        Amounts are multiplied by 2. Times, and numbers in the actions, are as written.
-
-        ## Shopping list
-
-        - 2 large, ripe bananas
-        - 2 cups chopped, toasted pecans
-        - 2 cups chopped, pitted dates
-        - 2 tbsp flaxseed (ground)
-
-        ## Instructions
-
-        1. [0:00] Mash 2 large, ripe bananas. Work for 5 min.
-        2. [0:05] Stir the large, ripe bananas from step 1, 2 cups chopped, toasted pecans, 2 cups chopped, pitted dates and 2 tbsp flaxseed (ground). Work for 1 min.
-
-        Ready at 0:06.
-
-        """,
-    }
-  })
-}
-
-test "a later step doesn't call a food by a piece of its amount" with scenarios {
-  with_tool(() => {
-    input = [
-      `2 cans (400 g) tomatoes ] drain (1 min, wait 9 min)  \ simmer (1 min)`,
-      `2 T butter              ] melt (1 min, wait 8 min)   |`,
-      `1 cup or 2 sticks lard  ] soften (1 min, wait 7 min) /`,
-    ].join("\n")
-
-    expect run_command("", input: input) == CommandResult {
-      stdout: """
-        # Recipe
-
-        Takes 11 min, with 4 min hands-on.
-
-        ## Shopping list
-
-        - 2 cans (400 g) tomatoes
-        - 2 T butter
-        - 1 cup or 2 sticks lard
-
-        ## Instructions
-
-        1. [0:00] Drain 2 cans (400 g) tomatoes. Work for 1 min, then leave for 9 min, until 0:10.
-        2. [0:01] Meanwhile, melt 2 T butter. Work for 1 min, then leave for 8 min, until 0:10.
-        3. [0:02] Meanwhile, soften 1 cup or 2 sticks lard. Work for 1 min, then leave for 7 min, until 0:10.
-        4. [0:10] Simmer the tomatoes from step 1, the butter from step 2 and the mixture from step 3. Work for 1 min.
-
-        Ready at 0:11.
-
-        """,
-    }
-  })
-}

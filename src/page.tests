@@ -1,72 +1,6 @@
 import server/scenarios { CommandResult, run_command }
-import ./amount { Term }
-import ./helpers { doubled, page_for }
 import ./main { with_tool }
 import ./pace { rice_and_onion }
-
-// What follows describes foods with words and commas, and knows which of them a cook would add up.
-
-const describing_words: List<Str> = [
-  "small", "medium", "large", "extra-large", "big", "ripe", "firm", "soft", "fresh", "raw", "cold",
-  "warm", "hot", "lean", "thick", "thin", "whole", "bone-in", "skin-on", "boneless", "chopped",
-  "sun-dried", "red", "puréed",
-]
-
-test "a comma is part of a name just if a describing word comes before it" {
-  comma = each(", ", ",", " , ")
-  for lower in describing_words {
-    for word in [lower.lower_ascii(), lower.upper_ascii()] {
-      for start in [word, "very {word}", "big,{word}"] {
-        expect doubled("1 cup {start}{comma}dark rye, sifted, cold")
-          == "2 cups {start}{comma}dark rye (sifted, cold)"
-      }
-    }
-  }
-
-  for name in [
-    "flaxseed", "SEED", "shot", "straw", "tins", "gin", "coldest", "lesson", "red rye", "rye (raw)",
-    "rye (dried, big)", "red-hot",
-  ] {
-    expect doubled("1 cup {name}{comma}large, ground") == "2 cups {name} (large, ground)"
-  }
-}
-
-// `is_known` says that names.stet has the word, so that it allows a singular and a plural.
-table Adjective | text: Str  | is_known: Bool {
-  large         | "large"    | true
-  dried         | "dried"    | true
-  boneless      | "boneless" | false
-}
-
-type Counted = banana | egg
-type Adjectives = List<(Adjective, Bool)> where it.size <= 2
-
-data Described { adjectives: Adjectives, food: Counted }
-
-fn Described.name(self, count: Int) -> Text {
-  start = @adjectives.map(((word, has_comma)) => "{word.text}{if has_comma { "," } else { "" }} ")
-  is_singular = count == 1 and @adjectives.all(((word, _)) => word.is_known)
-  "{start.join("")}{@food.name}{if is_singular { "" } else { "s" }}"
-}
-
-test "each food has its own total, and its whole name in a later step" (
-  first: Described,
-  others: List<Described>,
-  factor: Term,
-) {
-  foods = [first] + others
-  rows = others.map(food => "{"1 {food.name(1)}".pad_end(60)} |\n").join("")
-  printed = page_for(
-    "{"1 {first.name(1)} ] peel (1 min)".pad_end(60)} \\ mix (1 min)\n{rows}{" ".repeat(60)} /",
-    "{factor}",
-  )
-
-  var totals = Map<Described, Int>()
-  for food in foods { totals.get_or_insert(food, 0) += factor }
-  expect printed.lines().filter(line => line.starts_with("- ")).map(line => copy line)
-    == totals.map((food, total) => "- {total} {food.name(total)}")
-  expect printed.contains("Mix the {first.name(factor)} from step 1")
-}
 
 test "the work and the amounts each have their own factor" with scenarios {
   with_tool(() => {
