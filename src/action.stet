@@ -1,6 +1,5 @@
 // What's written beside a bracket, such as "whisk (2 min, wait 10 min) = batter".
 import unicode
-import ./drawing { dashed_break }
 import ./fraction
 import ./invisible
 import ./joint
@@ -41,14 +40,35 @@ fn parse_wait(text: Str) -> (Seconds, Seconds?) {
   (wait, limit)
 }
 
-// Reads "2 min", "wait 1 h" or "2 min, wait 1 h". The working time may also say "work".
-fn parse_times(text: Str) -> (Seconds, (Seconds, Seconds?)) {
-  lower = text.trim().lower_ascii()
-  if lower.strip_prefix("wait") is some(wait) { return (0, parse_wait(wait)) }
-  (first, second) = lower.cut(',')
+// Reads the work that the times begin with, which may say "work". Only ", wait" may follow it.
+fn parse_work(times: Str) -> Seconds {
+  if times.starts_with("wait") { return 0 }
+  (first, second) = times.cut(',')
   work = seconds.parse(first.trim_prefix("work"))
-  rest = second else return (work, (0, none))
-  (work, parse_wait(rest.trim().strip_prefix("wait") else fail Problem.bad_time))
+  if second is some(rest) and not rest.trim().starts_with("wait") { fail Problem.bad_time }
+  work
+}
+
+// Without its dash, "wait 0 min -" above "30 s" would be a wait of at least 30 s, and not at most.
+// So a dash may not be left out between two of a wait's numbers.
+fn check_no_dash_lost(wait: Str, dashes: [Int]) {
+  (before_numbers, _) = unicode.split_prefix_where(wait, c => not number.is_numeral(c))
+  for at in dashes {
+    if not before_numbers.size < at < wait.size { continue }
+    rest = wait[at..].trim_start()
+    if number.begins(joint.skip(rest, joint.range) else rest) { fail Problem.dash_in_wait }
+  }
+}
+
+// Counts the dashes' positions from `start`, for a piece of the text that begins there.
+fn counted_from(start: Int, dashes: [Int]) -> List<Int> { dashes.map(at => at - start) }
+
+// Reads "2 min", "wait 1 h" or "2 min, wait 1 h".
+fn parse_times(text: Str, dashes: [Int]) -> (Seconds, (Seconds, Seconds?)) {
+  times = text.lower_ascii()
+  (_, some(wait)) = times.cut_text("wait") else return (parse_work(times.trim()), (0, none))
+  check_no_dash_lost(wait, counted_from(times.size - wait.size, dashes))
+  (parse_work(times.trim()), parse_wait(wait))
 }
 
 // Says whether what's in some parentheses is meant as times, even if they can't be read.
@@ -59,18 +79,8 @@ fn looks_like_times(inside: Str) -> Bool {
   })
 }
 
-// Without its dash, "wait 0 min -" above "30 s" would be a wait of at least 30 s, and not at most.
-fn has_dash_in_wait(times: Str) -> Bool {
-  lower = times.lower_ascii()
-  (_, some(wait)) = lower.cut_text("wait") else return false
-  (_, parts) = unicode.split_prefix_where(wait, c => not number.is_numeral(c))
-  parts.split_text(dashed_break)[1..]
-    .any(rest => number.begins(joint.skip(rest, joint.range) else rest))
-}
-
-fn without_dashes(text: Str) -> Text { text.replace(dashed_break, "\n") }
-
-fn on_one_line(text: Str) -> Text { without_dashes(text).replace("\n", " ") }
+// This moves nothing, so the dashes' positions still hold.
+fn on_one_line(text: Str) -> Text { text.replace("\n", " ") }
 
 // Reads what follows the times, which is nothing or a name such as "= batter".
 fn parse_name(label: Str) -> Text? {
@@ -83,19 +93,20 @@ fn parse_name(label: Str) -> Text? {
   name
 }
 
-// The text is a bracket's label, with its line breaks.
-pub fn parse(text: Str) -> Action {
-  if invisible.looks_empty(text) { fail Problem.no_action }
+// Takes the text of a bracket's label, and the positions in it where a lone dash was left out.
+pub fn parse(text: Str, dashes: [Int] = []) -> Action {
+  // A dash between two of its lines is something to see, though it was left out.
+  has_dash_inside = dashes.any(at => 0 < at < text.size)
+  if invisible.looks_empty(text) and not has_dash_inside { fail Problem.no_action }
   (before, times, label) = remark.cut_last(text) else fail Problem.no_times
   words: Text = on_one_line(before).trim().trim_suffix(".").trim()
   if invisible.looks_empty(words) { fail Problem.no_action }
-  if has_dash_in_wait(times) { fail Problem.dash_in_wait }
-  (work, (wait, limit)) = parse_times(on_one_line(times))
+  (work, (wait, limit)) = parse_times(on_one_line(times), counted_from(before.size + 1, dashes))
 
   // In "knead (10 min) (wait 1 h)", the plan would leave no time for the kneading.
   if remark.insides(words).any(looks_like_times) { fail Problem.two_times }
 
-  action = Action { words, work, wait, limit, makes: parse_name(without_dashes(label)) }
+  action = Action { words, work, wait, limit, makes: parse_name(label) }
   if action.has_too_little_time() { fail Problem.too_little_time }
   action
 }

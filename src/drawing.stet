@@ -5,29 +5,18 @@ import ./mistake { Mistake, Place, Problem }
 // Some words, one space apart, and the place where they begin.
 pub data Phrase { place: Place, text: Text }
 
-pub data Bracket {
-  top: Place,
-  bottom: Int,               // This is the last line that it covers.
-  label: List<Phrase> = [],  // This is what's written to its right, from the top down.
-  // These phrases of the label come after a lone dash that was left out.
-  dashed: Set<Size> = Set(),
+// What's written to the right of a bracket, less its leaders.
+pub data Label {
+  text: Text = "",         // This has a line for each of the bracket's lines that has words.
+  dashes: List<Int> = [],  // These are the positions in `text` where a lone dash was left out.
+  start: Place? = none,    // This is where its first word is.
+  last_line: Int = 0,
 }
 
-// Stands for a line break in a label where a lone dash was taken for a leader.
-pub const dashed_break = "\n- "
-
-// Returns the label, with a line for each phrase.
-pub fn Bracket.text(self) -> Text {
-  var text = ""
-  for at, phrase in @label {
-    if at > 0 {
-      text.add(if @dashed.has(at) { dashed_break } else { "\n" })
-    }
-
-    text.add(phrase.text)
-  }
-
-  text
+pub data Bracket {
+  top: Place,
+  bottom: Int,  // This is the last line that it covers.
+  label: Label = Label {},
 }
 
 pub data Drawing {
@@ -111,11 +100,20 @@ fn check_characters(line: Int, text: Str) {
   }
 }
 
+fn Label.add_line(edit self, cell: Cell) {
+  (before, words, after) = cell.split_leaders()
+  if before.any(is_lone_dash) { @dashes.push(@text.size) }
+  phrase = words else return
+  if @start is none { @start = phrase.place } else { @text.add("\n") }
+  @text.add(phrase.text)
+  @last_line = phrase.place.line
+  if after.any(is_lone_dash) { @dashes.push(@text.size) }
+}
+
 // `open` maps a column to the position of the bracket that's being drawn there.
 fn Drawing.add_cell(edit self, edit open: Map<Int, Size>, cell: Cell) {
-  (before, words, after) = cell.split_leaders()
   mark = cell.mark else {
-    if words is some(phrase) { @margin.push(phrase) }
+    if cell.split_leaders().1 is some(phrase) { @margin.push(phrase) }
     return
   }
 
@@ -129,9 +127,7 @@ fn Drawing.add_cell(edit self, edit open: Map<Int, Size>, cell: Cell) {
   at = open.get(column) else fail Mistake { place: cell.place, problem: :no_top }
   edit bracket = @brackets[at]
   bracket.bottom = cell.place.line
-  if before.any(is_lone_dash) { bracket.dashed.add(bracket.label.size) }
-  if words is some(phrase) { bracket.label.push(phrase) }
-  if after.any(is_lone_dash) { bracket.dashed.add(bracket.label.size) }
+  bracket.label.add_line(cell)
   if mark is :bottom | :single { _ = open.swap_remove(column) }
 }
 

@@ -2,7 +2,7 @@
 fn outline(rows: [Str]) -> Text {
   drawing = read(rows.join("\n"))
   brackets = drawing.brackets.map(bracket => {
-    words = bracket.label.map(phrase => phrase.text).join(" ")
+    words = bracket.label.text.replace("\n", " ")
     "{bracket.top.column}:{bracket.top.line}-{bracket.bottom} {words}"
   })
 
@@ -29,6 +29,12 @@ test "brackets can touch in one column" {
 
 test "box characters and leaders draw the same brackets" {
   expect outline(["- a ──┐", "b ----├─ mix - well ---", "c ────╯"]) == "a; b; c; 7:1-3 mix - well"
+}
+
+test "a label keeps the position of each lone dash that it leaves out" {
+  label =
+    read([`a \ mix -`, `b | well ---`, `c | - 1 - 2`, `d / times`].join("\n")).brackets[0].label
+  expect label.text == "mix\nwell\n1 - 2\ntimes" and label.dashes == [3, 8]
 }
 
 test "columns are counted as the screen shows them" {

@@ -74,9 +74,10 @@ fn Flow.new(margin: [Phrase]) -> Flow {
 
 // Adds the bracket's step, and puts its mixture in place of the strands that it takes.
 fn Flow.gather(edit self, bracket: Bracket) {
-  start = bracket.label.first() else fail Mistake { place: bracket.top, problem: :no_action }
-  parsed = action.parse(bracket.text()) catch problem {
-    fail Mistake { place: start.place, problem }
+  label = bracket.label
+  start = label.start else fail Mistake { place: bracket.top, problem: :no_action }
+  parsed = action.parse(label.text, label.dashes) catch problem {
+    fail Mistake { place: start, problem }
   }
 
   at = @steps.size
@@ -121,9 +122,8 @@ fn Flow.gather(edit self, bracket: Bracket) {
     }
   }
 
-  @steps.push(Step { place: start.place, action: parsed, has_food })
-  end = bracket.label[bracket.label.size - 1]
-  written = Lines { first: start.place.line, last: end.place.line }
+  @steps.push(Step { place: start, action: parsed, has_food })
+  written = Lines { first: start.line, last: label.last_line }
   @strands.remove_range(from, to)
   @strands.insert(from, Strand { source: :step(at), span, written })
 }

@@ -264,6 +264,16 @@ test "a line break changes no time, and is refused just if it may have taken a r
   }
 }
 
+test "a lost dash is blamed before any other mistake in the times" {
+  work = each("6-8 min,", "0.5 s,", "1 min;", "1 min")
+  expect action_in(["boil ({work} wait 0 min -", "30 s)"]) == "dash_in_wait"
+}
+
+test "a label of unseen words has no action, unless a lone dash stands between them" {
+  expect action_in(["- \u{ad}", "\u{ad} -"]) == "no_action"
+  expect action_in(["\u{ad} -", "\u{ad}"]) == "no_times"
+}
+
 test "a range may break at a dash that's never taken for a leader" {
   (above, below) = each(("0 min-", "30 s"), ("0 min", "-30 s"), ("0 min –", "30 s"))
   expect action_in(["boil (wait {above}", "{below})"]) == "boil; 0; 0-30; "

@@ -32,7 +32,8 @@ fn read(text: Str) -> (Seconds, Str?) {
     size = unit_size(tail[..end].lower_ascii()) else fail Problem.bad_time
     part = count.times(fraction.whole(size))
 
-    // "45 min 1 h" is a range whose dash ended a line, and was taken for a leader.
+    // "45 min 1 h" may be a range that broke at its dash, which was taken for a leader. action.stet
+    // refuses a lone dash in a wait before this, but not one in the work, or a longer leader.
     if size >= last_size or not (total.is_zero() or total.is_above(part)) { fail Problem.bad_time }
     total = total.plus(part)
     last_size = size
