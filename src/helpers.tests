@@ -1,20 +1,18 @@
 // What the tests of several modules share. Those that run the command use main.tests too.
 import ./fraction { Fraction }
 import ./number
-import ./pace
-import ./page
+import ./page { Factors }
 import ./recipe { Recipe }
-import ./scaling
 
 fn factor(text: Str) -> Fraction { number.parse(text) else panic("bad factor") }
 
 // Reads a recipe, and multiplies its amounts and its work as --scale and --work would.
 pub fn adjusted(drawn: Str, scale: Str = "1", work: Str = "1") -> Recipe {
-  pace.paced(scaling.scaled(recipe.parse(drawn), factor(scale)), factor(work))
+  Factors { amounts: factor(scale), work: factor(work) }.apply(recipe.parse(drawn))
 }
 
 pub fn page_for(drawn: Str, scale: Str) -> Text {
-  page.write(recipe.parse(drawn), factor(scale), factor("1"))
+  page.write(recipe.parse(drawn), Factors { amounts: factor(scale) })
 }
 
 // Returns the shopping list's line for one ingredient, which the instructions have to repeat.

@@ -6,7 +6,7 @@ import ./fraction { Fraction }
 import ./invisible
 import ./mistake { Mistake }
 import ./number
-import ./page
+import ./page { Factors }
 import ./recipe { Recipe }
 import ./scaling
 
@@ -42,7 +42,7 @@ Positive is FromText {
 }
 
 // Returns none if it's asked to serve some number, and the recipe doesn't say how many it serves.
-fn Options.factor(self, written: Recipe) -> Fraction? {
+fn Options.amounts_factor(self, written: Recipe) -> Fraction? {
   claim (result is none) == (@serves is not none and written.serves is none)
   claim if result is some(factor) {
     match (@serves, @scale) {
@@ -55,6 +55,10 @@ fn Options.factor(self, written: Recipe) -> Fraction? {
 
   if @serves is some(wanted) { return wanted.value.over(try written.serves) }
   @scale?.value else fraction.whole(1)
+}
+
+fn Options.factors(self, written: Recipe) -> Factors? {
+  Factors { amounts: try @amounts_factor(written), work: @work?.value else fraction.whole(1) }
 }
 
 // Says where the mistake is and what it is, and points to it in its line.
@@ -78,19 +82,15 @@ fn main() -> u8 {
 
   decoded = input.utf8() else return io.report(bad_recipe, "brackets: the recipe isn't UTF-8 text")
   text = invisible.without_ignored(decoded)
-  parsed = recipe.parse(text) catch found { return refuse(options, text, found) }
+  written = recipe.parse(text) catch found { return refuse(options, text, found) }
 
-  factor = options.factor(parsed) else return io.report(
+  factors = options.factors(written) else return io.report(
     bad_recipe,
     "brackets: --serves needs a line such as Serves 4 above the drawing",
   )
 
-  work_factor = options.work?.value else fraction.whole(1)
-  written = page.write(parsed, factor, work_factor) catch found {
-    return refuse(options, text, found)
-  }
-
-  io.with_stdout(add => add(written)) catch e {
+  finished = page.write(written, factors) catch found { return refuse(options, text, found) }
+  io.with_stdout(add => add(finished)) catch e {
     return io.report(output_lost, "brackets: the output is incomplete: {e}")
   }
 

@@ -163,7 +163,7 @@ test "a damaged recipe is written out or refused, and never panics" (
     return
   }
 
-  expect page.write(parsed, fraction.whole(2), fraction.whole(1)).contains("## Shopping list")
+  expect page.write(parsed, Factors { amounts: fraction.whole(2) }).contains("## Shopping list")
 }
 
 test "--work takes a number above 0, and is in the usage text" with scenarios {

@@ -9,6 +9,17 @@ import ./seconds
 import ./shopping
 import ./usage { Usage }
 
+// What a recipe's amounts and its work are multiplied by.
+pub data Factors { amounts: Fraction = fraction.whole(1), work: Fraction = fraction.whole(1) }
+
+fn Factors.changes_amounts(self) -> Bool { @amounts != fraction.whole(1) }
+
+fn Factors.changes_work(self) -> Bool { @work != fraction.whole(1) }
+
+pub fn Factors.apply(self, written: Recipe) -> Recipe {
+  pace.paced(scaling.scaled(written, @amounts), @work)
+}
+
 fn heading(recipe: Recipe, made: Plan) -> Text {
   spec takes = seconds.text(made.total_time(recipe))
   spec hands_on = seconds.text(made.working_time(recipe))
@@ -34,24 +45,38 @@ fn shopping_lines(found: Usage) -> List<Text> {
 
 fn row_line(row: Row) -> Text { "- {row.ingredient.text()}, on line {row.line}" }
 
-fn scaling_lines(factor: Fraction, work_factor: Fraction, found: Usage) -> List<Text> {
-  is_paced = work_factor != fraction.whole(1)
-  times: Text = if is_paced {
-    "Work is multiplied by {work_factor.text()}, and rounded up. "
+fn amounts_note(factors: Factors) -> Text {
+  if factors.changes_amounts() {
+    "Amounts are multiplied by {factors.amounts.text()}. "
+  } else {
+    ""
+  }
+}
+
+fn times_note(factors: Factors) -> Text {
+  if factors.changes_work() {
+    "Work is multiplied by {factors.work.text()}, and rounded up. "
       + "Waits, and numbers in the actions, are as written."
   } else {
     "Times, and numbers in the actions, are as written."
   }
+}
 
-  if factor == fraction.whole(1) {
-    return if is_paced { [times] } else { [] }
+// Lists the ingredients that may not have been scaled in full.
+fn lines_to_check(found: Usage) -> List<Text> {
+  doubtful = found.used.filter(row => scaling.needs_a_look(row.ingredient)).map(row_line)
+  if doubtful.is_empty() { return [] }
+  ["Only an amount at the start of an ingredient is scaled, so check these:", ""] + doubtful
+}
+
+fn scaling_lines(factors: Factors, found: Usage) -> List<Text> {
+  var lines = List<Text>()
+  if factors.changes_amounts() or factors.changes_work() {
+    lines.push(amounts_note(factors) + times_note(factors))
   }
 
-  summary = "Amounts are multiplied by {factor.text()}. {times}"
-  doubtful = found.used.filter(row => scaling.needs_a_look(row.ingredient)).map(row_line)
-  if doubtful.is_empty() { return [summary] }
-  [summary, "Only an amount at the start of an ingredient is scaled, so check these:", ""]
-    + doubtful
+  if factors.changes_amounts() { lines.append(lines_to_check(found)) }
+  lines
 }
 
 fn unused_lines(recipe: Recipe, found: Usage) -> List<Text> {
@@ -65,13 +90,12 @@ fn unused_lines(recipe: Recipe, found: Usage) -> List<Text> {
   lines
 }
 
-// `factor` multiplies the amounts, and `work_factor` the work.
-pub fn write(written: Recipe, factor: Fraction, work_factor: Fraction) -> Text {
-  recipe = pace.paced(scaling.scaled(written, factor), work_factor)
+pub fn write(written: Recipe, factors: Factors) -> Text {
+  recipe = factors.apply(written)
   made = plan.make(recipe)
   heading(recipe, made)
     + section("Unused: these never reach the finished dish", unused_lines(recipe, made.usage))
-    + section("Scaling", scaling_lines(factor, work_factor, made.usage))
+    + section("Scaling", scaling_lines(factors, made.usage))
     + section("Shopping list", shopping_lines(made.usage))
     + section("Instructions", instructions.lines(recipe, made))
 }
