@@ -10,21 +10,21 @@ const budget = 30_000_000
 const max_idle_rounds = 3_000
 const max_taken_out = 8
 
-type Search {
+type LineupSearch {
   looks_left: Int,          // This is how many more times it may look at a job.
   takes_any: Bool = false,  // If so, it stops at the first order that fits.
   max_span: Int = Int.max_value(),
   best: Lineup? = none,
 }
 
-fn Search.is_over(self) -> Bool { @looks_left <= 0 or (@takes_any and @best is not none) }
+fn LineupSearch.is_over(self) -> Bool { @looks_left <= 0 or (@takes_any and @best is not none) }
 
-fn Search.can_gain(self, partial: Lineup) -> Bool {
+fn LineupSearch.can_gain(self, partial: Lineup) -> Bool {
   if @best is some(best) { partial.is_better(best) } else { partial.span <= @max_span }
 }
 
 // Tries each way to add the missing jobs, with the most promising first.
-fn Search.complete(edit self, jobs: [Job], partial: Lineup, missing: [Size]) {
+fn LineupSearch.complete(edit self, jobs: [Job], partial: Lineup, missing: [Size]) {
   added = missing.first() else {
     @best = partial
     return
@@ -54,7 +54,7 @@ fn first_within(
   max_span: Int,
   edit looks_left: Int,
 ) -> Lineup? {
-  var search = Search { looks_left, takes_any: true, max_span }
+  var search = LineupSearch { looks_left, takes_any: true, max_span }
   search.complete(jobs, partial, missing)
   looks_left = search.looks_left
   search.best
@@ -84,7 +84,7 @@ pub fn first_fit(jobs: [Job], edit looks_left: Int) -> Lineup? {
 
 // Tries every order that could be better, so it's only for a few jobs. One of them has to fit.
 pub fn best(jobs: [Job]) -> Lineup {
-  var search = Search { looks_left: Int.max_value() }
+  var search = LineupSearch { looks_left: Int.max_value() }
   start = Lineup.of(jobs, [0], edit search.looks_left)
   search.complete(jobs, start, after_first(jobs))
   search.best else panic("the limits can be kept")

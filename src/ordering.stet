@@ -41,7 +41,8 @@ spec fn is_whole_order(steps: [Step], is_needed: [Bool], order: [Size]) -> Bool 
   }
 }
 
-data Job {
+// A step's times, and how far it has got in the order that's being tried.
+data StepState {
   work: Seconds,
   wait: Seconds,
   enters: Size?,
@@ -51,9 +52,9 @@ data Job {
   is_done: Bool = false,
 }
 
-type Search {
-  jobs: List<Job>,         // This has an item for each step.
-  by_urgency: List<Size>,  // These are the needed steps, with the longest tail first.
+type OrderSearch {
+  states: List<StepState>,  // This has an item for each step.
+  by_urgency: List<Size>,   // These are the needed steps, with the longest tail first.
   order: List<Size> = [],
   best_order: List<Size>,
   best_time: Int = Int.max_value(),
@@ -62,57 +63,62 @@ type Search {
   steps: ProofOnly<List<Step>>,
   is_needed: ProofOnly<List<Bool>>,
 }
-  claim @jobs.size == @steps.size and has_one_end(@steps, @is_needed)
-  claim every at, job in @jobs {
-    job.enters == @steps[at].enters and (job.enters is not some(next) or at < next < @jobs.size)
+  claim @states.size == @steps.size and has_one_end(@steps, @is_needed)
+  claim every at, state in @states {
+    state.enters == @steps[at].enters
+      and (state.enters is not some(next) or at < next < @states.size)
   }
   claim is_whole_order(@steps, @is_needed, @by_urgency)
   claim is_whole_order(@steps, @is_needed, @best_order)
   claim is_fair_start(@steps, @is_needed, @order)
-  // The jobs say what's in `order`, and a job is only done after all its inputs.
-  claim every at in @order { @jobs[at].is_done }
-  claim every at, job in @jobs {
-    if job.is_done {
+  // The states say what's in `order`, and a step is only done after all its inputs.
+  claim every at in @order { @states[at].is_done }
+  claim every at, state in @states {
+    if state.is_done {
       any placed in @order { placed == at }
     }
   }
-  claim every job in @jobs {
-    if job.enters is some(next) and @jobs[next].is_done { job.is_done }
+  claim every state in @states {
+    if state.enters is some(next) and @states[next].is_done { state.is_done }
   }
-  claim every at in 0..@jobs.size {
-    @jobs[at].missing_inputs
-      == @jobs.count(job => job.enters is some(next) and next == at and not job.is_done)
+  claim every at in 0..@states.size {
+    @states[at].missing_inputs
+      == @states.count(state => state.enters is some(next) and next == at and not state.is_done)
   }
 
-fn Search.new(steps: [Step], is_needed: [Bool]) -> Search {
+fn OrderSearch.new(steps: [Step], is_needed: [Bool]) -> OrderSearch {
   proved require flows_forward(steps), has_one_end(steps, is_needed)
   claim result.steps == steps and result.is_needed == is_needed
 
-  var jobs =
-    steps.map(step => Job { work: step.action.work, wait: step.action.wait, enters: step.enters })
-  for at in reverse 0..jobs.size {
-    invariant jobs.size == steps.size
-    invariant every i, job in jobs { job.enters == steps[i].enters and not job.is_done }
-    invariant every i in at..jobs.size {
-      if jobs[i].enters is some(next) { jobs[i].tail >= jobs[next].tail }
+  var states = steps.map(step => StepState {
+    work: step.action.work,
+    wait: step.action.wait,
+    enters: step.enters,
+  })
+
+  for at in reverse 0..states.size {
+    invariant states.size == steps.size
+    invariant every i, state in states { state.enters == steps[i].enters and not state.is_done }
+    invariant every i in at..states.size {
+      if states[i].enters is some(next) { states[i].tail >= states[next].tail }
     }
 
-    invariant every i in 0..jobs.size {
-      jobs[i].missing_inputs == steps[at..].count(step => step.enters is some(next) and next == i)
+    invariant every i in 0..states.size {
+      states[i].missing_inputs == steps[at..].count(step => step.enters is some(next) and next == i)
     }
 
-    jobs[at].tail = jobs[at].wait
-    next = jobs[at].enters else continue
-    jobs[at].tail += jobs[next].work + jobs[next].tail
-    jobs[next].missing_inputs += 1
+    states[at].tail = states[at].wait
+    next = states[at].enters else continue
+    states[at].tail += states[next].work + states[next].tail
+    states[next].missing_inputs += 1
   }
 
   // An input's tail is never shorter than its taker's, and the sort is stable. So this is an order
   // that can be followed, and it stands in if the search finds none within its budget.
-  var by_urgency = List.filled_by(jobs.size, at => Size(at)).filter(at => is_needed[at])
-  by_urgency.sort_by(at => -jobs[at].tail)
-  Search {
-    jobs,
+  var by_urgency = List.filled_by(states.size, at => Size(at)).filter(at => is_needed[at])
+  by_urgency.sort_by(at => -states[at].tail)
+  OrderSearch {
+    states,
     by_urgency,
     best_order: by_urgency,
     steps: proof_only(steps),
@@ -120,18 +126,18 @@ fn Search.new(steps: [Step], is_needed: [Bool]) -> Search {
   }
 }
 
-fn Job.can_be_next(self) -> Bool { not @is_done and @missing_inputs == 0 }
+fn StepState.can_be_next(self) -> Bool { not @is_done and @missing_inputs == 0 }
 
-fn Job.start(self, now: Int) -> Int { max(now, @inputs_ready) }
+fn StepState.start(self, now: Int) -> Int { max(now, @inputs_ready) }
 
 // Returns a time before which the dish can't be ready, whatever is done from now on.
-fn Search.soonest_finish(self, now: Int) -> Int {
+fn OrderSearch.soonest_finish(self, now: Int) -> Int {
   var soonest = now, without_pauses = now
   for at in @by_urgency {
-    job = @jobs[at]
-    if job.is_done { continue }
-    without_pauses += job.work
-    soonest = max(soonest, max(without_pauses, job.start(now) + job.work) + job.tail)
+    state = @states[at]
+    if state.is_done { continue }
+    without_pauses += state.work
+    soonest = max(soonest, max(without_pauses, state.start(now) + state.work) + state.tail)
   }
 
   soonest
@@ -139,70 +145,70 @@ fn Search.soonest_finish(self, now: Int) -> Int {
 
 // Returns the steps that are worth trying next. It never pays to stand idle for so long that
 // another step could have been done in the pause.
-fn Search.candidates(self, now: Int) -> List<Size> {
+fn OrderSearch.candidates(self, now: Int) -> List<Size> {
   claim every at in result {
-    at < @jobs.size and @is_needed[at] and @jobs[at].can_be_next()
+    at < @states.size and @is_needed[at] and @states[at].can_be_next()
   }
 
-  open = @by_urgency.filter(at => @jobs[at].can_be_next())
-  quickest = open.min_by(at => @jobs[at].start(now) + @jobs[at].work) else return []
-  free_again = @jobs[quickest].start(now) + @jobs[quickest].work
-  open.filter(at => at == quickest or @jobs[at].start(now) < free_again)
+  open = @by_urgency.filter(at => @states[at].can_be_next())
+  quickest = open.min_by(at => @states[at].start(now) + @states[at].work) else return []
+  free_again = @states[quickest].start(now) + @states[quickest].work
+  open.filter(at => at == quickest or @states[at].start(now) < free_again)
 }
 
 // Tries each way to go on from `order`, with the cook's hands free at `now`.
-fn Search.explore(edit self, now: Int) {
-  claim @jobs == old @jobs and @order == old @order
+fn OrderSearch.explore(edit self, now: Int) {
+  claim @states == old @states and @order == old @order
   claim @steps == old @steps and @is_needed == old @is_needed
 
   @looks_left -= @by_urgency.size
   soonest = @soonest_finish(now)
   if soonest >= @best_time { return }
   for at in @candidates(now) {
-    invariant @jobs == old @jobs and @order == old @order
+    invariant @states == old @states and @order == old @order
 
     if soonest >= @best_time or @looks_left <= 0 { return }
-    job = @jobs[at]
-    hands_free = job.start(now) + job.work
+    state = @states[at]
+    hands_free = state.start(now) + state.work
 
     // Only the dish enters nothing, and it can't start until all the other steps are done.
-    next = job.enters else {
+    next = state.enters else {
       proof all_are_done(self, at, 0)
       @best_order = @order + [at]
-      @best_time = hands_free + job.wait
+      @best_time = hands_free + state.wait
       return
     }
 
-    taker = @jobs[next]
-    @jobs[next].missing_inputs -= 1
-    @jobs[next].inputs_ready = max(taker.inputs_ready, hands_free + job.wait)
-    @jobs[at].is_done = true
+    taker = @states[next]
+    @states[next].missing_inputs -= 1
+    @states[next].inputs_ready = max(taker.inputs_ready, hands_free + state.wait)
+    @states[at].is_done = true
     @order.push(at)
     @explore(hands_free)
     _ = @order.pop()
-    @jobs[at] = job
-    @jobs[next] = taker
+    @states[at] = state
+    @states[next] = taker
   }
 }
 
 // Once the dish has all its inputs, so has each of those, and so on back to the left.
-proof fn all_are_done(search: Search, dish: Size, from: Int) {
-  require dish < search.jobs.size, search.is_needed[dish], 0 <= from
-  require search.jobs[dish].enters is none, search.jobs[dish].missing_inputs == 0
-  claim every at in from..search.jobs.size {
-    if search.is_needed[at] and at != dish { search.jobs[at].is_done }
+proof fn all_are_done(search: OrderSearch, dish: Size, from: Int) {
+  require dish < search.states.size, search.is_needed[dish], 0 <= from
+  require search.states[dish].enters is none, search.states[dish].missing_inputs == 0
+  claim every at in from..search.states.size {
+    if search.is_needed[at] and at != dish { search.states[at].is_done }
   }
 
-  decreases search.jobs.size - from
+  decreases search.states.size - from
 
-  if from < search.jobs.size { all_are_done(search, dish, from + 1) }
+  if from < search.states.size { all_are_done(search, dish, from + 1) }
 }
 
 pub fn quickest_order(steps: [Step], is_needed: [Bool]) -> List<Size> {
   proved require flows_forward(steps), has_one_end(steps, is_needed)
   claim is_whole_order(steps, is_needed, result)
 
-  var search = Search.new(steps, is_needed)
+  var search = OrderSearch.new(steps, is_needed)
   search.explore(0)
   search.best_order
 }
