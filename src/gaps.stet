@@ -108,7 +108,6 @@ pub fn put_off(jobs: [Job], groups: [List<Size>], first: Lineup) -> Lineup {
     if board.leads == current.leads { return current }
 
     // Groups that hold each other up can still slide together.
-    var looks_left = Int.max_value()
-    current = Lineup.of(jobs, board.busy.map(stretch => stretch.job), edit looks_left)
+    current = Lineup.of(jobs, board.busy.map(stretch => stretch.job))
   }
 }

@@ -3,8 +3,7 @@ fn job(work: Int, wait: Int, limit: Int?, taker: Size?) -> Job {
 }
 
 fn leads_after(jobs: [Job], groups: [List<Size>], order: List<Size>) -> List<Int> {
-  var looks_left = 1_000
-  put_off(jobs, groups, Lineup.of(jobs, order, edit looks_left)).leads
+  put_off(jobs, groups, Lineup.of(jobs, order)).leads
 }
 
 test "a group moves as one into a wait that holds it" {

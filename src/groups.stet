@@ -2,14 +2,11 @@
 //
 // Limits tie steps into groups. An input with no limit can be made as early as need be, so the
 // groups could be cooked one after another, and the limits can be kept if each group's own can.
+import ./budget { Budget }
 import ./insertion
 import ./lineup
 import ./mistake { Mistake, Place }
 import ./recipe { Step }
-
-// How many times the searches may look at a step, all told. It's a count and not a time, so that
-// one recipe always gets the same answer.
-pub const budget = 100_000_000
 
 spec fn is_limited_input(step: Step, taker: Int) -> Bool {
   step.enters is some(next) and next == taker and step.action.limit is not none
@@ -25,11 +22,11 @@ pub spec fn is_meeting_place(steps: [Step], is_needed: [Bool], place: Place) -> 
 }
 
 // Returns a list for each step. If the step ends a group, that has the group's steps in an order
-// that keeps their limits. Otherwise it's empty.
-pub fn find(steps: [Step], is_needed: [Bool], allowed_looks: Int = budget) -> List<List<Size>> {
+// that keeps their limits. Otherwise it's empty. The budget is for all the searches together.
+pub fn find(steps: [Step], is_needed: [Bool], take budget: Budget) -> List<List<Size>> {
   claim if fails Mistake(found) { is_meeting_place(steps, is_needed, found.place) }
 
-  var groups = List.filled(steps.size, List<Size>()), looks_left = allowed_looks
+  var groups = List.filled(steps.size, List<Size>())
   var limited_inputs = List.filled(steps.size, 0)
   for at, step in steps {
     invariant every taker in 0..steps.size {
@@ -42,9 +39,9 @@ pub fn find(steps: [Step], is_needed: [Bool], allowed_looks: Int = budget) -> Li
     // A single input's group can be cooked as it is, with this step at the end of its wait.
     if limited_inputs[at] > 1 {
       jobs = lineup.jobs_for(steps, groups[at].reversed())
-      fitted = insertion.first_fit(jobs, edit looks_left) else fail Mistake {
+      fitted = insertion.first_fit(jobs, edit budget) else fail Mistake {
         place: step.place,
-        problem: if looks_left > 0 { :limits_clash } else { :gave_up },
+        problem: if budget.is_spent() { :gave_up } else { :limits_clash },
       }
 
       groups[at] = fitted.in_cooking_order(jobs)

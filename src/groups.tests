@@ -1,9 +1,13 @@
 import ./usage
 
 // Lists each group's actions in order, or else the problem and the action that's blamed.
-fn grouped(rows: [Str], allowed_looks: Int = budget) -> Text {
+fn grouped(rows: [Str], max_looks: Int = 100_000_000) -> Text {
   parsed = recipe.parse(rows.join("\n"))
-  found = find(parsed.steps, usage.trace_usage(parsed).is_needed, allowed_looks) catch mistake {
+  found = find(
+    parsed.steps,
+    usage.trace_usage(parsed).is_needed,
+    Budget.of(max_looks),
+  ) catch mistake {
     blamed = parsed.steps.first_where(step => step.place == mistake.place) else panic("no step")
     return "{mistake.problem.name} at {blamed.action.words}"
   }
@@ -25,7 +29,7 @@ test "steps that limits tie together are a group, which needs no search if it's 
       `egg  ] boil (1 min, wait 6-7 min) ] chill (1 min, wait up to 5 min) \ serve (1 min)`,
       `pork ] fry (10 min)                                                 /`,
     ],
-    allowed_looks: 0,
+    max_looks: 0,
   ) == "fry, boil chill serve"
 }
 
@@ -36,7 +40,7 @@ test "two limits that need the cook at one moment clash, unless there's a way ro
 }
 
 test "a search that's cut short doesn't say that the limits clash" {
-  expect grouped(breakfast, allowed_looks: 1) == "gave_up at serve"
+  expect grouped(breakfast, max_looks: 1) == "gave_up at serve"
 }
 
 test "the blame goes where the clashing mixtures meet, and not before or after" {
@@ -56,6 +60,6 @@ test "the blame goes where the clashing mixtures meet, and not before or after" 
 
 test "a clash is found quickly among many wide limits" {
   wide = List.filled(17, `herbs ] chop (1 min, wait up to 2 h)      |`)
-  expect grouped(breakfast[..1] + wide + breakfast[1..], allowed_looks: 10_000)
+  expect grouped(breakfast[..1] + wide + breakfast[1..], max_looks: 10_000)
     == "limits_clash at serve"
 }

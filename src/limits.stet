@@ -1,4 +1,5 @@
 // Plans a recipe again, when the timetable that ignores its limits doesn't keep them.
+import ./budget { Budget }
 import ./gaps
 import ./groups
 import ./insertion
@@ -10,6 +11,9 @@ import ./timetable { Slot, covers, inputs_come_first, start_on_the_minute, take_
 
 // With up to this many steps, every order is considered.
 const few_steps = 10
+
+// With more, this is the budget for finding out whether the limits can be kept.
+const max_looks = 100_000_000
 
 // Turns groups of steps into groups of jobs. Both the groups and their jobs start from the latest.
 fn as_jobs(by_end: [List<Size>], jobs: [Job]) -> List<List<Size>> {
@@ -28,7 +32,8 @@ fn search(steps: [Step], is_needed: [Bool], plain: [Slot], tick: Int) -> List<In
   claim if fails Mistake(found) { groups.is_meeting_place(steps, is_needed, found.place) }
 
   is_small = plain.size <= few_steps
-  by_end = groups.find(steps, is_needed, if is_small { Int.max_value() } else { groups.budget })
+  budget = if is_small { Budget.unlimited() } else { Budget.of(max_looks) }
+  by_end = groups.find(steps, is_needed, budget)
   jobs = lineup.jobs_for(steps, plain.reversed().map(slot => slot.step), tick)
   best = if is_small {
     insertion.best(jobs)

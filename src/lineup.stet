@@ -2,6 +2,7 @@
 //
 // Everything here runs backward from the last job. Its times are only a proposal, which plan.make
 // settles and checks.
+import ./budget { Budget }
 import ./recipe { Step }
 
 // In a list of jobs, the first is the last to be done, and each other one follows its taker.
@@ -39,16 +40,22 @@ pub data Lineup {
   span: Int = 0,      // This is the time from the first start until the last job's work ends.
 }
 
-// Some times have to fit the order. The work that this takes is counted off `looks_left`.
-pub fn Lineup.of(jobs: [Job], take order: List<Size>, edit looks_left: Int) -> Lineup {
+// Some times have to fit the order. The work is counted in the budget, but isn't cut short by it.
+pub fn Lineup.counted(jobs: [Job], take order: List<Size>, edit budget: Budget) -> Lineup {
   var made = Lineup { order, leads: List.filled(jobs.size, 0) }
-  while made.spread(jobs, edit looks_left) {}
+  while made.spread(jobs, edit budget) {}
   made
 }
 
+// This is the same, for a caller that has no budget.
+pub fn Lineup.of(jobs: [Job], take order: List<Size>) -> Lineup {
+  var budget = Budget.unlimited()
+  Lineup.counted(jobs, order, edit budget)
+}
+
 // Moves jobs earlier where they're too late for another. Returns true if it has to be run again.
-fn Lineup.spread(edit self, jobs: [Job], edit looks_left: Int) -> Bool {
-  looks_left -= jobs.size
+fn Lineup.spread(edit self, jobs: [Job], edit budget: Budget) -> Bool {
+  budget.spend(jobs.size)
   for at, job in jobs {
     taker = job.taker else continue
     @leads[at] = max(@leads[at], @leads[taker] + jobs[taker].work + job.wait)
@@ -85,7 +92,7 @@ pub fn Lineup.with_job(
   jobs: [Job],
   added: Size,
   position: Size,
-  edit looks_left: Int,
+  edit budget: Budget,
 ) -> Lineup? {
   next = @order[position - 1]
   lead = max(@leads[added], @leads[next] + jobs[next].work)
@@ -96,7 +103,7 @@ pub fn Lineup.with_job(
   // All else fitted, so only the new job pushes others. If that comes round to push it in turn, it
   // would go on for ever.
   loop {
-    has_moved = made.spread(jobs, edit looks_left)
+    has_moved = made.spread(jobs, edit budget)
     if made.leads[added] > lead { return none }
     if not has_moved { return made }
   }

@@ -3,12 +3,12 @@
 // The problem is NP-hard, so this is a branch-and-bound search with a budget. Its order is proved
 // to be one that can be followed. That it's quick is only tested, and timetable.settle sets the
 // times.
+import ./budget { Budget }
 import ./recipe { Step, flows_forward }
 import ./seconds { Seconds }
 
-// How many times the search may look at a step. It's a count and not a time, so that one recipe
-// always gives the same instructions. It also limits the recursion's depth to its square root.
-const budget = 20_000_000
+// This is the search's budget. It also limits the recursion's depth to its square root.
+const max_looks = 20_000_000
 
 // Says that if a needed step enters nothing, then all the other needed steps lead to it.
 spec fn has_one_end(steps: [Step], is_needed: [Bool]) -> Bool {
@@ -58,7 +58,7 @@ type OrderSearch {
   order: List<Size> = [],
   best_order: List<Size>,
   best_time: Int = Int.max_value(),
-  looks_left: Int = budget,
+  budget: Budget = Budget.of(max_looks),
   // These two are what the search was given.
   steps: ProofOnly<List<Step>>,
   is_needed: ProofOnly<List<Bool>>,
@@ -161,13 +161,13 @@ fn OrderSearch.explore(edit self, now: Int) {
   claim @states == old @states and @order == old @order
   claim @steps == old @steps and @is_needed == old @is_needed
 
-  @looks_left -= @by_urgency.size
+  @budget.spend(@by_urgency.size)
   soonest = @soonest_finish(now)
   if soonest >= @best_time { return }
   for at in @candidates(now) {
     invariant @states == old @states and @order == old @order
 
-    if soonest >= @best_time or @looks_left <= 0 { return }
+    if soonest >= @best_time or @budget.is_spent() { return }
     state = @states[at]
     hands_free = state.start(now) + state.work
 
