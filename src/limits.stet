@@ -3,9 +3,9 @@ import ./budget { Budget }
 import ./gaps
 import ./groups
 import ./insertion
-import ./lineup { Job }
+import ./lineup { Job, Turn }
 import ./mistake { Mistake }
-import ./ordering
+import ./ordering { is_whole_order }
 import ./recipe { Step, flows_forward }
 import ./timetable { Slot, covers, inputs_come_first, start_on_the_minute, take_whole_minutes }
 
@@ -43,8 +43,27 @@ fn search(steps: [Step], is_needed: [Bool], plain: [Slot], tick: Int) -> List<In
   }
 
   var starts = List.filled(steps.size, 0)
-  for at, job in jobs { starts[job.step] = -best.leads[at] - job.work }
+  for at, job in jobs { starts[job.step] = best.start(jobs, at) }
   starts
+}
+
+// Sorts the needed steps by their turns. Whatever those are, no step comes after one that it
+// enters.
+fn by_turns(steps: [Step], is_needed: [Bool], take turns: List<Turn>) -> List<Size> {
+  proved require flows_forward(steps), is_needed.size == steps.size, turns.size == steps.size
+  claim is_whole_order(steps, is_needed, result)
+
+  for at in reverse 0..steps.size {
+    invariant every i in at..steps.size {
+      if steps[i].enters is some(next) { turns[i] <= turns[next] }
+    }
+
+    if steps[at].enters is some(next) { turns[at] = min(turns[at], turns[next]) }
+  }
+
+  var order = List.filled_by(steps.size, at => Size(at)).filter(at => is_needed[at])
+  order.sort_by(at => turns[at])
+  order
 }
 
 // `plain` is the timetable that ignores the limits. The result is a proposal to timetable.settle.
@@ -60,9 +79,7 @@ pub fn replan(steps: [Step], is_needed: [Bool], plain: [Slot]) -> List<Slot> {
 
   tick = if timetable.needs_seconds(steps, plain) { 1 } else { 60 }
   starts = search(steps, is_needed, plain, tick)
-
-  // A step that takes no work goes before another that starts with it.
-  turns = List.filled_by(steps.size, at => 2 * starts[at] + min(steps[at].action.work, 1))
-  order = ordering.by_turns(steps, is_needed, turns)
+  turns = List.filled_by(steps.size, at => lineup.turn(starts[at], steps[at].action.work))
+  order = by_turns(steps, is_needed, turns)
   order.map(step => Slot { step, start: (starts[step] - starts[order[0]]) * tick })
 }

@@ -115,8 +115,16 @@ pub fn Lineup.is_better(self, other: Lineup) -> Bool {
   if @span == other.span { @leads < other.leads } else { @span < other.span }
 }
 
-// Returns the jobs' steps from first to last. One that takes no work goes before another that
-// starts with it, and an input goes before its taker.
+// This counts from the end of the last job's work, so it's never above 0.
+pub fn Lineup.start(self, jobs: [Job], at: Size) -> Int { -@leads[at] - jobs[at].work }
+
+// Steps are cooked in the order of their turns.
+pub type Turn = (Int, Bool)
+
+// A step that takes no work goes before another that starts with it.
+pub fn turn(start: Int, work: Int) -> Turn { (start, work > 0) }
+
+// Returns the jobs' steps from first to last. An input goes before its taker if their turns tie.
 pub fn Lineup.in_cooking_order(self, jobs: [Job]) -> List<Size> {
-  @order.sorted_by(at => (-@leads[at] - jobs[at].work, jobs[at].work, -at)).map(at => jobs[at].step)
+  @order.sorted_by(at => (turn(@start(jobs, at), jobs[at].work), -at)).map(at => jobs[at].step)
 }

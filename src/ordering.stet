@@ -33,7 +33,7 @@ spec fn is_fair_start(steps: [Step], is_needed: [Bool], order: [Size]) -> Bool {
     }
 }
 
-spec fn is_whole_order(steps: [Step], is_needed: [Bool], order: [Size]) -> Bool {
+pub spec fn is_whole_order(steps: [Step], is_needed: [Bool], order: [Size]) -> Bool {
   is_fair_start(steps, is_needed, order) and every step in 0..is_needed.size {
     if is_needed[step] {
       any placed in order { placed == step }
@@ -211,23 +211,4 @@ pub fn quickest_order(steps: [Step], is_needed: [Bool]) -> List<Size> {
   var search = OrderSearch.new(steps, is_needed)
   search.explore(0)
   search.best_order
-}
-
-// Sorts the needed steps by their turns. Whatever those are, no step comes after one that it
-// enters.
-pub fn by_turns(steps: [Step], is_needed: [Bool], take turns: List<Int>) -> List<Size> {
-  proved require flows_forward(steps), is_needed.size == steps.size, turns.size == steps.size
-  claim is_whole_order(steps, is_needed, result)
-
-  for at in reverse 0..steps.size {
-    invariant every i in at..steps.size {
-      if steps[i].enters is some(next) { turns[i] <= turns[next] }
-    }
-
-    if steps[at].enters is some(next) { turns[at] = min(turns[at], turns[next]) }
-  }
-
-  var order = List.filled_by(steps.size, at => Size(at)).filter(at => is_needed[at])
-  order.sort_by(at => turns[at])
-  order
 }
