@@ -48,7 +48,7 @@ fn Board.place(edit self, jobs: [Job], group: [Size]) {
     var busy_from = 0
     for at in group {
       job = jobs[at]
-      least = if job.taker is some(taker) { @leads[taker] + jobs[taker].work + job.wait } else { 0 }
+      least = job.least_lead(jobs, @leads)
       @leads[at] = @first_gap(max(@leads[at], max(least, busy_from)), job.work)
       busy_from = @leads[at] + job.work
     }
@@ -92,9 +92,8 @@ pub fn put_off(jobs: [Job], groups: [List<Size>], first: Lineup) -> Lineup {
     // A job that moves by itself has to stay within the limits of its inputs.
     var least = List.filled(jobs.size, 0)
     for at, job in jobs {
-      if job.taker is some(taker) and job.limit is some(limit) {
-        least[taker] = max(least[taker], board.leads[at] - limit - jobs[taker].work)
-      }
+      (taker, lead) = job.least_lead_of_taker(jobs, board.leads[at]) else continue
+      least[taker] = max(least[taker], lead)
     }
 
     for group in groups {

@@ -40,6 +40,17 @@ pub data Lineup {
   span: Int = 0,      // This is the time from the first start until the last job's work ends.
 }
 
+// Returns the least lead at which the job's wait is over when its taker starts.
+pub fn Job.least_lead(self, jobs: [Job], leads: [Int]) -> Int {
+  if @taker is some(taker) { leads[taker] + jobs[taker].work + @wait } else { 0 }
+}
+
+// If the job has a limit, returns its taker, and the least lead at which that starts within it.
+pub fn Job.least_lead_of_taker(self, jobs: [Job], lead: Int) -> (Size, Int)? {
+  taker = try @taker
+  (taker, lead - (try @limit) - jobs[taker].work)
+}
+
 // Some times have to fit the order. The work is counted in the budget, but isn't cut short by it.
 pub fn Lineup.counted(jobs: [Job], take order: List<Size>, edit budget: Budget) -> Lineup {
   var made = Lineup { order, leads: List.filled(jobs.size, 0) }
@@ -56,10 +67,7 @@ pub fn Lineup.of(jobs: [Job], take order: List<Size>) -> Lineup {
 // Moves jobs earlier where they're too late for another. Returns true if it has to be run again.
 fn Lineup.spread(edit self, jobs: [Job], edit budget: Budget) -> Bool {
   budget.spend(jobs.size)
-  for at, job in jobs {
-    taker = job.taker else continue
-    @leads[at] = max(@leads[at], @leads[taker] + jobs[taker].work + job.wait)
-  }
+  for at, job in jobs { @leads[at] = max(@leads[at], job.least_lead(jobs, @leads)) }
 
   var has_moved = false, busy_from = 0
   for at in @order {
@@ -78,8 +86,7 @@ fn Lineup.spread(edit self, jobs: [Job], edit budget: Budget) -> Bool {
 
 // Moves a job's taker earlier if the job would wait past its limit, and says whether it did.
 pub fn pull_taker(edit leads: [Int], jobs: [Job], at: Size) -> Bool {
-  (some(taker), some(limit)) = (jobs[at].taker, jobs[at].limit) else return false
-  least = leads[at] - limit - jobs[taker].work
+  (taker, least) = jobs[at].least_lead_of_taker(jobs, leads[at]) else return false
   if leads[taker] >= least { return false }
   leads[taker] = least
   true
