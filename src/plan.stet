@@ -1,4 +1,22 @@
 // Decides what's cooked and when. Rules 1 to 3 of NOTES.md are claimed here, of the whole plan.
+//
+// This is the way into the planner. Its searches only propose an order and times. timetable.stet
+// settles those so that one cook can follow them, and checks the limits.
+//
+// First `without_limits` plans as if no wait had a limit:
+//   1. ordering.stet searches for the quickest order, and timetable.stet starts each step at once.
+//   2. freshness.stet puts steps off as long as the dish allows, and timetable.stet settles that.
+//
+// If that breaks a limit, `within_limits` has limits.stet plan again:
+//   3. groups.stet finds the steps that limits tie together, and has insertion.stet find an order
+//      for each group. A recipe whose limits can't be kept is refused here.
+//   4. For a few steps, insertion.stet tries every order that could be the best. For more, gaps.stet
+//      fits the groups together, insertion.stet improves on that, and gaps.stet puts steps off.
+//   5. limits.stet turns the result into slots, and timetable.stet settles and checks them.
+//
+// Stages 3 and 4 count time backward from the dish, in the Jobs and Lineups of lineup.stet. The
+// others count it forward from the first step, in Slots. budget.stet says when a search has to
+// stop.
 import ./freshness
 import ./groups
 import ./limits
