@@ -42,17 +42,32 @@ test "the oven is heated during the last wait, and not the first" {
 }
 
 type Minutes = Int where 0 <= it <= 12
-data Drawn { work: Minutes, wait: Minutes, reach: u8 }
+
+// `slack` is how far the step's limit is past its wait, if it has one.
+data Drawn { work: Minutes, wait: Minutes, slack: Minutes?, reach: u8 }
+
+fn without_slack(drawn: [Drawn]) -> List<Drawn> { drawn.map(one => Drawn { ..one, slack: none }) }
+
+// The times are short, so that every timetable can be tried.
+fn draw_steps(edit rng: random.Rng, count: Int) -> List<Drawn> {
+  List.filled_by(count, _ => Drawn {
+    work: Minutes(rng.below(4)),
+    wait: Minutes(rng.below(4)),
+    slack: if rng.chance(0.6) { Minutes(rng.below(4)) } else { none },
+    reach: u8(rng.below(256)),
+  })
+}
 
 // Each step enters a later one, and the last is the dish.
 fn recipe_of(drawn: [Drawn]) -> Recipe {
   var steps = List<Step>()
-  for at, each_step in drawn {
+  for at, one in drawn {
     later = drawn.size - at - 1
+    limit = one.slack.map(slack => Seconds((one.wait + slack) * 60))
     steps.push(Step {
       place: Place { line: at + 1, column: 1 },
-      action: Action { words: "stir", work: each_step.work * 60, wait: each_step.wait * 60 },
-      enters: if later == 0 { none } else { Size(at + 1 + Int(each_step.reach) % later) },
+      action: Action { words: "stir", work: one.work * 60, wait: one.wait * 60, limit },
+      enters: if later == 0 { none } else { Size(at + 1 + Int(one.reach) % later) },
     })
   }
 
@@ -76,7 +91,7 @@ fn best_possible(steps: [Step], ready: Map<Int, Int>, now: Int) -> Int {
 }
 
 test "no order of a small recipe's steps is quicker" (first: List<Drawn>, last: Drawn) {
-  drawn = recipe_of(first.first_items(6) + [last])
+  drawn = recipe_of(without_slack(first.first_items(6) + [last]))
   expect make(drawn).total_time(drawn) == best_possible(drawn.steps, Map(), 0)
 }
 
@@ -84,7 +99,7 @@ test "putting steps off never delays the dish, and needs no mending" (
   first: List<Drawn>,
   last: Drawn,
 ) {
-  steps = recipe_of(first + [last]).steps
+  steps = recipe_of(without_slack(first + [last])).steps
   is_needed = steps.map(_ => true)
   as_drawn = List.filled_by(steps.size, at => Slot { step: Size(at), start: 0 })
   early = timetable.settle(steps, is_needed, as_drawn)
@@ -105,20 +120,6 @@ test "a step is taken early if that's the only way to keep two limits" {
     `egg   ] boil (1 min, wait exactly 2 min) ] peel (1 min, wait up to 9 min) \ serve (1 min)`,
     `steak ] sear (5 min, wait exactly 0 min)                                  /`,
   ]) == "0 boil, 3 peel, 4 sear, 9 serve"
-}
-
-type Short = Int where 0 <= it <= 3
-data Limited { work: Short, wait: Short, slack: Short?, reach: u8 }
-
-fn with_limits(drawn: [Limited]) -> Recipe {
-  plain = recipe_of(drawn.map(one => Drawn { work: one.work, wait: one.wait, reach: one.reach }))
-  var steps = copy plain.steps
-  for at, one in drawn {
-    limit = one.slack.map(slack => Seconds((one.wait + slack) * 60))
-    steps[at].action = Action { ..steps[at].action, limit }
-  }
-
-  Recipe { ..plain, steps }
 }
 
 // Says whether the step may start then, given the others that have starts so far. Its taker has.
@@ -188,7 +189,7 @@ fn expect_best(drawn: Recipe, made: Plan) {
 test "a small recipe gets the quickest plan that keeps its limits, if there is one" (seed: u64) {
   var rng = random.new(seed)
   for _ in 0..10 {
-    drawn = with_limits(draw_limited(edit rng, rng.between(3, 6)))
+    drawn = recipe_of(draw_steps(edit rng, rng.between(3, 6)))
     made = make(drawn) catch mistake {
       // The blamed step can't be reached, though each of its inputs can.
       blamed = mistake.place.line - 1
@@ -202,15 +203,6 @@ test "a small recipe gets the quickest plan that keeps its limits, if there is o
 
     expect_best(drawn, made)
   }
-}
-
-fn draw_limited(edit rng: random.Rng, count: Int) -> List<Limited> {
-  List.filled_by(count, _ => Limited {
-    work: Short(rng.below(4)),
-    wait: Short(rng.below(4)),
-    slack: if rng.chance(0.6) { Short(rng.below(4)) } else { none },
-    reach: u8(rng.below(256)),
-  })
 }
 
 // Checks the limits apart from the plan's own check.
@@ -227,7 +219,7 @@ fn expect_limits_kept(drawn: Recipe, made: Plan) {
 test "a recipe of any size has a plan if no step takes two inputs with limits" (seed: u64) {
   set_time_limit(120s)
   var rng = random.new(seed)
-  var drawn = with_limits(draw_limited(edit rng, rng.between(11, 60))), has_one = Set<Size?>()
+  var drawn = recipe_of(draw_steps(edit rng, rng.between(11, 60))), has_one = Set<Size?>()
   for edit step in drawn.steps {
     if step.action.limit is none { continue }
     if has_one.has(step.enters) { step.action.limit = none }
@@ -269,12 +261,12 @@ test "a dinner of 20 steps keeps its limits, and the cook is never idle" {
 test "no step of a large recipe could be put off by itself" (seed: u64) {
   set_time_limit(120s)
   var rng = random.new(seed)
-  var drawn = draw_limited(edit rng, rng.between(11, 30))
+  var drawn = draw_steps(edit rng, rng.between(11, 30))
   for edit one in drawn {
     if rng.chance(0.4) { one.slack = none }
   }
 
-  large = with_limits(drawn)
+  large = recipe_of(drawn)
   made = make(large) catch mistake {
     blamed = Size(mistake.place.line - 1)
     expect large.steps.count(step => step.enters == blamed and step.action.limit is not none) >= 2
