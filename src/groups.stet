@@ -23,7 +23,7 @@ pub spec fn is_meeting_place(steps: [Step], is_needed: [Bool], place: Place) -> 
 
 // Returns a list for each step. If the step ends a group, that has the group's steps in an order
 // that keeps their limits. Otherwise it's empty. The budget is for all the searches together.
-pub fn find(steps: [Step], is_needed: [Bool], take budget: Budget) -> List<List<Size>> {
+pub fn find(steps: [Step], is_needed: [Bool], edit budget: Budget) -> List<List<Size>> {
   claim if fails Mistake(found) { is_meeting_place(steps, is_needed, found.place) }
 
   var groups = List.filled(steps.size, List<Size>())

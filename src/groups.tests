@@ -3,11 +3,8 @@ import ./usage
 // Lists each group's actions in order, or else the problem and the action that's blamed.
 fn grouped(rows: [Str], max_looks: Int = 100_000_000) -> Text {
   parsed = recipe.parse(rows.join("\n"))
-  found = find(
-    parsed.steps,
-    usage.trace_usage(parsed).is_needed,
-    Budget.of(max_looks),
-  ) catch mistake {
+  var budget = Budget.of(max_looks)
+  found = find(parsed.steps, usage.trace_usage(parsed).is_needed, edit budget) catch mistake {
     blamed = parsed.steps.first_where(step => step.place == mistake.place) else panic("no step")
     return "{mistake.problem.name} at {blamed.action.words}"
   }

@@ -32,8 +32,8 @@ fn search(steps: [Step], is_needed: [Bool], plain: [Slot], tick: Int) -> List<In
   claim if fails Mistake(found) { groups.is_meeting_place(steps, is_needed, found.place) }
 
   is_small = plain.size <= few_steps
-  budget = if is_small { Budget.unlimited() } else { Budget.of(max_looks) }
-  by_end = groups.find(steps, is_needed, budget)
+  var budget = if is_small { Budget.unlimited() } else { Budget.of(max_looks) }
+  by_end = groups.find(steps, is_needed, edit budget)
   jobs = lineup.jobs_for(steps, plain.reversed().map(slot => slot.step), tick)
   best = if is_small {
     insertion.best(jobs)

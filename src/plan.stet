@@ -15,8 +15,7 @@
 //   5. limits.stet turns the result into slots, and timetable.stet settles and checks them.
 //
 // Stages 3 and 4 count time backward from the dish, in the Jobs and Lineups of lineup.stet. The
-// others count it forward from the first step, in Slots. budget.stet says when a search has to
-// stop.
+// others count it forward from the first step, in Slots. budget.stet limits the searches.
 import ./freshness
 import ./groups
 import ./limits
