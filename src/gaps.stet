@@ -48,7 +48,7 @@ fn Board.place(edit self, jobs: [Job], group: [Size]) {
     var busy_from = 0
     for at in group {
       job = jobs[at]
-      least = job.least_lead(jobs, @leads)
+      least = job.least_lead(jobs, @leads) else 0
       @leads[at] = @first_gap(max(@leads[at], max(least, busy_from)), job.work)
       busy_from = @leads[at] + job.work
     }

@@ -40,9 +40,10 @@ pub data Lineup {
   span: Int = 0,      // This is the time from the first start until the last job's work ends.
 }
 
-// Returns the least lead at which the job's wait is over when its taker starts.
-pub fn Job.least_lead(self, jobs: [Job], leads: [Int]) -> Int {
-  if @taker is some(taker) { leads[taker] + jobs[taker].work + @wait } else { 0 }
+// If the job has a taker, returns the least lead at which its wait is over when that starts.
+pub fn Job.least_lead(self, jobs: [Job], leads: [Int]) -> Int? {
+  taker = try @taker
+  leads[taker] + jobs[taker].work + @wait
 }
 
 // If the job has a limit, returns its taker, and the least lead at which that starts within it.
@@ -67,7 +68,10 @@ pub fn Lineup.of(jobs: [Job], take order: List<Size>) -> Lineup {
 // Moves jobs earlier where they're too late for another. Returns true if it has to be run again.
 fn Lineup.spread(edit self, jobs: [Job], edit budget: Budget) -> Bool {
   budget.spend(jobs.size)
-  for at, job in jobs { @leads[at] = max(@leads[at], job.least_lead(jobs, @leads)) }
+  for at, job in jobs {
+    least = job.least_lead(jobs, @leads) else continue
+    @leads[at] = max(@leads[at], least)
+  }
 
   var has_moved = false, busy_from = 0
   for at in @order {
