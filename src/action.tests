@@ -292,3 +292,35 @@ test "a wait whose range breaks at its dash is refused" with scenarios {
     expect run_command("", input: input) == refusal(input, 1, 10, message)
   })
 }
+
+test "a dash that's outside the wait, or is never a leader, is no mistake" with scenarios {
+  with_tool(() => {
+    input = [
+      `2 eggs    \ boil (1 min, - ] peel (2 min)`,
+      `1 l water | wait 6 –`,
+      `          | 8 min) = ---`,
+      `          / boiled eggs`,
+    ].join("\n")
+
+    expect run_command("", input: input) == CommandResult {
+      stdout: """
+        # Recipe
+
+        Takes 9 min, with 3 min hands-on.
+
+        ## Shopping list
+
+        - 2 eggs
+        - 1 l water
+
+        ## Instructions
+
+        1. [0:00] Boil 2 eggs and 1 l water. Work for 1 min, then leave for 6 min, until 0:07. Don't leave it past 0:09.
+        2. [0:07] Peel the boiled eggs from step 1. Work for 2 min.
+
+        Ready at 0:09.
+
+        """,
+    }
+  })
+}

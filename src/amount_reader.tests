@@ -300,3 +300,11 @@ test "an amount that has a likelier meaning is refused, with how to write it" wi
     }
   })
 }
+
+test "a count of cans that's joined to their size is refused" with scenarios {
+  with_tool(() => {
+    input = "2-15 oz cans beans ] drain (1 min)\n"
+    message = "there are two numbers in a row: write a size as in 2 cans (400 g) tomatoes"
+    expect run_command("", input: input) == refusal(input, 1, 1, message)
+  })
+}

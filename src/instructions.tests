@@ -1,3 +1,6 @@
+import server/scenarios { CommandResult, run_command, write_file }
+import ./main { with_tool }
+
 fn written(rows: [Str]) -> List<Text> {
   parsed = recipe.parse(rows.join("\n"))
   lines(parsed, plan.make(parsed))
@@ -144,4 +147,47 @@ test "a later step calls a food by its own words, or else the mixture" (
 
 test "a later step doesn't call a food by characters that can't be seen" {
   expect later_name("2 T (big) {each("\u{200d}", "\u{ad}")}") == "the mixture"
+}
+
+test "a step waits for two jobs without food, in a drawing with boxes and a comment"
+    with scenarios {
+  with_tool(() => {
+    input = [
+      `# Scones`,
+      `Serves 4`,
+      "",
+      `               ] heat the oven (1 min, wait 14 min)                        ┐`,
+      `               ] chill a tray (1 min, wait 10 min)                         │ bake _ on the tray`,
+      `200 g flour ── ┐ rub _ together                     ┐                      │ (1 min, wait 12 min)`,
+      `# or half rye`,
+      `50 g butter ── ┘ (4 min) = crumbs                   ├ stir (2 min) = dough │`,
+      `100 ml milk                                         ┘                      ┘`,
+    ].join("\n")
+
+    write_file("scones.txt", input)
+    expect run_command("scones.txt") == CommandResult {
+      stdout: """
+        # Scones
+
+        Serves 4. Takes 28 min, with 9 min hands-on.
+
+        ## Shopping list
+
+        - 200 g flour
+        - 50 g butter
+        - 100 ml milk
+
+        ## Instructions
+
+        1. [0:00] Heat the oven. Work for 1 min, then leave for 14 min, until 0:15.
+        2. [0:04] Meanwhile, chill a tray. Work for 1 min, then leave for 10 min, until 0:15.
+        3. [0:09] Meanwhile, rub 200 g flour and 50 g butter together. Work for 4 min.
+        4. [0:13] Stir the crumbs from step 3 and 100 ml milk. Work for 2 min.
+        5. [0:15] Once steps 1 and 2 are ready, bake the dough from step 4 on the tray. Work for 1 min, then leave for 12 min, until 0:28.
+
+        Ready at 0:28.
+
+        """,
+    }
+  })
 }

@@ -198,3 +198,51 @@ test "limits that only clash for a slower cook are refused" with scenarios {
     expect run_command("--work 2", input: input) == refusal(input, 1, 47, clash)
   })
 }
+
+test "a chain of limits is kept in a recipe of more than 10 steps" with scenarios {
+  with_tool(() => {
+    egg = "1 egg      ] boil (1 min, wait exactly 6 min) ] chill (1 min, wait 5 min)"
+    pork = [
+      "200 g pork",
+      "trim (1 min, wait exactly 0 min)",
+      "slice (2 min, wait exactly 0 min)",
+      "pound (1 min, wait exactly 0 min)",
+      "salt (1 min, wait exactly 0 min)",
+      "flour (1 min, wait exactly 0 min)",
+      "fry (2 min, wait exactly 0 min)",
+      "turn (1 min, wait exactly 0 min)",
+      "drain (1 min)",
+    ].join(" ] ")
+
+    input = "{egg.pad_end(pork.size)} \\ serve (1 min)\n{pork} /\n"
+    expect run_command("", input: input) == CommandResult {
+      stdout: """
+        # Recipe
+
+        Takes 19 min, with 13 min hands-on.
+
+        ## Shopping list
+
+        - 1 egg
+        - 200 g pork
+
+        ## Instructions
+
+        1. [0:00] Boil 1 egg. Work for 1 min, then leave for 6 min, until 0:07. Don't leave it past 0:07.
+        2. [0:07] Chill the egg from step 1. Work for 1 min, then leave for 5 min, until 0:13. Set a timer, as the step that takes it isn't until 0:18.
+        3. [0:08] Meanwhile, trim 200 g pork. Work for 1 min. Don't leave it past 0:09.
+        4. [0:09] Slice the pork from step 3. Work for 2 min. Don't leave it past 0:11.
+        5. [0:11] Pound the pork from step 4. Work for 1 min. Don't leave it past 0:12.
+        6. [0:12] Salt the pork from step 5. Work for 1 min. Don't leave it past 0:13.
+        7. [0:13] Flour the pork from step 6. Work for 1 min. Don't leave it past 0:14.
+        8. [0:14] Fry the pork from step 7. Work for 2 min. Don't leave it past 0:16.
+        9. [0:16] Turn the pork from step 8. Work for 1 min. Don't leave it past 0:17.
+        10. [0:17] Drain the pork from step 9. Work for 1 min.
+        11. [0:18] Serve the egg from step 2 and the pork from step 10. Work for 1 min.
+
+        Ready at 0:19.
+
+        """,
+    }
+  })
+}

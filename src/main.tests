@@ -1,4 +1,5 @@
-// These tests run the real main on a simulated machine.
+// These tests run the real main on a simulated machine, to try its options, files and exit codes.
+// A test of what the page says goes beside its subject's module, and imports `with_tool` from here.
 import server/scenarios { CommandResult, run_command, start_command, write_file }
 
 const omelette = [
@@ -113,6 +114,25 @@ test "a scale that makes no sense is refused" with scenarios {
   })
 }
 
+test "--scale and --serves can't both be given" with scenarios {
+  with_tool(() => {
+    refused = run_command("--scale 2 --serves 4", input: "Serves 2\n2 eggs ] fry (2 min)\n")
+    expect refused.exit_code == 2 and refused.stdout == "" and refused.stderr.contains("not both")
+  })
+}
+
+test "--work takes a number above 0, and is in the usage text" with scenarios {
+  with_tool(() => {
+    for factor in ["0", "0.0", "-1", "1/0", "1&1/2", "2x", "half"] {
+      refused = run_command("omelette --work {factor}")
+      expect refused.exit_code == 2 and refused.stdout == "" and refused.stderr.contains("above 0")
+    }
+
+    expect run_command("omelette --work 1½") == run_command("omelette --work 1.5")
+    expect run_command("--help").stdout.contains("  --work N  ")
+  })
+}
+
 test "a mistake is shown in its line, and nothing else is printed" with scenarios {
   with_tool(() => {
     write_file("bad", "# Eggs\n2 eggs ] boil\n")
@@ -164,16 +184,4 @@ test "a damaged recipe is written out or refused, and never panics" (
   }
 
   expect page.write(parsed, Factors { amounts: fraction.whole(2) }).contains("## Shopping list")
-}
-
-test "--work takes a number above 0, and is in the usage text" with scenarios {
-  with_tool(() => {
-    for factor in ["0", "0.0", "-1", "1/0", "1&1/2", "2x", "half"] {
-      refused = run_command("omelette --work {factor}")
-      expect refused.exit_code == 2 and refused.stdout == "" and refused.stderr.contains("above 0")
-    }
-
-    expect run_command("omelette --work 1½") == run_command("omelette --work 1.5")
-    expect run_command("--help").stdout.contains("  --work N  ")
-  })
 }

@@ -190,3 +190,49 @@ test "a later step doesn't call a food by a piece of its amount" with scenarios 
     }
   })
 }
+
+test "spoons, commas, plurals and sizes each follow their own rule on one page" with scenarios {
+  with_tool(() => {
+    input = [
+      `1 t sugar                            \ mix (3 min)`,
+      `2 T sugar                            |`,
+      `1 t Sugar                            |`,
+      `1 small, ripe avocado                |`,
+      `1 firm, ripe pear                    |`,
+      `2 9-inch crusts                      |`,
+      `1 can (400 g, drained) beans, rinsed /`,
+    ].join("\n")
+
+    expect run_command("--scale 2", input: input) == CommandResult {
+      stdout: """
+        # Recipe
+
+        Takes 3 min, with 3 min hands-on.
+
+        ## Scaling
+
+        Amounts are multiplied by 2. Times, and numbers in the actions, are as written.
+        Only an amount at the start of an ingredient is scaled, so check these:
+
+        - 4 9-inch crusts, on line 6
+        - 2 cans (400 g, drained) beans (rinsed), on line 7
+
+        ## Shopping list
+
+        - 4 t sugar
+        - 4 T sugar
+        - 2 small, ripe avocados
+        - 2 firm, ripe pear
+        - 4 9-inch crusts
+        - 2 cans (400 g, drained) beans (rinsed)
+
+        ## Instructions
+
+        1. [0:00] Mix 2 t sugar, 4 T sugar, 2 t Sugar, 2 small, ripe avocados, 2 firm, ripe pear, 4 9-inch crusts and 2 cans (400 g, drained) beans (rinsed). Work for 3 min.
+
+        Ready at 0:03.
+
+        """,
+    }
+  })
+}

@@ -218,5 +218,8 @@ test "work that would be too long, or too short for its words, is refused at its
     too_short = "this action's words give a longer time than its work and wait would be: "
       + "use a larger --work, or write the time as a remark, as in (about 10 min)"
     expect run_command("--work 1/2", input: input) == refusal(input, 1, 9, too_short)
+
+    weighed = "500 g {input}"
+    expect run_command("--work 1/2", input: weighed) == refusal(weighed, 1, 15, too_short)
   })
 }

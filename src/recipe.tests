@@ -334,3 +334,11 @@ test "a second recipe is refused at its Serves line" with scenarios {
     }
   })
 }
+
+test "two brackets that tie for the dish are refused" with scenarios {
+  with_tool(() => {
+    input = "2 eggs ] fry (2 min)\n1 leek ] chop (1 min)\n"
+    message = "two brackets are furthest right: add one that gathers both into the finished dish"
+    expect run_command("", input: input) == refusal(input, 2, 8, message)
+  })
+}
