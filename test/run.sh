@@ -32,6 +32,18 @@ expect_text out 'Takes 36 min, with 16 min hands-on.'
 expect_exit 0 "$PROGRAM" "$examples/banana-bread.txt" --serves 12
 expect_text out '- 1 1/8 cups sugar'
 
+# Prints one of README.md's fenced blocks, counting from 1.
+readme_block() {
+  awk -v wanted="$1" '/^```/ { fences++; next } fences == 2 * wanted - 1' "$examples/../README.md"
+}
+
+# README.md's first recipe runs as it's shown: the recipe, the command and the page.
+readme_block 1 | diff - "$examples/egg-on-toast.txt"
+readme_block 2 > shown
+expect_text shown 'tmp/main examples/egg-on-toast.txt --serves 3'
+expect_exit 0 "$PROGRAM" "$examples/egg-on-toast.txt" --serves 3
+readme_block 3 | diff - out
+
 expect_exit 2 "$PROGRAM" missing
 expect_text err 'no such file or folder'
 
